@@ -1,0 +1,18 @@
+// The little complex arithmetic that the optics need.
+
+pub data Complex { re: F64, im: F64 }
+pub Complex is vector
+
+pub const one = Complex { re: 1.0, im: 0.0 }
+
+pub fn Complex.times(self, other: Complex) -> Complex {
+  Complex { re: @re * other.re - @im * other.im, im: @re * other.im + @im * other.re }
+}
+
+pub fn Complex.over(self, other: Complex) -> Complex {
+  self * Complex { re: other.re, im: -other.im } / other.abs_squared()
+}
+
+pub fn Complex.abs_squared(self) -> F64 { @re * @re + @im * @im }
+
+pub fn Complex.exp(self) -> Complex { Complex { re: @im.cos(), im: @im.sin() } * @re.exp() }

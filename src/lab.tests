@@ -1,0 +1,74 @@
+// Makes samples for the tests. Their readings come from the textbook's characteristic matrices,
+// which share no code or formula with the server's optics.
+import math { tau }
+import random
+import ./sample { Layer, Material, Sample, Wavelength }
+
+pub const silicon = Material { n: [3.88], k: [0.02] }
+pub const glass = Material { n: [1.5] }
+
+pub fn layer(name: Str, n: F64, min_nm: F64, max_nm: F64) -> Layer {
+  Layer { name, material: Material { n: [n] }, min_nm, max_nm }
+}
+
+pub fn oxide(max_nm: F64) -> Layer { layer("oxide", 1.46, 0.0, max_nm) }
+pub fn nitride(max_nm: F64) -> Layer { layer("nitride", 2.02, 0.0, max_nm) }
+
+// At this one color, oxide looks the same again after each `laser_period` nm.
+pub const laser: List<Wavelength> = [584.0]
+pub const laser_period = 200.0
+
+// Returns `count` wavelengths from 400 to 800 nm.
+pub fn visible(count: Int) -> List<Wavelength> {
+  var wavelengths = List<Wavelength>()
+  for at in 0..count { wavelengths.push(400.0 + 400.0 * F64(at) / F64(count - 1)) }
+  wavelengths
+}
+
+// Returns a sample with exact readings.
+pub fn sample_of(
+  layers: [Layer],
+  thickness: [F64],
+  wavelengths: [Wavelength],
+  substrate: Material = silicon,
+) -> Sample {
+  var reflectance = List<sample.Reflectance>()
+  for at, wavelength in wavelengths {
+    var electric = (1.0, 0.0), magnetic = index(substrate, at)
+    for depth, film in reverse layers {
+      n = index(film.material, at)
+      (a, b) = times(n, (tau * thickness[depth] / wavelength, 0.0))
+      cos = (a.cos() * b.cosh(), -a.sin() * b.sinh())
+      i_sin = (-a.cos() * b.sinh(), a.sin() * b.cosh())
+      above = plus(times(cos, electric), times(times(i_sin, inverse(n)), magnetic))
+      magnetic = plus(times(times(i_sin, n), electric), times(cos, magnetic))
+      electric = above
+    }
+
+    (y, z) = times(magnetic, inverse(electric))
+    reflectance.push(((1.0 - y).powi(2) + z * z) / ((1.0 + y).powi(2) + z * z))
+  }
+
+  Sample { wavelengths_nm: wavelengths, reflectance, noise: 0.002, layers, substrate }
+}
+
+// Adds as much noise to the readings as the sample says that they have.
+pub fn with_noise(exact: Sample, edit rng: random.Rng) -> Sample {
+  var reflectance = List<sample.Reflectance>()
+  for reading in exact.reflectance { reflectance.push(reading + exact.noise * rng.normal()) }
+  Sample { ..exact, reflectance }
+}
+
+pub fn between(edit rng: random.Rng, low: F64, high: F64) -> F64 {
+  low + (high - low) * rng.float()
+}
+
+type Pair = (F64, F64)
+
+fn index(material: Material, at: Int) -> Pair {
+  (material.n[at % material.n.size], -material.k[at % material.k.size])
+}
+
+fn plus(a: Pair, b: Pair) -> Pair { (a.0 + b.0, a.1 + b.1) }
+fn times(a: Pair, b: Pair) -> Pair { (a.0 * b.0 - a.1 * b.1, a.0 * b.1 + a.1 * b.0) }
+fn inverse(a: Pair) -> Pair { times((a.0, -a.1), (1.0 / (a.0 * a.0 + a.1 * a.1), 0.0)) }

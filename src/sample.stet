@@ -1,0 +1,47 @@
+// What an instrument supplies for one spot: its readings, and the stack of layers under them.
+import json { Json }
+import ./units { Name, Nanometers }
+
+pub const max_readings = 4096
+pub const max_layers = 8
+
+pub type Wavelength = F64 where 10.0 <= it <= 100_000.0
+pub type Reflectance = F64 where -0.5 <= it <= 1.5  // Noise can take a reading outside 0 to 1.
+pub type Noise = F64 where 0.000_001 <= it <= 1.0
+pub type RefractiveIndex = F64 where 0.01 <= it <= 100.0
+pub type Extinction = F64 where 0.0 <= it <= 200.0
+
+// Each list has a value for every wavelength, or one value for them all.
+pub data Material { n: List<RefractiveIndex>, k: List<Extinction> = [0.0] }
+
+fn Material.covers(self, wavelength_count: Int) -> Bool {
+  (@n.size == 1 or @n.size == wavelength_count) and (@k.size == 1 or @k.size == wavelength_count)
+}
+
+pub data Layer { name: Name, material: Material, min_nm: Nanometers, max_nm: Nanometers }
+  where min_nm <= max_nm, "has min_nm above max_nm"
+
+// A layer whose limits are equal has a known thickness, and isn't searched or reported.
+pub fn Layer.is_unknown(self) -> Bool { @min_nm < @max_nm }
+
+pub data Sample {
+  wavelengths_nm: List<Wavelength>,
+  reflectance: List<Reflectance>,
+  noise: Noise,         // the standard deviation of one reading
+  layers: List<Layer>,  // from the air down
+  substrate: Material,
+}
+  where 1 <= wavelengths_nm.size <= max_readings, "needs 1 to 4096 wavelengths",
+    reflectance.size == wavelengths_nm.size, "needs one reflectance for each wavelength",
+    1 <= layers.size <= max_layers, "needs 1 to 8 layers",
+    layers.any(layer => layer.is_unknown()), "needs a layer whose min_nm is below its max_nm",
+    has_distinct_names(layers), "needs a different name for each layer",
+    substrate.covers(wavelengths_nm.size)
+      and layers.all(layer => layer.material.covers(wavelengths_nm.size)),
+    "needs each n and k to have one value, or one for each wavelength"
+
+pub Sample is Json
+
+fn has_distinct_names(layers: [Layer]) -> Bool {
+  layers.all(layer => layers.count(other => other.name == layer.name) == 1)
+}

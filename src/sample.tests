@@ -1,0 +1,38 @@
+const layer = `{"name":"oxide","material":{"n":[1.47,1.46]},"min_nm":0,"max_nm":500}`
+const readings = `"wavelengths_nm":[500,600],"reflectance":[0.2,0.3],"noise":0.002`
+
+fn valid() -> Text {
+  "\{{readings},\"layers\":[{layer}],\"substrate\":\{\"n\":[3.9],\"k\":[0.02]}}"
+}
+
+// Returns why the valid sample is rejected once `before` is replaced by `after`.
+fn complaint(before: Str, after: Str) -> Text {
+  _ = json.decode_strict<Sample>(valid().replace(before, after)) catch e { return "{e}" }
+  "accepted"
+}
+
+test "a material is transparent unless it has a k" {
+  expect json.decode_strict<Sample>(valid()).layers[0].material.k == [0.0]
+}
+
+test "lists have to match the wavelengths" {
+  expect complaint("[500,600]", "[]").contains("1 to 4096 wavelengths")
+  expect complaint("[0.2,0.3]", "[0.2]").contains("one reflectance for each")
+  expect complaint("[1.47,1.46]", "[1.4,1.4,1.4]").contains("each n and k")
+  expect complaint("[0.02]", "[]").contains("each n and k")
+}
+
+test "a stack needs distinct layers, and something to find" {
+  expect complaint(layer, "").contains("1 to 8 layers")
+  expect complaint(layer, "{layer},{layer}").contains("a different name")
+  expect complaint(`"min_nm":0`, `"min_nm":500`).contains("min_nm is below")
+  expect complaint(`"min_nm":0`, `"min_nm":501`).contains("min_nm above")
+}
+
+test "a number out of range, or a misspelled field, is named" {
+  expect complaint("0.002", "0").contains("noise")
+  expect complaint("[500,", "[0,").contains("wavelengths_nm[0]")
+  expect complaint("0.3]", each("30]", `"NaN"]`, "1e999]")).contains("reflectance[1]")
+  expect complaint("[0.02]", "[-0.02]").contains("substrate.k[0]")
+  expect complaint(`"k"`, `"K"`).contains("K")
+}
