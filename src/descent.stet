@@ -1,0 +1,95 @@
+// Improves a guess until it's the best fit nearby, by the method of Levenberg and Marquardt.
+// Distances here are in strides, which puts all the layers on one scale.
+import math
+import ./model { Axis, Fit, Model }
+
+const max_steps = 200
+const probe_strides = 1e-5
+const negligible_strides = 1e-6
+const first_damping = 1e-3
+const least_damping = 1e-12
+
+// `spectra` counts how many were calculated on the way, for the search's budget.
+pub data Descent { fit: Fit, spectra: Int }
+
+// Moves along `axes`, within their limits, and leaves the other layers as they are in `start`.
+pub fn descend(model: Model, axes: [Axis], start: [F64]) -> Descent {
+  var fit = model.fit_at(start), spectra = 1, damping = first_damping
+  for _ in 0..max_steps {
+    slope = slope_at(model, axes, fit.thickness)
+    spectra += 1 + axes.size
+    loop {
+      moved = slope.step_from(fit.thickness, damping) else return Descent { fit, spectra }
+      trial = model.fit_at(moved)
+      spectra += 1
+      if trial.chi_square < fit.chi_square {
+        fit = trial
+        break
+      }
+
+      damping *= 4.0
+    }
+
+    damping = max(damping / 5.0, least_damping)
+  }
+
+  Descent { fit, spectra }
+}
+
+// The linear least-squares problem at one point, over the axes that are free to move there.
+data Slope { axes: List<Axis>, downhill: List<F64>, curvature: List<List<F64>> }
+
+fn slope_at(model: Model, axes: [Axis], thickness: [F64]) -> Slope {
+  residuals = model.residuals(thickness)
+  var free = List<Axis>(), downhill = List<F64>(), columns = List<List<F64>>()
+  for axis in axes {
+    var probe = copy thickness
+    probe[axis.layer] += probe_strides * axis.stride
+    var column = model.residuals(probe)
+    for at, edit rate in column { rate = (rate - residuals[at]) / probe_strides }
+
+    pull = -math.dot(column, residuals)
+    here = thickness[axis.layer]
+    if (pull < 0.0 and here > axis.low) or (pull > 0.0 and here < axis.high) {
+      free.push(axis)
+      downhill.push(pull)
+      columns.push(column)
+    }
+  }
+
+  Slope { axes: free, downhill, curvature: columns.map(a => columns.map(b => math.dot(a, b))) }
+}
+
+// Returns the next thicknesses to try, or none if the step is too small to matter. A step is at
+// most one stride, so that it can't jump over the nearest fit.
+fn Slope.step_from(self, thickness: [F64], damping: F64) -> List<F64>? {
+  var matrix = @curvature
+  steepest = try List.filled_by(matrix.size, at => matrix[at][at]).max()
+  for at, edit row in matrix { row[at] += damping * steepest }
+
+  step = solve(matrix, @downhill)
+  length = math.dot(step, step).sqrt()
+  if not length.is_finite() or length < negligible_strides { return none }
+
+  var moved = copy thickness
+  for at, axis in @axes {
+    target = moved[axis.layer] + axis.stride * step[at] / max(length, 1.0)
+    moved[axis.layer] = target.clamp(axis.low, axis.high)
+  }
+
+  moved
+}
+
+// Gauss-Jordan elimination. A damped curvature is positive definite, so it needs no pivoting.
+fn solve(take matrix: List<List<F64>>, take values: List<F64>) -> List<F64> {
+  for pivot in 0..values.size {
+    for row in 0..values.size {
+      if row == pivot { continue }
+      factor = matrix[row][pivot] / matrix[pivot][pivot]
+      for column in pivot..values.size { matrix[row][column] -= factor * matrix[pivot][column] }
+      values[row] -= factor * values[pivot]
+    }
+  }
+
+  List.filled_by(values.size, at => values[at] / matrix[at][at])
+}

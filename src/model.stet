@@ -1,0 +1,43 @@
+// Compares a guess at the thicknesses with one spot's readings.
+import math
+import ./optics { Optics }
+import ./sample { Reflectance, Sample }
+
+pub type Model {
+  optics: Optics,
+  readings: List<Reflectance>,
+  noise: F64,
+  pub readonly axes: List<Axis>,  // one for each unknown layer
+}
+
+// A thickness for each layer, and the sum of its squared residuals. Only a model can make one.
+pub type Fit { pub readonly thickness: List<F64>, pub readonly chi_square: F64 }
+
+// A layer whose thickness may vary. The spectrum is nearly linear over one `stride` of it.
+pub data Axis { layer: Size, low: F64, high: F64, stride: F64 }
+
+const strides_per_fringe = 12.0
+
+pub fn Model.new(sample: Sample) -> Model {
+  optics = Optics(sample)
+  var axes = List<Axis>()
+  for at, layer in sample.layers {
+    if not layer.is_unknown() { continue }
+    stride = optics.fringe_nm(at) / strides_per_fringe
+    axes.push(Axis { layer: at, low: layer.min_nm, high: layer.max_nm, stride })
+  }
+
+  Model { optics, readings: sample.reflectance, noise: sample.noise, axes }
+}
+
+// Returns how far the calculated spectrum is from each reading, in units of the noise.
+pub fn Model.residuals(self, thickness: [F64]) -> List<F64> {
+  var residuals = @optics.spectrum(thickness)
+  for at, edit residual in residuals { residual = (residual - @readings[at]) / @noise }
+  residuals
+}
+
+pub fn Model.fit_at(self, take thickness: List<F64>) -> Fit {
+  residuals = @residuals(thickness)
+  Fit { thickness, chi_square: math.dot(residuals, residuals) }
+}
