@@ -14,8 +14,19 @@ pub data Descent { fit: Fit, spectra: Int }
 
 // Moves along `axes`, within their limits, and leaves the other layers as they are in `start`.
 pub fn descend(model: Model, axes: [Axis], start: [F64]) -> Descent {
+  descend_while(model, axes, start, _ => true)
+}
+
+// Like `descend`, but gives up at the first fit that isn't wanted, and returns that one.
+pub fn descend_while(
+  model: Model,
+  axes: [Axis],
+  start: [F64],
+  is_wanted: fn(Fit) -> Bool,
+) -> Descent {
   var fit = model.fit_at(start), spectra = 1, damping = first_damping
   for _ in 0..max_steps {
+    if not is_wanted(fit) { break }
     slope = slope_at(model, axes, fit.thickness)
     spectra += 1 + axes.size
     loop {

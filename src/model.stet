@@ -7,7 +7,8 @@ pub type Model {
   optics: Optics,
   readings: List<Reflectance>,
   noise: F64,
-  pub readonly axes: List<Axis>,  // one for each unknown layer
+  pub readonly axes: List<Axis>,     // one for each unknown layer
+  pub readonly thinnest: List<F64>,  // each layer's lower limit
 }
 
 // A thickness for each layer, and the sum of its squared residuals. Only a model can make one.
@@ -17,6 +18,7 @@ pub type Fit { pub readonly thickness: List<F64>, pub readonly chi_square: F64 }
 pub data Axis { layer: Size, low: F64, high: F64, stride: F64 }
 
 const strides_per_fringe = 12.0
+const spectrum_overhead = 32
 
 pub fn Model.new(sample: Sample) -> Model {
   optics = Optics(sample)
@@ -27,7 +29,8 @@ pub fn Model.new(sample: Sample) -> Model {
     axes.push(Axis { layer: at, low: layer.min_nm, high: layer.max_nm, stride })
   }
 
-  Model { optics, readings: sample.reflectance, noise: sample.noise, axes }
+  thinnest = sample.layers.map(layer => F64(layer.min_nm))
+  Model { optics, readings: sample.reflectance, noise: sample.noise, axes, thinnest }
 }
 
 // Returns how far the calculated spectrum is from each reading, in units of the noise.
@@ -41,3 +44,14 @@ pub fn Model.fit_at(self, take thickness: List<F64>) -> Fit {
   residuals = @residuals(thickness)
   Fit { thickness, chi_square: math.dot(residuals, residuals) }
 }
+
+// Noise alone takes the true thickness past this limit less than once in 10,000 spots.
+pub fn Model.max_chi_square(self) -> F64 { (F64(@readings.size).sqrt() + 3.0).powi(2) }
+
+// This goes back to the readings, so it doesn't matter where the thicknesses came from.
+pub fn Model.supports(self, thickness: [F64]) -> Bool {
+  @fit_at(thickness).chi_square <= @max_chi_square()
+}
+
+// Returns the time that one spectrum takes, in units of one layer at one wavelength.
+pub fn Model.spectrum_cost(self) -> Int { @readings.size * @thinnest.size + spectrum_overhead }

@@ -1,0 +1,71 @@
+import random
+import ./lab { between, laser, laser_period, layer, nitride, oxide, sample_of, visible, with_noise }
+import ./sample { Layer, Material, Wavelength }
+import ./ties { best_fits }
+
+test "one color fits twice in every fringe, even when the two are almost together" {
+  truth = each(30.0, 96.0, 99.5)
+  transparent = Material { n: [3.88] }  // An absorbing substrate would shift the mirror images.
+  found = search(Model(sample_of([oxide(1000.0)], [truth], laser, transparent)), [])
+  listed = best_fits(found.fits).map(fit => fit.thickness[0]).sorted()
+  expect listed.size == 10 and not found.is_partial
+  for fringe in 0..5 {
+    expect listed[2 * fringe].is_near(F64(fringe) * laser_period + truth, 0.01)
+    expect listed[2 * fringe + 1].is_near(F64(fringe + 1) * laser_period - truth, 0.01)
+  }
+}
+
+test "it finds every tie that a scan in steps of 0.1 nm does" {
+  var rng = random.new(2)
+  for round in 0..300 {
+    var wavelengths = List<Wavelength>()
+    for _ in 0..=round % 3 { wavelengths.push(between(edit rng, 400.0, 800.0)) }
+    k = if round % 4 == 0 { rng.float() * 0.1 } else { 0.0 }
+    film = Layer { ..oxide(600.0), material: Material { n: [between(edit rng, 1.2, 3.0)], k: [k] } }
+    exact = sample_of([film], [between(edit rng, 0.0, 600.0)], wavelengths)
+    model = Model(with_noise(exact, edit rng))
+
+    listed = best_fits(search(model, []).fits)
+    scan = List.filled_by(6001, at => model.fit_at([F64(at) / 10.0]).chi_square)
+    for at, height in scan {
+      expect listed[0].chi_square <= height + 1e-6
+      is_dip = (at == 0 or height < scan[at - 1]) and (at == 6000 or height < scan[at + 1])
+      if is_dip and height <= listed[0].chi_square + 9.0 {
+        expect listed.any(fit => fit.thickness[0].is_near(F64(at) / 10.0, 0.2))
+      }
+    }
+  }
+}
+
+test "with several layers, it does as well as starting from the truth" {
+  layers = [nitride(200.0), oxide(300.0), layer("titania", 2.5, 0.0, 100.0)]
+  count = each(2, 3)
+  var rng = random.new(3)
+  for _ in 0..15 {
+    truth = layers[..count].map(film => between(edit rng, 0.0, film.max_nm))
+    model = Model(with_noise(sample_of(layers[..count], truth, visible(24)), edit rng))
+    found = search(model, [])
+    expect not found.is_partial
+    expect best_fits(found.fits)[0].chi_square
+      <= descend(model, model.axes, truth).fit.chi_square + 0.01
+  }
+}
+
+test "a search that's over its budget says so, and a suggestion finds what it missed" {
+  model = Model(sample_of([nitride(5000.0), oxide(5000.0)], [1234.0, 3210.0], visible(100)))
+  alone = search(model, [], budget: 100_000)
+  expect alone.is_partial and not alone.fits.any(fit => model.supports(fit.thickness))
+
+  best = best_fits(search(model, [[1230.0, 3220.0]], budget: 100_000).fits)[0]
+  expect best.thickness[0].is_near(1234.0, 0.01) and best.thickness[1].is_near(3210.0, 0.01)
+}
+
+test "a search that runs out during its descents is partial too" {
+  model = Model(sample_of([oxide(1000.0)], [30.0], laser))
+  expect not Survey(model, 100).is_coarse
+  expect search(model, [], budget: 200 * model.spectrum_cost()).is_partial
+}
+
+expect thinned([10, 5], 50) == [10, 5]
+expect thinned([10, 5], 30) == [6, 5]
+expect thinned(List.filled(8, 400_000_000), 1) == List.filled(8, 2)
