@@ -1,0 +1,31 @@
+import random
+import ./lab { layer, nitride, oxide, sample_of, visible, with_noise }
+
+test "it's three standard deviations of what repeated measurements give" {
+  truth = [60.0, 340.0]
+  exact = sample_of([nitride(300.0), oxide(600.0)], truth, visible(20))
+  margins = uncertainty(Model(exact), Model(exact).fit_at(truth), 10.0) else panic("too loose")
+
+  var rng = random.new(4)
+  repeats = List.filled_by(1000, _ => {
+    model = Model(with_noise(exact, edit rng))
+    descend(model, model.axes, truth).fit
+  })
+
+  for at, margin in margins {
+    deviation = (repeats.sum(fit => (fit.thickness[at] - truth[at]).powi(2)) / 1000.0).sqrt()
+    expect (margin / deviation).is_near(3.0, 0.3)
+  }
+}
+
+test "a bare spot is pinned down, though its slope is zero" {
+  model = Model(sample_of([oxide(500.0)], [0.0], visible(100)))
+  expect uncertainty(model, model.fit_at([0.0]), 10.0) is some([margin]) and 1.0 < margin < 6.0
+  expect uncertainty(model, model.fit_at([0.0]), 1.0) is none
+}
+
+test "two layers of one material aren't pinned down, since only their sum shows" {
+  layers = [layer("cap", 1.46, 0.0, 300.0), oxide(300.0)]
+  model = Model(sample_of(layers, [100.0, 150.0], visible(100)))
+  expect uncertainty(model, model.fit_at([100.0, 150.0]), 10.0) is none
+}
