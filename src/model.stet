@@ -11,8 +11,12 @@ pub type Model {
   pub readonly thinnest: List<F64>,  // each layer's lower limit
 }
 
-// A thickness for each layer, and the sum of its squared residuals. Only a model can make one.
-pub type Fit { pub readonly thickness: List<F64>, pub readonly chi_square: F64 }
+// A thickness for each layer, and how well it matches the readings. Only a model can make one.
+pub type Fit {
+  pub readonly thickness: List<F64>,
+  pub readonly chi_square: F64,  // the sum of the squared residuals
+  pub readonly misfit: F64,      // their root mean square, which noise alone makes about 1
+}
 
 // A layer whose thickness may vary. The spectrum is nearly linear over one `stride` of it.
 pub data Axis { layer: Size, low: F64, high: F64, stride: F64 }
@@ -42,7 +46,8 @@ pub fn Model.residuals(self, thickness: [F64]) -> List<F64> {
 
 pub fn Model.fit_at(self, take thickness: List<F64>) -> Fit {
   residuals = @residuals(thickness)
-  Fit { thickness, chi_square: math.dot(residuals, residuals) }
+  chi_square = math.dot(residuals, residuals)
+  Fit { thickness, chi_square, misfit: (chi_square / F64(residuals.size)).sqrt() }
 }
 
 // Noise alone takes the true thickness past this limit less than once in 10,000 spots.

@@ -1,0 +1,51 @@
+import random
+import ./lab { between, glass, laser, layer, oxide, sample_of, visible, with_noise }
+
+fn alone(sample: Sample) -> Verdict { judge(sample, Criteria {}) }
+
+test "a noisy spectrum is measured, to about its stated uncertainty" {
+  var rng = random.new(5)
+  for round in 0..200 {
+    truth = if round < 40 { F64(round) / 4.0 } else { between(edit rng, 0.0, 3000.0) }
+    verdict = alone(with_noise(sample_of([oxide(3000.0)], [truth], visible(60)), edit rng))
+    expect verdict.conclusion is :measured(found)
+      and found.fit.thickness[0].is_near(truth, 1.5 * found.uncertainty_nm[0])
+  }
+}
+
+test "one color leaves a spot ambiguous, with all its fits" {
+  verdict = alone(sample_of([oxide(600.0)], [250.0], laser))
+  expect verdict.conclusion is :ambiguous(:several_fits) and verdict.fits.size == 6
+}
+
+test "a coating outside its limits has no fit" {
+  expect alone(sample_of([oxide(600.0)], [each(602.0, 900.0)], visible(60))).conclusion is :no_fit
+}
+
+test "readings may be off by their noise, and not by much more" {
+  exact = sample_of([oxide(600.0)], [250.0], visible(100))
+  (error, is_measured) = each((0.0025, true), (0.0027, false))  // The limit is 1.3 * 0.002.
+  var reflectance = List<sample.Reflectance>()
+  for at, reading in exact.reflectance {
+    reflectance.push(reading + if at % 2 == 0 { error } else { -error })
+  }
+
+  expect (alone(Sample { ..exact, reflectance }).conclusion is :measured(_)) == is_measured
+}
+
+test "a layer that the light can't see, or barely can, isn't measured" {
+  n = each(1.5, 1.5001)
+  verdict = alone(sample_of([layer("coat", n, 0.0, 50.0)], [25.0], visible(60), glass))
+  expect verdict.conclusion is :ambiguous(_)
+}
+
+test "a fit that's looser than the instrument allows is ambiguous" {
+  verdict = judge(sample_of([oxide(100.0)], [50.0], laser), Criteria { max_uncertainty_nm: 0.5 })
+  expect verdict.conclusion is :ambiguous(:loose_fit) and verdict.fits.size == 1
+}
+
+test "the only fit of a partial search isn't taken for the only one that there is" {
+  model = Model(sample_of([oxide(600.0)], [250.0], visible(60)))
+  found = Found { fits: [model.fit_at([250.0])], is_partial: true }
+  expect weigh(model, found, Criteria {}).conclusion is :ambiguous(:partial_search)
+}
