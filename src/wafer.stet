@@ -1,0 +1,50 @@
+// The record of a wafer's spots, from when each is submitted until it has its one answer.
+import ./sample { Sample }
+import ./units { ByLayer, Position }
+
+pub type Wafer { pub readonly spots: Map<Text, Spot> = Map() }
+  // No spot is ever dropped or moved, and no answer ever changes.
+  claim every method { keeps_spots(old @spots, @spots) }
+
+pub data Spot { position: Position, stage: Stage }
+pub type Stage = searching(Request) | answered(Outcome)
+pub type Outcome = clear(ByLayer) | ambiguous | failed | canceled
+
+// What's kept of a spot's call until it's answered.
+pub data Request { sample: Frozen<Sample> }
+
+spec fn keeps_spots(before: Map<Text, Spot>, after: Map<Text, Spot>) -> Bool {
+  every name, was in before {
+    after.get(name) is some(now)
+      and identical(now.position, was.position)
+      and (was.stage is not :answered(_) or identical(now.stage, was.stage))
+  }
+}
+
+pub fn Wafer.new() -> Wafer { Wafer {} }
+
+// Returns false if the wafer already has a spot of that name.
+pub fn Wafer.submit(edit self, name: Str, take spot: Spot) -> Bool {
+  claim result == not (old @spots).has(name)
+  claim @spots.has(name) and @spots.size == old @spots.size + if result { 1 } else { 0 }
+
+  if @spots.has(name) { return false }
+  @spots[name] = spot
+  true
+}
+
+pub fn Wafer.is_unanswered(self, name: Str) -> Bool {
+  @spots.get(name) is some(spot) and spot.stage is not :answered(_)
+}
+
+pub fn Wafer.answer(edit self, name: Str, take outcome: Outcome) {
+  proved require @is_unanswered(name)
+  claim @spots.get(name) is some(spot)
+    and spot.stage is :answered(kept)
+    and identical(kept, old outcome)
+  claim @spots.size == old @spots.size
+
+  @spots[name].stage = :answered(outcome)
+}
+
+pub fn Wafer.is_searching(self) -> Bool { @spots.any((_, spot) => spot.stage is :searching(_)) }
