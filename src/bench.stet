@@ -1,0 +1,70 @@
+// Runs one wafer's searches on helper threads, so that its connection stays responsive.
+must only panic explicitly
+
+import cores
+import tasks
+import ./judge { Criteria, Verdict, judge }
+import ./sample { Sample }
+
+// Searching pauses while an instrument is this far behind in reading its answers.
+const max_unread_reports = 64
+
+// A search keeps to a budget of its own, so only a bug should reach these.
+const search_limits = tasks.Limits { cpu: :total(2m), memory: 256 << 20 }
+
+const job_ready = tasks.Notify.new()
+pub const report_ready: tasks.Notify = tasks.Notify.new()
+
+pub data Job { spot: Text, sample: Frozen<Sample> }
+
+// There's no verdict if the search panicked or went over its limits.
+pub data Report { spot: Text, verdict: Verdict? }
+
+pub shared port Bench = Trays { add_job, next_job, add_report, has_report, next_report }
+
+pub type Trays { jobs: Deque<Job> = Deque(), reports: Deque<Report> = Deque() }
+
+pub fn new() -> Trays { Trays {} }
+
+fn Trays.add_job(edit self, take job: Job) {
+  @jobs.push_back(job)
+  job_ready.wake_all()
+}
+
+fn Trays.next_job(edit self) -> Job? {
+  if @reports.size < max_unread_reports { @jobs.pop_front() } else { none }
+}
+
+fn Trays.add_report(edit self, take report: Report) {
+  @reports.push_back(report)
+  report_ready.wake_all()
+}
+
+fn Trays.has_report(self) -> Bool { not @reports.is_empty() }
+
+fn Trays.next_report(edit self) -> Report? {
+  if @reports.size == max_unread_reports { job_ready.wake_all() }
+  @reports.pop_front()
+}
+
+// Turns jobs into reports until it's canceled.
+pub fn work(criteria: Criteria) {
+  tasks.workers(
+    max_tasks: 2 * cores.count(),
+    () => job_ready.wait_for_item(() => Bench.next_job()),
+    job => run(job, criteria),
+  )
+}
+
+fn run(job: Job, criteria: Criteria) {
+  verdict = tasks.isolated(
+    limits: search_limits,
+    () => cores.compute(() => judge(job.sample.value, criteria)),
+  ) catch stop {
+    Log.line("a search was stopped: {stop}")
+    return Bench.add_report(Report { spot: job.spot, verdict: none })
+  }
+
+  // With no deadline, `compute` only gives up if it's canceled, and then nobody wants a report.
+  if verdict is not none { Bench.add_report(Report { spot: job.spot, verdict }) }
+}

@@ -1,0 +1,25 @@
+import ./lab { oxide, sample_of, visible }
+
+fn job_for(spot: Str) -> Job {
+  Job { spot, sample: Frozen.of(sample_of([oxide(300.0)], [120.0], visible(5))) }
+}
+
+test "searching pauses while reports go unread, and then every job gets one" with Bench = new() {
+  for number in 0..300 { Bench.add_job(job_for("{number}")) }
+
+  var spots = List<Text>()
+  tasks.cancel_when(
+    () => for round in 0..5 {
+      _ = tasks.sleep(10s)
+      while Bench.next_report() is some(report) {
+        expect report.verdict is some(verdict) and verdict.conclusion is :measured(_)
+        spots.push(report.spot)
+      }
+
+      if round == 0 { expect max_unread_reports <= spots.size < 300 }
+    },
+    () => work(Criteria {}),
+  )
+
+  expect spots.size == 300 and Set.of(spots).size == 300
+}
