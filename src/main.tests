@@ -1,5 +1,11 @@
 // These tests run the real main on a simulated network and clock.
+import json
+import tasks
 import server/scenarios { checkpoint, send_sigterm, write_bytes }
+import ./lab { laser, layer, oxide, sample_of, visible }
+import ./protocol { Reply }
+import ./sample { Sample }
+import ./wafer_map { Counts, WaferMap }
 
 const open = `{"call":"open","wafer":"w"}`
 const close = `{"call":"close"}`
@@ -15,12 +21,37 @@ fn send(connection: Str, calls: [Text]) -> List<Text> {
   received.lines().map(line => "{line}")
 }
 
+fn measure(spot: Str, x_mm: Int, sample: Sample) -> Text {
+  json.object()
+    .put("call", "measure")
+    .put("spot", spot)
+    .put("x_mm", x_mm)
+    .put("y_mm", 0)
+    .put("sample", sample)
+    .finish()
+}
+
+// Several colors make a spot clear, and one leaves it doubtful.
+fn clear(nm: F64) -> Sample { sample_of([oxide(400.0)], [nm], visible(6)) }
+fn doubtful(nm: F64) -> Sample { sample_of([oxide(400.0)], [nm], laser) }
+
+fn map_in(lines: [Text]) -> WaferMap {
+  :map(map) = json.decode<Reply>(lines[lines.size - 1]) else panic("the last line isn't a map")
+  map
+}
+
+// Returns the last reply to a spot.
+fn answer_to(spot: Str, lines: [Text]) -> Reply {
+  line = lines.last_where(each_line => json.parse(each_line).at("spot").as_text() == spot)
+  json.decode<Reply>(line else panic("the spot has no reply"))
+}
+
 test "a connection has one wafer open at a time" with scenarios {
   with_server(() => {
     expect send("a", [open]) == [`{"reply":"opened","wafer":"w"}`]
     expect send("a", [open]) == [`{"reply":"refused","reason":"wafer_already_open"}`]
     expect send("b", [close]) == [`{"reply":"refused","reason":"no_open_wafer"}`]
-    expect send("a", [close]) == [`{"reply":"map","wafer":"w"}`]
+    expect map_in(send("a", [close])).counts.submitted == 0
     expect send("a", [open]) == [`{"reply":"opened","wafer":"w"}`]
   })
 }
@@ -44,5 +75,65 @@ test "a shutdown says goodbye, and doesn't wait for an open wafer" with scenario
     expect since.exit_codes() == [0]
     expect checkpoint().at - since.at < 1000
     expect send("a", []) == [`{"reply":"goodbye","reason":"shutting_down"}`]
+  })
+}
+
+test "a clear spot is answered before the close, and leaves out its known layers" with scenarios {
+  with_server(() => {
+    capped = sample_of([layer("cap", 2.0, 30.0, 30.0), oxide(400.0)], [30.0, 250.0], visible(6))
+    replies = send("a", [open, measure("s", 5, capped)])
+    expect replies[1].starts_with(`{"reply":"measured","spot":"s","thickness_nm":{"oxide":250},`)
+    expect send("a", [close])[0]
+      .contains(`{"spot":"s","x_mm":5,"y_mm":0,"status":"measured","thickness_nm":{"oxide":250}`)
+  })
+}
+
+test "the map counts a bad sample as failed, and a repeated name once" with scenarios {
+  with_server(() => {
+    replies = send("a", [
+      open,
+      measure("good", 0, clear(250.0)),
+      measure("good", 0, clear(100.0)),
+      measure("far", 140, doubtful(250.0)),
+      measure("thick", 10, clear(700.0)),
+      measure("garbled", 20, clear(250.0)).replace(`"noise"`, `"nose"`),
+      close,
+    ])
+
+    expect replies.has(`{"reply":"refused","reason":"duplicate_spot","spot":"good"}`)
+    expect answer_to("far", replies) is :ambiguous(far) and far.fits.size == 4
+    expect answer_to("thick", replies) is :failed(thick) and thick.reason is :no_fit
+    expect answer_to("garbled", replies) is :failed(garbled) and garbled.reason is :bad_sample
+    expect map_in(replies).counts
+      == Counts { submitted: 4, measured: 1, ambiguous: 1, failed: 2, canceled: 0 }
+    expect map_in(replies).spots[0].thickness_nm?.get("oxide") == 250.0
+  })
+}
+
+test "the next wafer may be sent right behind a close" with scenarios {
+  with_server(() => {
+    replies = send("a", [
+      open,
+      measure("s", 0, clear(250.0)),
+      close,
+      open,
+      measure("s", 0, clear(90.0)),
+      close,
+    ])
+    expect replies.size == 6
+    expect map_in(replies[..3]).spots[0].thickness_nm?.get("oxide") == 250.0
+    expect map_in(replies).spots[0].thickness_nm?.get("oxide") == 90.0
+  })
+}
+
+test "instruments that use the same names at once don't see each other's spots" with scenarios {
+  with_server(() => {
+    maps = simulate(only: [], () => tasks.map_index(3, i => {
+      map_in(send("tool-{i}", [open, measure("s", 0, clear(100.0 + F64(i))), close]))
+    }))
+
+    for i, map in maps {
+      expect map.spots is [site] and site.thickness_nm?.get("oxide") == 100.0 + F64(i)
+    }
   })
 }

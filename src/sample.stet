@@ -1,6 +1,6 @@
 // What an instrument supplies for one spot: its readings, and the stack of layers under them.
 import json { Json }
-import ./units { Name, Nanometers }
+import ./units { ByLayer, Name, Nanometers }
 
 pub const max_readings = 4096
 pub const max_layers = 8
@@ -44,4 +44,16 @@ pub Sample is Json
 
 fn has_distinct_names(layers: [Layer]) -> Bool {
   layers.all(layer => layers.count(other => other.name == layer.name) == 1)
+}
+
+// Picks the unknown layers' values from a list that has one for every layer.
+pub fn Sample.by_layer(self, values: [F64]) -> ByLayer {
+  require values.size == @layers.size
+
+  var named = ByLayer()
+  for at, layer in @layers {
+    if layer.is_unknown() { named[layer.name] = values[at] }
+  }
+
+  named
 }

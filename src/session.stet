@@ -1,23 +1,77 @@
-// What each of an instrument's calls does to the wafer that it has open.
-import ./protocol { Call, Opened, Refused, Reply, WaferMap }
-import ./units { Name }
+// One open wafer: what each call does to it, and which replies are due. Nothing here waits.
+import ./bench { Bench, Job, Report }
+import ./protocol { Call, Failed, Measure, Refused, Reply }
+import ./units { Position }
+import ./wafer { Outcome, Request, Spot, Stage, Wafer }
+import ./wafer_map
 
-pub type Session { wafer: Name? = none }
+pub type Session { title: Text, wafer: Wafer = Wafer(), pub readonly phase: Phase = :open }
+pub type Phase = open | closing | closed
 
-pub fn Session.new() -> Session { Session {} }
+pub fn Session.new(title: Str) -> Session { Session { title } }
 
-pub fn Session.has_wafer(self) -> Bool { @wafer is not none }
+pub fn Session.is_searching(self) -> Bool { @wafer.is_searching() }
 
-pub fn Session.handle(edit self, call: Call) -> Reply {
+// Returns the reply if it's ready at once. Otherwise it comes from `next_reply`.
+pub fn Session.handle(edit self, call: Call) -> Reply? {
   match call {
-    :open(open) => {
-      if @has_wafer() { fail Refused { reason: :wafer_already_open } }
-      @wafer = open.wafer
-      :opened(Opened { wafer: open.wafer })
-    }
+    :open(_) => fail Refused { reason: :wafer_already_open }
+    :measure(measure) => @measure(measure)
     :close => {
-      wafer = @wafer.take() else fail Refused { reason: :no_open_wafer }
-      :map(WaferMap { wafer })
+      @phase = :closing
+      none
     }
+  }
+}
+
+fn Session.measure(edit self, call: Measure) -> Reply? {
+  sample = call.parse_sample() catch failed {
+    @submit(call, :answered(:failed))
+    return :failed(failed)
+  }
+
+  request = Request { sample: Frozen.of(sample) }
+  @submit(call, :searching(request))
+  Bench.add_job(Job { spot: call.spot, sample: request.sample })
+  none
+}
+
+fn Session.submit(edit self, call: Measure, take stage: Stage) {
+  position = Position { x_mm: call.x_mm, y_mm: call.y_mm }
+  if not @wafer.submit(call.spot, Spot { position, stage }) {
+    fail Refused { reason: :duplicate_spot, spot: call.spot }
+  }
+}
+
+// Returns the next reply that has become due. The map is the last.
+pub fn Session.next_reply(edit self) -> Reply? {
+  while Bench.next_report() is some(report) {
+    if @receive(report) is some(reply) { return reply }
+  }
+
+  if @phase is not :closing or @is_searching() { return none }
+  map = try wafer_map.draw(@title, @wafer)
+  @phase = :closed
+  :map(map)
+}
+
+fn Session.receive(edit self, report: Report) -> Reply? {
+  :searching(request) = @wafer.spots[report.spot].stage else return none
+  reply = match report.verdict {
+    some(verdict) => protocol.answer_for(report.spot, request.sample.value, verdict)
+    none => Reply.failed(Failed { spot: report.spot, reason: :server_error })
+  }
+
+  @wafer.answer(report.spot, outcome_of(reply) else panic("a report leads to an answer"))
+  reply
+}
+
+// The record is made from the reply itself, so the map can't disagree with it.
+fn outcome_of(reply: Reply) -> Outcome? {
+  match reply {
+    :measured(measured) => :clear(measured.thickness_nm)
+    :ambiguous(_) => :ambiguous
+    :failed(_) => :failed
+    :opened(_) | :map(_) | :refused(_) | :goodbye(_) => none
   }
 }

@@ -1,29 +1,91 @@
 // Handles one instrument's connection: it reads the calls, and sends the replies.
 import net
-import server/listener
-import ./protocol { Farewell, Goodbye, Reply }
+import tasks
+import server/listener { Connection }
+import ./bench { Bench }
+import ./protocol { Farewell, Goodbye, Open, Opened, Refused, Reply, parse_call }
 import ./session { Session }
 
 const max_line_size = 1 << 20
+
+// An instrument may send this much before it reads any reply.
+const max_read_ahead = 64 << 20
 
 pub const options: listener.Options = listener.Options {
   shutdown_timeout: 4s,
   files_per_connection: 0,
 }
 
-pub fn handle_connection(edit connection: listener.Connection) {
-  var session = Session()
+type Line = List<u8>
+
+pub fn handle_connection(edit connection: Connection) {
+  var held: Line? = none
   loop {
     connection.mark_idle()
-    line = connection.read_line(max_line_size)
-    reply = session.handle(protocol.parse_call(line)) catch refused { Reply.refused(refused) }
-    connection.send(reply.line())
+    line = held.take() else connection.read_line(max_line_size)
 
-    // A stranger may be speaking some other protocol, but a slip mustn't cost an open wafer.
-    if reply is :refused(refused) and refused.reason is :bad_call and not session.has_wafer() {
-      return
+    // With no wafer to lose, a bad line ends the connection: it may be some other protocol.
+    call = parse_call(line) catch refused { return send(edit connection, :refused(refused)) }
+    if call is :open(open) {
+      held = serve_wafer(edit connection, open)
+    } else {
+      send(edit connection, :refused(Refused { reason: :no_open_wafer }))
     }
   }
+}
+
+// Serves a wafer until its map is sent, and returns a line that was read ahead, if there's one.
+// The bench ends with the wafer, so none of its work can turn up in the next.
+fn serve_wafer(edit connection: Connection, open: Open) -> Line? {
+  send(edit connection, :opened(Opened { wafer: open.wafer }))
+  with Bench = bench.new() {
+    tasks.cancel_when(() => converse(edit connection, open.wafer), () => bench.work(open.criteria))
+  }
+}
+
+fn converse(edit connection: Connection, title: Str) -> Line? {
+  var session = Session(title)
+  loop {
+    send_due_replies(edit connection, edit session)
+    if session.phase is :closed { return none }
+
+    connection.mark_idle()
+    input = connection.read_line_or(
+      max_line_size,
+      bench.report_ready,
+      () => Bench.has_report(),
+    ) catch :closed {
+      // The instrument may have closed only its sending side.
+      finish_searches(edit connection, edit session)
+      return none
+    }
+
+    line = input else continue
+    if session.phase is :closing {
+      finish_searches(edit connection, edit session)
+      return line
+    }
+
+    reply = session.handle(parse_call(line)) catch refused { some(Reply.refused(refused)) }
+    if reply is some(ready) { send(edit connection, ready) }
+  }
+}
+
+// Sends every reply that can come without another call.
+fn finish_searches(edit connection: Connection, edit session: Session) {
+  loop {
+    send_due_replies(edit connection, edit session)
+    if not session.is_searching() { return }
+    _ = connection.wait_for(bench.report_ready, forever, () => Bench.has_report())
+  }
+}
+
+fn send_due_replies(edit connection: Connection, edit session: Session) {
+  while session.next_reply() is some(reply) { send(edit connection, reply) }
+}
+
+fn send(edit connection: Connection, reply: Reply) {
+  connection.send_while_reading(reply.line(), max_read_ahead)
 }
 
 pub fn send_goodbye(socket: net.Conn, ending: listener.EndReason) {

@@ -8,3 +8,6 @@ pub data Position { x_mm: Millimeters, y_mm: Millimeters }
 
 // A number of nanometers for each unknown layer, by the layer's name.
 pub type ByLayer = Map<Text, F64>
+
+// Calculated numbers are reported to four places.
+pub fn rounded(value: F64) -> F64 { value.round_to(4) }
