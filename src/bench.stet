@@ -59,7 +59,7 @@ pub fn work(criteria: Criteria) {
 fn run(job: Job, criteria: Criteria) {
   verdict = tasks.isolated(
     limits: search_limits,
-    () => cores.compute(() => judge(job.sample.value, criteria)),
+    () => cores.compute(() => judge(job.sample.value, [], criteria)),
   ) catch stop {
     Log.line("a search was stopped: {stop}")
     return Bench.add_report(Report { spot: job.spot, verdict: none })

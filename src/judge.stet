@@ -1,45 +1,89 @@
 // Decides what a spot's readings show.
 import ./model { Fit, Model }
+import ./neighbors { Choice, ClearSpot, vote }
 import ./sample { Sample }
-import ./search { Found, search }
+import ./search { Found, full_budget, search }
 import ./ties { best_fits, lists_every_tie }
 import ./uncertainty { uncertainty }
 import ./units { Nanometers }
 
 // What an instrument may choose for each wafer.
-pub data Criteria { max_uncertainty_nm: Nanometers = 10.0 }
+pub data Criteria {
+  max_uncertainty_nm: Nanometers = 10.0,
+  neighbor_radius_mm: Radius = 50.0,
+  neighbor_tolerance_nm: Nanometers = 20.0,  // how much a coating may differ between neighbors
+}
+
+pub type Radius = F64 where 0.0 <= it <= 100_000.0
 
 // `fits` has the best fit that was found, and all that tie with it.
 pub data Verdict { conclusion: Conclusion, fits: List<Fit>, is_partial: Bool }
 
 pub type Conclusion = measured(Measurement) | ambiguous(Doubt) | no_fit
 pub type Doubt = several_fits | partial_search | loose_fit
-pub data Measurement { fit: Fit, uncertainty_nm: List<F64> }
+pub data Measurement { fit: Fit, uncertainty_nm: List<F64>, guides: List<Text> }
 
-pub fn judge(sample: Sample, criteria: Criteria) -> Verdict {
-  model = Model(sample)
-  weigh(model, search(model, []), criteria)
+// Neighbors can choose among fits, or lead to one that a partial search missed. They can't make
+// the readings any more precise, or make them fit.
+pub fn Verdict.is_doubtful(self) -> Bool {
+  match @conclusion {
+    :ambiguous(:several_fits) | :ambiguous(:partial_search) => true
+    :no_fit => @is_partial
+    :measured(_) | :ambiguous(:loose_fit) => false
+  }
 }
 
-fn weigh(model: Model, found: Found, criteria: Criteria) -> Verdict {
+pub fn judge(
+  sample: Sample,
+  nearby: [ClearSpot],
+  criteria: Criteria,
+  budget: Int = full_budget,
+) -> Verdict {
+  // A spot is only measured at a thickness that its own readings support.
+  claim if result.conclusion is :measured(found) { Model(sample).supports(found.fit.thickness) }
+
+  model = Model(sample)
+  suggestions = nearby.map(neighbor => neighbor.suggestion(sample))
+  weigh(sample, model, search(model, suggestions, budget), nearby, criteria)
+}
+
+fn weigh(
+  sample: Sample,
+  model: Model,
+  found: Found,
+  nearby: [ClearSpot],
+  criteria: Criteria,
+) -> Verdict {
   // Whatever is concluded, no equally good fit goes unreported.
   claim lists_every_tie(result.fits, found.fits)
 
-  // A spot is only measured at a thickness that its own readings support.
-  claim if result.conclusion is :measured(measurement) { model.supports(measurement.fit.thickness) }
+  claim if result.conclusion is :measured(measurement) {
+    model.supports(measurement.fit.thickness)
+      and any fit in result.fits { identical(fit, measurement.fit) }
+  }
+
+  // Without neighbors, a spot is only measured if a whole search found no rival.
+  claim if result.conclusion is :measured(_) and nearby.is_empty() {
+    result.fits.size == 1 and not found.is_partial
+  }
 
   fits = best_fits(found.fits)
-  conclusion = conclude(model, fits, found.is_partial, criteria)
+  choice = if fits.size == 1 and not found.is_partial and nearby.is_empty() {
+    some(Choice { fit: fits[0] })
+  } else {
+    vote(nearby, fits, sample, criteria.neighbor_tolerance_nm)
+  }
+
+  conclusion = conclude(model, fits, choice, criteria.max_uncertainty_nm)
   Verdict { conclusion, fits, is_partial: found.is_partial }
 }
 
-fn conclude(model: Model, fits: [Fit], is_partial: Bool, criteria: Criteria) -> Conclusion {
-  fit = fits[0]
-  if not model.supports(fit.thickness) { return :no_fit }
-  if fits.size > 1 { return :ambiguous(:several_fits) }
-  if is_partial { return :ambiguous(:partial_search) }
+fn conclude(model: Model, fits: [Fit], choice: Choice?, max_uncertainty_nm: F64) -> Conclusion {
+  if choice is some(Choice { fit, guides }) and model.supports(fit.thickness) {
+    uncertainty_nm = uncertainty(model, fit, max_uncertainty_nm) else return :ambiguous(:loose_fit)
+    return :measured(Measurement { fit, uncertainty_nm, guides })
+  }
 
-  uncertainty_nm =
-    uncertainty(model, fit, criteria.max_uncertainty_nm) else return :ambiguous(:loose_fit)
-  :measured(Measurement { fit, uncertainty_nm })
+  if not model.supports(fits[0].thickness) { return :no_fit }
+  :ambiguous(if fits.size > 1 { :several_fits } else { :partial_search })
 }

@@ -1,7 +1,16 @@
 import random
-import ./lab { between, glass, laser, layer, oxide, sample_of, visible, with_noise }
+import ./lab { between, glass, laser, layer, nitride, oxide, sample_of, visible, with_noise }
+import ./units { Position }
 
-fn alone(sample: Sample) -> Verdict { judge(sample, Criteria {}) }
+fn alone(sample: Sample) -> Verdict { judge(sample, [], Criteria {}) }
+
+fn neighbor(oxide_nm: F64, nitride_nm: F64 = 0.0) -> ClearSpot {
+  ClearSpot {
+    name: "next",
+    position: Position { x_mm: 0.0, y_mm: 0.0 },
+    thickness: Map.of_pairs([("oxide", oxide_nm), ("nitride", nitride_nm)]),
+  }
+}
 
 test "a noisy spectrum is measured, to about its stated uncertainty" {
   var rng = random.new(5)
@@ -40,12 +49,44 @@ test "a layer that the light can't see, or barely can, isn't measured" {
 }
 
 test "a fit that's looser than the instrument allows is ambiguous" {
-  verdict = judge(sample_of([oxide(100.0)], [50.0], laser), Criteria { max_uncertainty_nm: 0.5 })
+  verdict =
+    judge(sample_of([oxide(100.0)], [50.0], laser), [], Criteria { max_uncertainty_nm: 0.5 })
   expect verdict.conclusion is :ambiguous(:loose_fit) and verdict.fits.size == 1
 }
 
 test "the only fit of a partial search isn't taken for the only one that there is" {
-  model = Model(sample_of([oxide(600.0)], [250.0], visible(60)))
+  exact = sample_of([oxide(600.0)], [250.0], visible(60))
+  model = Model(exact)
   found = Found { fits: [model.fit_at([250.0])], is_partial: true }
-  expect weigh(model, found, Criteria {}).conclusion is :ambiguous(:partial_search)
+  expect weigh(exact, model, found, [], Criteria {}).conclusion is :ambiguous(:partial_search)
+}
+
+test "a neighbor chooses among the spot's own fits, which are all still listed" {
+  verdict = judge(sample_of([oxide(600.0)], [250.0], laser), [neighbor(262.0)], Criteria {})
+  expect verdict.conclusion is :measured(found)
+    and found.fit.thickness[0].is_near(250.0, 0.01)
+    and found.guides == ["next"]
+  expect verdict.fits.size == 6
+}
+
+test "a neighbor's thickness isn't adopted if the readings or the limits rule it out" {
+  verdict =
+    judge(sample_of([oxide(600.0)], [250.0], laser), [neighbor(each(300.0, 650.0))], Criteria {})
+  expect verdict.conclusion is :ambiguous(:several_fits) and verdict.fits.size == 6
+}
+
+test "a neighbor doesn't get an invisible layer measured" {
+  invisible = sample_of([layer("oxide", 1.5, 0.0, 50.0)], [25.0], visible(60), glass)
+  verdict = judge(invisible, [neighbor(25.0)], Criteria { neighbor_tolerance_nm: 1.0 })
+  expect verdict.conclusion is :ambiguous(:loose_fit)
+}
+
+test "a neighbor leads a partial search to the fit that it missed" {
+  thick = sample_of([nitride(5000.0), oxide(5000.0)], [1234.0, 3210.0], visible(100))
+  first = judge(thick, [], Criteria {}, budget: 100_000)
+  expect first.conclusion is :no_fit and first.is_doubtful()
+
+  second = judge(thick, [neighbor(3220.0, 1230.0)], Criteria {}, budget: 100_000)
+  expect second.conclusion is :measured(found) and found.fit.thickness[1].is_near(3210.0, 0.01)
+  expect judge(thick, [neighbor(2000.0, 700.0)], Criteria {}, budget: 100_000).conclusion is :no_fit
 }

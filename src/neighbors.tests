@@ -1,0 +1,53 @@
+import ./lab { laser, oxide, sample_of }
+import ./model { Model }
+
+const center = Position { x_mm: 0.0, y_mm: 0.0 }
+
+fn doubtful() -> Sample { sample_of([oxide(400.0)], [250.0], laser) }
+
+fn spot_at(name: Str, x_mm: F64, y_mm: F64, layer: Str = "oxide", nm: F64 = 250.0) -> ClearSpot {
+  ClearSpot { name, position: Position { x_mm, y_mm }, thickness: Map.of_pairs([("{layer}", nm)]) }
+}
+
+fn names_near(clear: [ClearSpot], radius_mm: F64) -> Text {
+  nearest(clear, center, radius_mm, doubtful()).map(spot => spot.name).join(" ")
+}
+
+// Returns which of the fits at 150, 250 and 280 nm is chosen by neighbors of these thicknesses.
+fn winner_among(thicknesses: [F64]) -> F64? {
+  voters = thicknesses.map(nm => spot_at("{nm}", 1.0, 1.0, nm: nm))
+  fits = [150.0, 250.0, 280.0].map(nm => Model(doubtful()).fit_at([nm]))
+  vote(voters, fits, doubtful(), 20.0).map(choice => choice.fit.thickness[0])
+}
+
+test "a neighbor is inside the radius, and has measured the same layer" {
+  clear = [
+    spot_at("edge", 3.0, -4.0),
+    spot_at("in", -3.0, 3.9),
+    spot_at("other", 1.0, 0.0, "resist"),
+    spot_at("same", 0.0, 0.0),
+  ]
+  expect names_near(clear, 5.0) == "same in"
+  expect names_near(clear, 0.0) == ""
+}
+
+test "the nearest eight count, with ties going by name in any order" {
+  clear = List.filled_by(10, i => spot_at("{i}", if i == 9 { 1.0 } else { 2.0 }, 0.0))
+  expect names_near(each(clear, clear.reversed()), 5.0) == "9 0 1 2 3 4 5 6"
+}
+
+test "a majority within the tolerance chooses a fit" {
+  expect winner_among([230.0]) == 250.0
+  expect winner_among([145.0, 160.0, 900.0]) == 150.0
+}
+
+test "nothing is chosen by no one, by half, or by neighbors that are near no fit" {
+  expect winner_among([]) is none
+  expect winner_among([145.0, 900.0]) is none
+  expect winner_among([229.0]) is none
+}
+
+test "nothing is chosen if any neighbor is near a second fit" {
+  expect winner_among([150.0, 150.0, 250.0]) is none
+  expect winner_among([262.0]) is none
+}
