@@ -4,7 +4,9 @@ must only panic explicitly
 import cores
 import tasks
 import ./judge { Criteria, Verdict, judge }
+import ./neighbors { ClearSpot }
 import ./sample { Sample }
+import ./units { Position }
 
 // Searching pauses while an instrument is this far behind in reading its answers.
 const max_unread_reports = 64
@@ -15,7 +17,13 @@ const search_limits = tasks.Limits { cpu: :total(2m), memory: 256 << 20 }
 const job_ready = tasks.Notify.new()
 pub const report_ready: tasks.Notify = tasks.Notify.new()
 
-pub data Job { spot: Text, sample: Frozen<Sample> }
+// `clear` is empty for a spot's first search. For its second, it has all the wafer's clear spots.
+pub data Job {
+  spot: Text,
+  position: Position,
+  sample: Frozen<Sample>,
+  clear: Frozen<List<ClearSpot>>,
+}
 
 // There's no verdict if the search panicked or went over its limits.
 pub data Report { spot: Text, verdict: Verdict? }
@@ -59,7 +67,7 @@ pub fn work(criteria: Criteria) {
 fn run(job: Job, criteria: Criteria) {
   verdict = tasks.isolated(
     limits: search_limits,
-    () => cores.compute(() => judge(job.sample.value, [], criteria)),
+    () => cores.compute(() => job.verdict(criteria)),
   ) catch stop {
     Log.line("a search was stopped: {stop}")
     return Bench.add_report(Report { spot: job.spot, verdict: none })
@@ -67,4 +75,9 @@ fn run(job: Job, criteria: Criteria) {
 
   // With no deadline, `compute` only gives up if it's canceled, and then nobody wants a report.
   if verdict is not none { Bench.add_report(Report { spot: job.spot, verdict }) }
+}
+
+fn Job.verdict(self, criteria: Criteria) -> Verdict {
+  nearby = neighbors.nearest(@clear.value, @position, criteria.neighbor_radius_mm, @sample.value)
+  judge(@sample.value, nearby, criteria)
 }

@@ -1,7 +1,12 @@
 import ./lab { oxide, sample_of, visible }
 
 fn job_for(spot: Str) -> Job {
-  Job { spot, sample: Frozen.of(sample_of([oxide(300.0)], [120.0], visible(5))) }
+  Job {
+    spot,
+    position: Position { x_mm: 0.0, y_mm: 0.0 },
+    sample: Frozen.of(sample_of([oxide(300.0)], [120.0], visible(5))),
+    clear: Frozen.of([]),
+  }
 }
 
 test "searching pauses while reports go unread, and then every job gets one" with Bench = new() {

@@ -62,9 +62,9 @@ fn weigh(
       and any fit in result.fits { identical(fit, measurement.fit) }
   }
 
-  // Without neighbors, a spot is only measured if a whole search found no rival.
-  claim if result.conclusion is :measured(_) and nearby.is_empty() {
-    result.fits.size == 1 and not found.is_partial
+  // A spot has no guides only if it had no help, and a whole search found no rival.
+  claim if result.conclusion is :measured(measurement) and measurement.guides.is_empty() {
+    nearby.is_empty() and result.fits.size == 1 and not found.is_partial
   }
 
   fits = best_fits(found.fits)

@@ -1,5 +1,6 @@
 // These tests run the real main on a simulated network and clock.
 import json
+import sim
 import tasks
 import server/scenarios { checkpoint, send_sigterm, write_bytes }
 import ./lab { laser, layer, oxide, sample_of, visible }
@@ -39,6 +40,12 @@ fn map_in(lines: [Text]) -> WaferMap {
   :map(map) = json.decode<Reply>(lines[lines.size - 1]) else panic("the last line isn't a map")
   map
 }
+
+fn run_wafer(opening: Str, calls: [Text]) -> List<Text> {
+  send("a", [opening, calls.join("\n"), close])
+}
+
+fn statuses(lines: [Text]) -> Text { map_in(lines).spots.map(site => site.status.name).join(" ") }
 
 // Returns the last reply to a spot.
 fn answer_to(spot: Str, lines: [Text]) -> Reply {
@@ -135,5 +142,65 @@ test "instruments that use the same names at once don't see each other's spots" 
     for i, map in maps {
       expect map.spots is [site] and site.thickness_nm?.get("oxide") == 100.0 + F64(i)
     }
+  })
+}
+
+test "a clear spot returns first, and guides a doubtful one that came before it" with scenarios {
+  with_server(() => {
+    early =
+      send("a", [open, measure("dim", 0, doubtful(250.0)), measure("bright", 10, clear(260.0))])
+    expect answer_to("dim", early) is :doubtful(notice) and notice.fits.size == 4
+    expect answer_to("bright", early) is :measured(bright) and bright.guided_by.is_empty()
+
+    late = send("a", [close])
+    :measured(dim) = answer_to("dim", late) else panic("not measured")
+    expect dim.thickness_nm["oxide"] == 250.0 and dim.guided_by == ["bright"] and dim.fits.size == 4
+    expect map_in(late).spots.map(site => site.guided) == [true, false]
+  })
+}
+
+test "a guided spot guides no other" with scenarios {
+  with_server(() => {
+    spots = [
+      measure("0", 0, clear(250.0)),
+      measure("40", 40, doubtful(250.0)),
+      measure("80", 80, doubtful(250.0)),
+    ]
+    expect statuses(run_wafer(open, spots)) == "measured measured ambiguous"
+  })
+}
+
+test "an instrument sets the criteria for its wafer" with scenarios {
+  with_server(() => {
+    (criteria, expected) = each(
+      (`{"neighbor_radius_mm":0}`, "measured ambiguous"),
+      (`{"neighbor_tolerance_nm":5}`, "measured ambiguous"),
+      (`{"max_uncertainty_nm":0.05}`, "ambiguous ambiguous"),
+    )
+
+    opening = `{"call":"open","wafer":"w","criteria":` + criteria + "}"
+    spots = [measure("bright", 0, clear(260.0)), measure("dim", 0, doubtful(250.0))]
+    expect statuses(run_wafer(opening, spots)) == expected
+  })
+}
+
+test "neither the order of the spots nor their timing changes a reply" with scenarios {
+  with_server(() => {
+    spots: List<Text> = [
+      measure("left", -30, clear(250.0)),
+      measure("disputed", 0, doubtful(250.0)),
+      measure("outer", -60, doubtful(245.0)),
+      measure("right", 30, clear(150.0)),
+    ]
+
+    expected = run_wafer(open, spots)
+    expect statuses(expected) == "measured ambiguous measured measured"
+    replies = simulate(only: [], () => {
+      var shuffled = copy spots
+      for at in 1..shuffled.size { shuffled.swap(at, Sim.below(at + 1)) }
+      run_wafer(open, shuffled)
+    })
+
+    expect replies[..replies.size - 1].sorted() == expected[..expected.size - 1].sorted()
   })
 }

@@ -15,6 +15,7 @@ pub data Measure { spot: Name, x_mm: Millimeters, y_mm: Millimeters, sample: jso
 
 pub type Reply =
   | opened(Opened)
+  | doubtful(Doubtful)
   | measured(Measured)
   | ambiguous(Ambiguous)
   | failed(Failed)
@@ -26,10 +27,14 @@ pub Reply is Json { tag = :member("reply") }
 
 pub data Opened { wafer: Name }
 
+// This isn't the spot's answer. It says that the answer will come when the wafer is closed.
+pub data Doubtful { spot: Text, fits: List<ListedFit>, partial_search: Bool }
+
 pub data Measured {
   spot: Text,
   thickness_nm: ByLayer,
   uncertainty_nm: ByLayer,
+  guided_by: List<Text>,
   fits: List<ListedFit>,
   partial_search: Bool,
 }
@@ -59,6 +64,11 @@ pub fn Measure.parse_sample(self) -> Sample {
 
 pub fn Reply.line(self) -> Text { "{json.encode(self)}\n" }
 
+pub fn doubt_for(spot: Str, sample: Sample, verdict: Verdict) -> Reply {
+  fits = if verdict.conclusion is :no_fit { [] } else { listed_fits(sample, verdict) }
+  :doubtful(Doubtful { spot, fits, partial_search: verdict.is_partial })
+}
+
 pub fn answer_for(spot: Str, sample: Sample, verdict: Verdict) -> Reply {
   fits = listed_fits(sample, verdict)
   partial_search = verdict.is_partial
@@ -67,6 +77,7 @@ pub fn answer_for(spot: Str, sample: Sample, verdict: Verdict) -> Reply {
       spot,
       thickness_nm: reported(sample, measurement.fit.thickness),
       uncertainty_nm: reported(sample, measurement.uncertainty_nm),
+      guided_by: measurement.guides,
       fits,
       partial_search,
     })

@@ -1,12 +1,16 @@
 // One open wafer: what each call does to it, and which replies are due. Nothing here waits.
 import ./bench { Bench, Job, Report }
+import ./neighbors { ClearSpot }
 import ./protocol { Call, Failed, Measure, Refused, Reply }
 import ./units { Position }
 import ./wafer { Outcome, Request, Spot, Stage, Wafer }
 import ./wafer_map
 
 pub type Session { title: Text, wafer: Wafer = Wafer(), pub readonly phase: Phase = :open }
-pub type Phase = open | closing | closed
+
+// A close waits for every first search, and only then rechecks the doubtful spots. So they all see
+// the same neighbors, however the calls were ordered or the searches were timed.
+pub type Phase = open | closing | rechecking | closed
 
 pub fn Session.new(title: Str) -> Session { Session { title } }
 
@@ -32,8 +36,12 @@ fn Session.measure(edit self, call: Measure) -> Reply? {
 
   request = Request { sample: Frozen.of(sample) }
   @submit(call, :searching(request))
-  Bench.add_job(Job { spot: call.spot, sample: request.sample })
+  @start_search(call.spot, request, Frozen.of([]))
   none
+}
+
+fn Session.start_search(self, spot: Str, request: Request, clear: Frozen<List<ClearSpot>>) {
+  Bench.add_job(Job { spot, position: @wafer.spots[spot].position, sample: request.sample, clear })
 }
 
 fn Session.submit(edit self, call: Measure, take stage: Stage) {
@@ -49,15 +57,28 @@ pub fn Session.next_reply(edit self) -> Reply? {
     if @receive(report) is some(reply) { return reply }
   }
 
-  if @phase is not :closing or @is_searching() { return none }
+  if @phase is :closing and not @is_searching() { @recheck_doubtful_spots() }
+  if @phase is not :rechecking or @is_searching() { return none }
   map = try wafer_map.draw(@title, @wafer)
   @phase = :closed
   :map(map)
 }
 
+fn Session.recheck_doubtful_spots(edit self) {
+  @phase = :rechecking
+  clear = Frozen.of(@wafer.clear_spots())
+  for spot in @wafer.spots.keys() {
+    if @wafer.resume(spot) is some(request) { @start_search(spot, request, clear) }
+  }
+}
+
 fn Session.receive(edit self, report: Report) -> Reply? {
-  :searching(request) = @wafer.spots[report.spot].stage else return none
+  :searching(request) = copy @wafer.spots[report.spot].stage else return none
   reply = match report.verdict {
+    some(verdict) if verdict.is_doubtful() and @phase is not :rechecking => {
+      @wafer.defer(report.spot)
+      return protocol.doubt_for(report.spot, request.sample.value, verdict)
+    }
     some(verdict) => protocol.answer_for(report.spot, request.sample.value, verdict)
     none => Reply.failed(Failed { spot: report.spot, reason: :server_error })
   }
@@ -69,9 +90,10 @@ fn Session.receive(edit self, report: Report) -> Reply? {
 // The record is made from the reply itself, so the map can't disagree with it.
 fn outcome_of(reply: Reply) -> Outcome? {
   match reply {
-    :measured(measured) => :clear(measured.thickness_nm)
+    :measured(measured) if measured.guided_by.is_empty() => :clear(measured.thickness_nm)
+    :measured(measured) => :guided(measured.thickness_nm)
     :ambiguous(_) => :ambiguous
     :failed(_) => :failed
-    :opened(_) | :map(_) | :refused(_) | :goodbye(_) => none
+    :opened(_) | :doubtful(_) | :map(_) | :refused(_) | :goodbye(_) => none
   }
 }

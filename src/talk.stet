@@ -61,7 +61,7 @@ fn converse(edit connection: Connection, title: Str) -> Line? {
     }
 
     line = input else continue
-    if session.phase is :closing {
+    if session.phase is not :open {
       finish_searches(edit connection, edit session)
       return line
     }

@@ -1,4 +1,5 @@
 // The record of a wafer's spots, from when each is submitted until it has its one answer.
+import ./neighbors { ClearSpot }
 import ./sample { Sample }
 import ./units { ByLayer, Position }
 
@@ -7,8 +8,8 @@ pub type Wafer { pub readonly spots: Map<Text, Spot> = Map() }
   claim every method { keeps_spots(old @spots, @spots) }
 
 pub data Spot { position: Position, stage: Stage }
-pub type Stage = searching(Request) | answered(Outcome)
-pub type Outcome = clear(ByLayer) | ambiguous | failed | canceled
+pub type Stage = searching(Request) | doubtful(Request) | answered(Outcome)
+pub type Outcome = clear(ByLayer) | guided(ByLayer) | ambiguous | failed | canceled
 
 // What's kept of a spot's call until it's answered.
 pub data Request { sample: Frozen<Sample> }
@@ -45,6 +46,34 @@ pub fn Wafer.answer(edit self, name: Str, take outcome: Outcome) {
   claim @spots.size == old @spots.size
 
   @spots[name].stage = :answered(outcome)
+}
+
+// Sets a spot that was being searched aside, to wait for its neighbors.
+pub fn Wafer.defer(edit self, name: Str) {
+  :searching(request) = @spots[name].stage else panic("only a search finds a spot doubtful")
+  @spots[name].stage = :doubtful(request)
+}
+
+// Marks a spot as being searched again if it's doubtful, and then returns its request.
+pub fn Wafer.resume(edit self, name: Str) -> Request? {
+  :doubtful(request) = copy @spots[name].stage else return none
+  @spots[name].stage = :searching(request)
+  request
+}
+
+pub fn Wafer.clear_spots(self) -> List<ClearSpot> {
+  // A spot that was itself guided is never among them.
+  claim every found in result {
+    @spots.get(found.name) is some(spot)
+      and spot.stage is :answered(:clear(thickness))
+      and identical(found.thickness, thickness)
+      and identical(found.position, spot.position)
+  }
+
+  @spots.filter_map((name, spot) => {
+    :answered(:clear(thickness)) = spot.stage else return none
+    some(ClearSpot { name, position: spot.position, thickness })
+  })
 }
 
 pub fn Wafer.is_searching(self) -> Bool { @spots.any((_, spot) => spot.stage is :searching(_)) }

@@ -4,7 +4,16 @@ import ./wafer { Outcome, Spot, Wafer }
 
 pub data WaferMap { wafer: Text, counts: Counts, spots: List<Site> }
 pub data Counts { submitted: Int, measured: Int, ambiguous: Int, failed: Int, canceled: Int }
-pub data Site { spot: Text, x_mm: F64, y_mm: F64, status: Status, thickness_nm: ByLayer? }
+
+pub data Site {
+  spot: Text,
+  x_mm: F64,
+  y_mm: F64,
+  status: Status,
+  thickness_nm: ByLayer?,
+  guided: Bool,
+}
+
 pub type Status = measured | ambiguous | failed | canceled
 
 // Returns none until every spot has its answer.
@@ -35,8 +44,9 @@ pub fn draw(title: Str, wafer: Wafer) -> WaferMap? {
 }
 
 spec fn shows(site: Site, spot: Spot) -> Bool {
-  spot.stage is :answered(outcome) and match outcome {
-    :clear(thickness) => site.status is :measured and identical(site.thickness_nm, some(thickness))
+  spot.stage is :answered(outcome) and site.guided == (outcome is :guided(_)) and match outcome {
+    :clear(thickness) | :guided(thickness) =>
+      site.status is :measured and identical(site.thickness_nm, some(thickness))
     :ambiguous => site.status is :ambiguous and site.thickness_nm is none
     :failed => site.status is :failed and site.thickness_nm is none
     :canceled => site.status is :canceled and site.thickness_nm is none
@@ -59,13 +69,14 @@ fn site_of(name: Str, spot: Spot) -> Site? {
     x_mm: spot.position.x_mm,
     y_mm: spot.position.y_mm,
     status: status_of(outcome),
-    thickness_nm: if outcome is :clear(thickness) { thickness } else { none },
+    thickness_nm: if outcome is :clear(thickness) | :guided(thickness) { thickness } else { none },
+    guided: outcome is :guided(_),
   }
 }
 
 fn status_of(outcome: Outcome) -> Status {
   match outcome {
-    :clear(_) => :measured
+    :clear(_) | :guided(_) => :measured
     :ambiguous => :ambiguous
     :failed => :failed
     :canceled => :canceled
