@@ -15,6 +15,7 @@ const max_unread_reports = 64
 const search_limits = tasks.Limits { cpu: :total(2m), memory: 256 << 20 }
 
 const job_ready = tasks.Notify.new()
+const job_canceled = tasks.Notify.new()
 pub const report_ready: tasks.Notify = tasks.Notify.new()
 
 // `clear` is empty for a spot's first search. For its second, it has all the wafer's clear spots.
@@ -28,9 +29,21 @@ pub data Job {
 // There's no verdict if the search panicked or went over its limits.
 pub data Report { spot: Text, verdict: Verdict? }
 
-pub shared port Bench = Trays { add_job, next_job, add_report, has_report, next_report }
+pub shared port Bench = Trays {
+  add_job,
+  next_job,
+  cancel,
+  is_canceled,
+  add_report,
+  has_report,
+  next_report,
+}
 
-pub type Trays { jobs: Deque<Job> = Deque(), reports: Deque<Report> = Deque() }
+pub type Trays {
+  jobs: Deque<Job> = Deque(),
+  reports: Deque<Report> = Deque(),
+  canceled: Set<Text> = Set(),
+}
 
 pub fn new() -> Trays { Trays {} }
 
@@ -42,6 +55,15 @@ fn Trays.add_job(edit self, take job: Job) {
 fn Trays.next_job(edit self) -> Job? {
   if @reports.size < max_unread_reports { @jobs.pop_front() } else { none }
 }
+
+// Stops a spot's search. If that has just finished, its report still comes.
+fn Trays.cancel(edit self, spot: Str) {
+  @jobs.retain(job => job.spot != spot)
+  @canceled.add(spot)
+  job_canceled.wake_all()
+}
+
+fn Trays.is_canceled(self, spot: Str) -> Bool { @canceled.has(spot) }
 
 fn Trays.add_report(edit self, take report: Report) {
   @reports.push_back(report)
@@ -67,7 +89,12 @@ pub fn work(criteria: Criteria) {
 fn run(job: Job, criteria: Criteria) {
   verdict = tasks.isolated(
     limits: search_limits,
-    () => cores.compute(() => job.verdict(criteria)),
+    () => tasks.cancel_when(
+      () => cores.compute(() => job.verdict(criteria)),
+      () => {
+        _ = job_canceled.wait_until(forever, () => Bench.is_canceled(job.spot))
+      },
+    ),
   ) catch stop {
     Log.line("a search was stopped: {stop}")
     return Bench.add_report(Report { spot: job.spot, verdict: none })

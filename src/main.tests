@@ -32,6 +32,10 @@ fn measure(spot: Str, x_mm: Int, sample: Sample) -> Text {
     .finish()
 }
 
+fn cancel(spot: Str) -> Text {
+  json.object().put("call", "cancel").put("spot", spot).finish()
+}
+
 // Several colors make a spot clear, and one leaves it doubtful.
 fn clear(nm: F64) -> Sample { sample_of([oxide(400.0)], [nm], visible(6)) }
 fn doubtful(nm: F64) -> Sample { sample_of([oxide(400.0)], [nm], laser) }
@@ -202,5 +206,33 @@ test "neither the order of the spots nor their timing changes a reply" with scen
     })
 
     expect replies[..replies.size - 1].sorted() == expected[..expected.size - 1].sorted()
+  })
+}
+
+test "only a spot that has no answer yet can be canceled" with scenarios {
+  with_server(() => {
+    _ = send("a", [open, measure("dim", 0, doubtful(250.0)), measure("bright", 10, clear(260.0))])
+    expect send("a", [cancel("dim"), cancel("dim"), cancel("bright"), cancel("other")]) == [
+      `{"reply":"canceled","spot":"dim"}`,
+      `{"reply":"refused","reason":"already_answered","spot":"dim"}`,
+      `{"reply":"refused","reason":"already_answered","spot":"bright"}`,
+      `{"reply":"refused","reason":"no_such_spot","spot":"other"}`,
+    ]
+    expect statuses(send("a", [close])) == "canceled measured"
+    expect send("a", [cancel("dim")])
+      == [`{"reply":"refused","reason":"no_open_wafer","spot":"dim"}`]
+  })
+}
+
+test "a cancel that races with a search and a close leaves one answer" with scenarios {
+  with_server(() => {
+    replies =
+      simulate(only: [], () => send("a", [open, measure("s", 0, clear(250.0)), close, cancel("s")]))
+    if replies[1] == `{"reply":"canceled","spot":"s"}` {
+      expect replies.size == 3 and statuses(replies) == "canceled"
+    } else {
+      expect replies.size == 4 and statuses(replies[..3]) == "measured"
+      expect replies[3].contains("no_open_wafer")
+    }
   })
 }

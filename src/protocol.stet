@@ -5,7 +5,7 @@ import ./sample { Sample }
 import ./units { ByLayer, Millimeters, Name, rounded }
 import ./wafer_map { WaferMap }
 
-pub type Call = open(Open) | measure(Measure) | close
+pub type Call = open(Open) | measure(Measure) | cancel(Cancel) | close
 pub Call is Json { tag = :member("call") }
 
 pub data Open { wafer: Name, criteria: Criteria = Criteria {} }
@@ -13,12 +13,15 @@ pub data Open { wafer: Name, criteria: Criteria = Criteria {} }
 // The sample is read later, so that a spot with a bad one still counts, as failed.
 pub data Measure { spot: Name, x_mm: Millimeters, y_mm: Millimeters, sample: json.RawJson }
 
+pub data Cancel { spot: Name }
+
 pub type Reply =
   | opened(Opened)
   | doubtful(Doubtful)
   | measured(Measured)
   | ambiguous(Ambiguous)
   | failed(Failed)
+  | canceled(Cancel)
   | map(WaferMap)
   | refused(Refused)
   | goodbye(Goodbye)
@@ -47,13 +50,28 @@ pub type Failure = bad_sample | no_fit | partial_search | server_error
 
 // A call that's refused changes nothing.
 pub data Refused { reason: Refusal, spot: Text? = none, detail: Text? = none }
-pub type Refusal = bad_call | no_open_wafer | wafer_already_open | duplicate_spot
+
+pub type Refusal =
+  | bad_call
+  | no_open_wafer
+  | wafer_already_open
+  | duplicate_spot
+  | no_such_spot
+  | already_answered
 
 pub data Goodbye { reason: Farewell }
 pub type Farewell = server_full | shutting_down | idle
 
 pub fn parse_call(line: [u8]) -> Call {
   json.decode_strict<Call>(line) catch e { fail Refused { reason: :bad_call, detail: "{e}" } }
+}
+
+pub fn Call.spot(self) -> Text? {
+  match self {
+    :measure(measure) => measure.spot
+    :cancel(cancel) => cancel.spot
+    :open(_) | :close => none
+  }
 }
 
 pub fn Measure.parse_sample(self) -> Sample {

@@ -1,7 +1,7 @@
 // One open wafer: what each call does to it, and which replies are due. Nothing here waits.
 import ./bench { Bench, Job, Report }
 import ./neighbors { ClearSpot }
-import ./protocol { Call, Failed, Measure, Refused, Reply }
+import ./protocol { Call, Cancel, Failed, Measure, Refused, Reply }
 import ./units { Position }
 import ./wafer { Outcome, Request, Spot, Stage, Wafer }
 import ./wafer_map
@@ -21,6 +21,7 @@ pub fn Session.handle(edit self, call: Call) -> Reply? {
   match call {
     :open(_) => fail Refused { reason: :wafer_already_open }
     :measure(measure) => @measure(measure)
+    :cancel(cancel) => @cancel(cancel)
     :close => {
       @phase = :closing
       none
@@ -51,6 +52,16 @@ fn Session.submit(edit self, call: Measure, take stage: Stage) {
   }
 }
 
+fn Session.cancel(edit self, call: Cancel) -> Reply {
+  spot = call.spot
+  if not @wafer.spots.has(spot) { fail Refused { reason: :no_such_spot, spot } }
+  if not @wafer.is_unanswered(spot) { fail Refused { reason: :already_answered, spot } }
+
+  @wafer.answer(spot, :canceled)
+  Bench.cancel(spot)
+  :canceled(call)
+}
+
 // Returns the next reply that has become due. The map is the last.
 pub fn Session.next_reply(edit self) -> Reply? {
   while Bench.next_report() is some(report) {
@@ -72,6 +83,7 @@ fn Session.recheck_doubtful_spots(edit self) {
   }
 }
 
+// Returns none if the spot was canceled while its report was on the way.
 fn Session.receive(edit self, report: Report) -> Reply? {
   :searching(request) = copy @wafer.spots[report.spot].stage else return none
   reply = match report.verdict {
@@ -94,6 +106,7 @@ fn outcome_of(reply: Reply) -> Outcome? {
     :measured(measured) => :guided(measured.thickness_nm)
     :ambiguous(_) => :ambiguous
     :failed(_) => :failed
+    :canceled(_) => :canceled
     :opened(_) | :doubtful(_) | :map(_) | :refused(_) | :goodbye(_) => none
   }
 }

@@ -29,7 +29,7 @@ pub fn handle_connection(edit connection: Connection) {
     if call is :open(open) {
       held = serve_wafer(edit connection, open)
     } else {
-      send(edit connection, :refused(Refused { reason: :no_open_wafer }))
+      send(edit connection, :refused(Refused { reason: :no_open_wafer, spot: call.spot() }))
     }
   }
 }
@@ -61,12 +61,18 @@ fn converse(edit connection: Connection, title: Str) -> Line? {
     }
 
     line = input else continue
-    if session.phase is not :open {
+    call = parse_call(line) catch refused {
+      send(edit connection, :refused(refused))
+      continue
+    }
+
+    // A wafer that's closing only takes cancels. Any other call waits until its map is sent.
+    if session.phase is not :open and call is not :cancel(_) {
       finish_searches(edit connection, edit session)
       return line
     }
 
-    reply = session.handle(parse_call(line)) catch refused { some(Reply.refused(refused)) }
+    reply = session.handle(call) catch refused { some(Reply.refused(refused)) }
     if reply is some(ready) { send(edit connection, ready) }
   }
 }

@@ -1,0 +1,95 @@
+// These tests play the workers themselves, so they choose when each search starts and ends.
+import json
+import ./judge { Criteria, judge }
+import ./lab { laser, oxide, sample_of, visible }
+import ./wafer_map { Status }
+
+type SpotName = a | b | c
+type Kind = clear | doubtful | unfit | garbled
+type Step = measure(SpotName, Kind) | cancel(SpotName) | start | finish | crash | deliver | close
+
+fn measure_call(spot: Str, kind: Kind) -> Call {
+  sample = match kind {
+    :clear => json.encode_raw(sample_of([oxide(300.0)], [250.0], visible(4)))
+    :doubtful => json.encode_raw(sample_of([oxide(300.0)], [250.0], laser))
+    :unfit => json.encode_raw(sample_of([oxide(300.0)], [700.0], visible(4)))
+    :garbled => json.encode_raw(7)
+  }
+
+  :measure(Measure { spot, x_mm: 0.0, y_mm: 0.0, sample })
+}
+
+type Rig {
+  session: Session = Session("w"),
+  running: List<Job> = [],
+  submitted: List<Text> = [],
+  replies: List<Reply> = [],
+}
+
+fn Rig.call(edit self, call: Call) {
+  reply = @session.handle(call) catch _ { none }
+  if reply is some(ready) { @replies.push(ready) }
+}
+
+fn Rig.take_step(edit self, step: Step) {
+  match step {
+    :measure(spot, kind) => if @session.phase is :open {
+      @submitted.push_unique(spot.name)
+      @call(measure_call(spot.name, kind))
+    }
+    :cancel(spot) => @call(:cancel(Cancel { spot: spot.name }))
+    :close => if @session.phase is :open { @call(:close) }
+    :start => if Bench.next_job() is some(job) { @running.push(job) }
+    :finish | :crash => if @running.pop() is some(job) {
+      verdict = if step is :finish {
+        some(judge(job.sample.value, job.clear.value, Criteria {}))
+      } else {
+        none
+      }
+
+      Bench.add_report(Report { spot: job.spot, verdict })
+    }
+    :deliver => if @session.next_reply() is some(reply) { @replies.push(reply) }
+  }
+}
+
+fn answer_in(reply: Reply) -> (Text, Status)? {
+  match reply {
+    :measured(answer) => (answer.spot, Status.measured)
+    :ambiguous(answer) => (answer.spot, Status.ambiguous)
+    :failed(answer) => (answer.spot, Status.failed)
+    :canceled(answer) => ("{answer.spot}", Status.canceled)
+    else => none
+  }
+}
+
+test "whatever happens, each spot gets one answer and the map agrees" (steps: List<Step>)
+    with Bench = bench.new() {
+  var rig = Rig {}
+  for step in steps { rig.take_step(step) }
+  for _ in 0..12 {
+    for step in [Step.close, :start, :finish, :deliver] { rig.take_step(step) }
+  }
+
+  some(:map(map)) = rig.replies.last() else panic("the last reply isn't the map")
+  expect rig.replies.count(reply => reply is :map(_)) == 1
+  expect map.spots.map(site => site.spot) == rig.submitted
+
+  answers = rig.replies.filter_map(answer_in)
+  expect answers.size == rig.submitted.size
+  for site in map.spots { expect answers.has((site.spot, site.status)) }
+}
+
+test "a clear spot that's canceled as its search ends stays canceled, and guides nobody"
+    with Bench = bench.new() {
+  var rig = Rig {}
+  for step in [Step.measure(:a, :clear), :measure(:b, :doubtful), :start, :finish, :cancel(:a)] {
+    rig.take_step(step)
+  }
+
+  for _ in 0..4 {
+    for step in [Step.close, :start, :finish, :deliver] { rig.take_step(step) }
+  }
+
+  expect rig.replies.filter_map(answer_in).map(answer => answer.1) == [Status.canceled, :ambiguous]
+}
