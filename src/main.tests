@@ -236,3 +236,15 @@ test "a cancel that races with a search and a close leaves one answer" with scen
     }
   })
 }
+
+test "the map's uniformity covers clear and guided spots, and no others" with scenarios {
+  with_server(() => {
+    spots = [
+      measure("bright", 0, clear(245.0)),
+      measure("dim", 10, doubtful(255.0)),
+      measure("far", 140, doubtful(50.0)),
+    ]
+    [coating] = map_in(run_wafer(open, spots)).layers else panic("not one layer")
+    expect coating.spots == 2 and coating.mean_nm == 250.0 and coating.nonuniformity_percent == 2.0
+  })
+}

@@ -1,8 +1,9 @@
 // The map that closing a wafer produces.
+import ./uniformity { Uniformity }
 import ./units { ByLayer }
 import ./wafer { Outcome, Spot, Wafer }
 
-pub data WaferMap { wafer: Text, counts: Counts, spots: List<Site> }
+pub data WaferMap { wafer: Text, counts: Counts, layers: List<Uniformity>, spots: List<Site> }
 pub data Counts { submitted: Int, measured: Int, ambiguous: Int, failed: Int, canceled: Int }
 
 pub data Site {
@@ -40,7 +41,8 @@ pub fn draw(title: Str, wafer: Wafer) -> WaferMap? {
     spots.push(try site_of(entry.key, entry.value))
   }
 
-  WaferMap { wafer: title, counts: count(spots), spots }
+  layers = uniformity.of_layers(spots.filter_map(site => site.thickness_nm))
+  WaferMap { wafer: title, counts: count(spots), layers, spots }
 }
 
 spec fn shows(site: Site, spot: Spot) -> Bool {
