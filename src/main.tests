@@ -2,7 +2,7 @@
 import json
 import sim
 import tasks
-import server/scenarios { checkpoint, send_sigterm, write_bytes }
+import server/scenarios { checkpoint, send_sigterm, wait, write_bytes }
 import ./lab { laser, layer, oxide, sample_of, visible }
 import ./protocol { Reply }
 import ./sample { Sample }
@@ -246,5 +246,18 @@ test "the map's uniformity covers clear and guided spots, and no others" with sc
     ]
     [coating] = map_in(run_wafer(open, spots)).layers else panic("not one layer")
     expect coating.spots == 2 and coating.mean_nm == 250.0 and coating.nonuniformity_percent == 2.0
+  })
+}
+
+test "an instrument may pause for half an hour, and a stranger for a minute" with scenarios {
+  with_server(() => {
+    _ = send("stranger", [])
+    _ = send("a", if each(true, false) { [open] } else { [open, close] })
+    wait(2m)
+    expect send("stranger", []) == [`{"reply":"goodbye","reason":"idle"}`]
+    wait(27m)
+    expect send("a", []).is_empty()
+    wait(2m)
+    expect send("a", []) == [`{"reply":"goodbye","reason":"idle"}`]
   })
 }

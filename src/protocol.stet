@@ -53,14 +53,17 @@ pub data Refused { reason: Refusal, spot: Text? = none, detail: Text? = none }
 
 pub type Refusal =
   | bad_call
+  | line_too_long
   | no_open_wafer
   | wafer_already_open
   | duplicate_spot
+  | too_many_spots
+  | backlog_full
   | no_such_spot
   | already_answered
 
 pub data Goodbye { reason: Farewell }
-pub type Farewell = server_full | shutting_down | idle
+pub type Farewell = server_full | shutting_down | idle | line_too_long
 
 pub fn parse_call(line: [u8]) -> Call {
   json.decode_strict<Call>(line) catch e { fail Refused { reason: :bad_call, detail: "{e}" } }

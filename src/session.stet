@@ -1,18 +1,25 @@
 // One open wafer: what each call does to it, and which replies are due. Nothing here waits.
 import ./bench { Bench, Job, Report }
 import ./neighbors { ClearSpot }
-import ./protocol { Call, Cancel, Failed, Measure, Refused, Reply }
+import ./protocol { Call, Cancel, Failed, Measure, Refusal, Refused, Reply }
 import ./units { Position }
 import ./wafer { Outcome, Request, Spot, Stage, Wafer }
 import ./wafer_map
 
-pub type Session { title: Text, wafer: Wafer = Wafer(), pub readonly phase: Phase = :open }
+pub data Quota { spots: Size = 10_000, backlog_bytes: Size = 64 << 20 }
+
+pub type Session {
+  title: Text,
+  quota: Quota,
+  wafer: Wafer = Wafer(),
+  pub readonly phase: Phase = :open,
+}
 
 // A close waits for every first search, and only then rechecks the doubtful spots. So they all see
 // the same neighbors, however the calls were ordered or the searches were timed.
 pub type Phase = open | closing | rechecking | closed
 
-pub fn Session.new(title: Str) -> Session { Session { title } }
+pub fn Session.new(title: Str, quota: Quota = Quota {}) -> Session { Session { title, quota } }
 
 pub fn Session.is_searching(self) -> Bool { @wafer.is_searching() }
 
@@ -35,7 +42,7 @@ fn Session.measure(edit self, call: Measure) -> Reply? {
     return :failed(failed)
   }
 
-  request = Request { sample: Frozen.of(sample) }
+  request = Request { sample: Frozen.of(sample), bytes: call.sample.text().size }
   @submit(call, :searching(request))
   @start_search(call.spot, request, Frozen.of([]))
   none
@@ -46,10 +53,20 @@ fn Session.start_search(self, spot: Str, request: Request, clear: Frozen<List<Cl
 }
 
 fn Session.submit(edit self, call: Measure, take stage: Stage) {
+  if @quota_refusal(stage) is some(reason) and not @wafer.spots.has(call.spot) {
+    fail Refused { reason, spot: call.spot }
+  }
+
   position = Position { x_mm: call.x_mm, y_mm: call.y_mm }
   if not @wafer.submit(call.spot, Spot { position, stage }) {
     fail Refused { reason: :duplicate_spot, spot: call.spot }
   }
+}
+
+fn Session.quota_refusal(self, added: Stage) -> Refusal? {
+  if @wafer.spots.size >= @quota.spots { return :too_many_spots }
+  if @wafer.backlog_bytes() + added.bytes() > @quota.backlog_bytes { return :backlog_full }
+  none
 }
 
 fn Session.cancel(edit self, call: Cancel) -> Reply {

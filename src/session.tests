@@ -93,3 +93,23 @@ test "a clear spot that's canceled as its search ends stays canceled, and guides
 
   expect rig.replies.filter_map(answer_in).map(answer => answer.1) == [Status.canceled, :ambiguous]
 }
+
+test "a spot over the quota is refused, and isn't counted" with Bench = bench.new() {
+  var session = Session("w", Quota { spots: 1 })
+  _ = session.handle(measure_call("a", :garbled))
+  expect session.handle(measure_call("b", each(Kind.all))) fails Refused {
+    reason: :too_many_spots,
+    ..,
+  }
+
+  expect session.handle(measure_call("a", :clear)) fails Refused { reason: :duplicate_spot, .. }
+  expect session.wafer.spots.size == 1 and Bench.next_job() is none
+}
+
+test "an answer makes room in a full backlog" with Bench = bench.new() {
+  var session = Session("w", Quota { backlog_bytes: 400 })
+  _ = session.handle(measure_call("a", :clear))
+  expect session.handle(measure_call("b", :clear)) fails Refused { reason: :backlog_full, .. }
+  _ = session.handle(:cancel(Cancel { spot: "a" }))
+  expect session.handle(measure_call("b", :clear)) is none
+}

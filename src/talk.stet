@@ -11,9 +11,15 @@ const max_line_size = 1 << 20
 // An instrument may send this much before it reads any reply.
 const max_read_ahead = 64 << 20
 
+// How long an instrument that has opened a wafer may be silent while nothing is being searched.
+const max_silence = 30m
+
 pub const options: listener.Options = listener.Options {
   shutdown_timeout: 4s,
+  read_timeout: 60s,
   files_per_connection: 0,
+  memory_per_connection: 128 << 20,
+  limits: tasks.Limits { cpu: :per_slice(2m), memory: 1 << 30 },
 }
 
 type Line = List<u8>
@@ -38,6 +44,7 @@ pub fn handle_connection(edit connection: Connection) {
 // The bench ends with the wafer, so none of its work can turn up in the next.
 fn serve_wafer(edit connection: Connection, open: Open) -> Line? {
   send(edit connection, :opened(Opened { wafer: open.wafer }))
+  connection.idle_timeout = max_silence
   with Bench = bench.new() {
     tasks.cancel_when(() => converse(edit connection, open.wafer), () => bench.work(open.criteria))
   }
@@ -49,15 +56,20 @@ fn converse(edit connection: Connection, title: Str) -> Line? {
     send_due_replies(edit connection, edit session)
     if session.phase is :closed { return none }
 
-    connection.mark_idle()
-    input = connection.read_line_or(
-      max_line_size,
-      bench.report_ready,
-      () => Bench.has_report(),
-    ) catch :closed {
-      // The instrument may have closed only its sending side.
-      finish_searches(edit connection, edit session)
-      return none
+    input = read_line_or_report(edit connection, session.is_searching()) catch ending {
+      match ending {
+        :too_long => {
+          connection.skip_line()
+          send(edit connection, :refused(Refused { reason: :line_too_long }))
+          continue
+        }
+        :closed => {
+          // The instrument may have closed only its sending side.
+          finish_searches(edit connection, edit session)
+          return none
+        }
+        else => fail ending
+      }
     }
 
     line = input else continue
@@ -74,6 +86,17 @@ fn converse(edit connection: Connection, title: Str) -> Line? {
 
     reply = session.handle(call) catch refused { some(Reply.refused(refused)) }
     if reply is some(ready) { send(edit connection, ready) }
+  }
+}
+
+// Returns none if a report comes first.
+fn read_line_or_report(edit connection: Connection, is_searching: Bool) -> Line? {
+  connection.mark_idle()
+  patience = if is_searching { forever } else { max_silence }
+  match connection.wait_for_input_or(bench.report_ready, patience, () => Bench.has_report()) {
+    :input => connection.read_line_or(max_line_size, bench.report_ready, () => Bench.has_report())
+    :condition_met => none
+    :timed_out => fail listener.EndReason.idle
   }
 }
 
@@ -99,7 +122,8 @@ pub fn send_goodbye(socket: net.Conn, ending: listener.EndReason) {
     :full => :server_full
     :draining => :shutting_down
     :idle => :idle
-    :too_long | :stopped(_) | :closed | :aborted => return
+    :too_long => :line_too_long
+    :stopped(_) | :closed | :aborted => return
   }
 
   _ = Net.write(socket, Reply.goodbye(Goodbye { reason }).line())

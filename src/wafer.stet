@@ -12,7 +12,7 @@ pub type Stage = searching(Request) | doubtful(Request) | answered(Outcome)
 pub type Outcome = clear(ByLayer) | guided(ByLayer) | ambiguous | failed | canceled
 
 // What's kept of a spot's call until it's answered.
-pub data Request { sample: Frozen<Sample> }
+pub data Request { sample: Frozen<Sample>, bytes: Size }
 
 spec fn keeps_spots(before: Map<Text, Spot>, after: Map<Text, Spot>) -> Bool {
   every name, was in before {
@@ -77,3 +77,17 @@ pub fn Wafer.clear_spots(self) -> List<ClearSpot> {
 }
 
 pub fn Wafer.is_searching(self) -> Bool { @spots.any((_, spot) => spot.stage is :searching(_)) }
+
+pub fn Wafer.backlog_bytes(self) -> Int {
+  var total = 0
+  for _, spot in @spots { total += spot.stage.bytes() }
+  total
+}
+
+// Returns how large the sample that's being kept was, as the instrument sent it.
+pub fn Stage.bytes(self) -> Size {
+  match self {
+    :searching(request) | :doubtful(request) => request.bytes
+    :answered(_) => 0
+  }
+}

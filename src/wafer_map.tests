@@ -5,7 +5,7 @@ import ./wafer { Request, Stage }
 fn spot_in(stage: Stage) -> Spot { Spot { position: Position { x_mm: 1.0, y_mm: -2.0 }, stage } }
 
 test "there's no map until every spot is answered, and a repeated name doesn't count" {
-  request = Request { sample: Frozen.of(sample_of([oxide(100.0)], [50.0], laser)) }
+  request = Request { sample: Frozen.of(sample_of([oxide(100.0)], [50.0], laser)), bytes: 200 }
   var record = Wafer()
   expect record.submit("b", spot_in(:searching(request)))
   expect record.submit("a", spot_in(:answered(:failed)))
