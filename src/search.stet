@@ -16,15 +16,15 @@ pub data Found { fits: List<Fit>, is_partial: Bool } where fits.size > 0
 
 // Each suggestion is one more place to start from, and has to be within the layers' limits.
 pub fn search(model: Model, suggestions: [List<F64>], budget: Int = full_budget) -> Found {
-  allowance = budget / model.spectrum_cost() / 2  // spectra for the survey, and again for descents
-  survey = Survey(model, allowance)
+  max_spectra = budget / model.spectrum_cost()
+  survey = Survey(model, max_spectra / 2)
   reach = survey.reach()
 
   var fits = suggestions.map(start => descend(model, model.axes, start).fit)
-  var to_beat = model.max_chi_square(), spectra = 0
+  var to_beat = model.max_chi_square(), spectra = Int(survey.heights.size)
   for rank, point in survey.lowest_first() {
     if rank > 0 and survey.heights[point] - reach > (to_beat + tie_margin).sqrt() { break }
-    if fits.size >= max_fits or spectra > allowance { return Found { fits, is_partial: true } }
+    if fits.size >= max_fits or spectra > max_spectra { return Found { fits, is_partial: true } }
 
     // On a fine grid, a descent that wanders off is heading for a fit that has a nearer point.
     start = thickness_at(model, survey.counts, point)
