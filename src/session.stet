@@ -3,7 +3,7 @@ import ./bench { Bench, Job, Report }
 import ./neighbors { ClearSpot }
 import ./protocol { Call, Cancel, Failed, Measure, Refusal, Refused, Reply }
 import ./units { Position }
-import ./wafer { Outcome, Request, Spot, Stage, Wafer }
+import ./wafer { Outcome, Request, Spot, Stage, Wafer, keeps_spots }
 import ./wafer_map
 
 pub data Quota { spots: Size = 10_000, backlog_bytes: Size = 64 << 20 }
@@ -14,6 +14,7 @@ pub type Session {
   wafer: Wafer = Wafer(),
   pub readonly phase: Phase = :open,
 }
+  claim every method { keeps_spots(old @wafer.spots, @wafer.spots) }
 
 // A close waits for every first search, and only then rechecks the doubtful spots. So they all see
 // the same neighbors, however the calls were ordered or the searches were timed.
@@ -25,6 +26,10 @@ pub fn Session.is_searching(self) -> Bool { @wafer.is_searching() }
 
 // Returns the reply if it's ready at once. Otherwise it comes from `next_reply`.
 pub fn Session.handle(edit self, call: Call) -> Reply? {
+  claim if succeeds and call is :measure(measure) { @wafer.spots.has(measure.spot) }
+  claim if succeeds and result is some(reply) { answers_once(reply, old @wafer, @wafer) }
+  claim if fails { identical(@wafer, old @wafer) }
+
   match call {
     :open(_) => fail Refused { reason: :wafer_already_open }
     :measure(measure) => @measure(measure)
@@ -81,7 +86,11 @@ fn Session.cancel(edit self, call: Cancel) -> Reply {
 
 // Returns the next reply that has become due. The map is the last.
 pub fn Session.next_reply(edit self) -> Reply? {
+  claim if result is some(reply) { answers_once(reply, old @wafer, @wafer) }
+
   while Bench.next_report() is some(report) {
+    invariant identical(@wafer, old @wafer)
+
     if @receive(report) is some(reply) { return reply }
   }
 
@@ -125,5 +134,31 @@ fn outcome_of(reply: Reply) -> Outcome? {
     :failed(_) => :failed
     :canceled(_) => :canceled
     :opened(_) | :doubtful(_) | :map(_) | :refused(_) | :goodbye(_) => none
+  }
+}
+
+// If the reply answers a spot, that spot had no answer before, and now has this one on record.
+spec fn answers_once(reply: Reply, before: Wafer, after: Wafer) -> Bool {
+  match reply {
+    :measured(answer) => match new_outcome(answer.spot, before, after) {
+      some(:clear(thickness)) =>
+        identical(thickness, answer.thickness_nm) and answer.guided_by.size == 0
+      some(:guided(thickness)) =>
+        identical(thickness, answer.thickness_nm) and answer.guided_by.size > 0
+      else => false
+    }
+    :ambiguous(answer) => new_outcome(answer.spot, before, after) is some(:ambiguous)
+    :failed(answer) => new_outcome(answer.spot, before, after) is some(:failed)
+    :canceled(answer) => new_outcome(answer.spot, before, after) is some(:canceled)
+    :opened(_) | :doubtful(_) | :map(_) | :refused(_) | :goodbye(_) => true
+  }
+}
+
+spec fn new_outcome(name: Str, before: Wafer, after: Wafer) -> Outcome? {
+  if before.spots.get(name) is some(was) and was.stage is :answered(_) { return none }
+  if after.spots.get(name) is some(now) and now.stage is :answered(outcome) {
+    outcome
+  } else {
+    none
   }
 }

@@ -14,7 +14,7 @@ pub type Outcome = clear(ByLayer) | guided(ByLayer) | ambiguous | failed | cance
 // What's kept of a spot's call until it's answered.
 pub data Request { sample: Frozen<Sample>, bytes: Size }
 
-spec fn keeps_spots(before: Map<Text, Spot>, after: Map<Text, Spot>) -> Bool {
+pub spec fn keeps_spots(before: Map<Text, Spot>, after: Map<Text, Spot>) -> Bool {
   every name, was in before {
     after.get(name) is some(now)
       and identical(now.position, was.position)
