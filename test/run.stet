@@ -1,0 +1,133 @@
+// Tries the built server over real sockets, at its largest sizes and with searches that take time.
+import exec
+import json
+import math { pi }
+import net
+import settings
+import /src/protocol { Call, Cancel, Measure, Open, Reply }
+import /src/sample { Layer, Material, Reflectance, Sample, Wavelength }
+import /src/wafer_map { Counts, WaferMap }
+
+fn main() {
+  program = Env.get("PROGRAM") else panic("PROGRAM isn't set")
+  port = settings.port("PORT") else panic("PORT isn't set")
+  command = exec.any_program(program, ["--listen", "127.0.0.1:{port}"])
+  :started(server) = exec.start(command, exec.Start { output: :pipe, error: :inherit })
+    else panic("the server didn't start")
+  if Exec.stream(server, :output)?.next() is none { panic("the server didn't start") }
+
+  try_largest_wafer(port)
+  try_largest_samples(port)
+  try_long_line(port)
+
+  if exec.stop(server, :term, 10s) is not :exited(0) { panic("the server didn't stop cleanly") }
+}
+
+// Every third spot has a spectrum, and the rest have one color. The last spot is one too many.
+fn try_largest_wafer(port: net.Port) {
+  calls = List.filled_by(10_001, number => {
+    colors: List<Wavelength> = if number % 3 == 0 {
+      [400.0, 470.0, 550.0, 640.0, 800.0]
+    } else {
+      [584.0]
+    }
+
+    measure(number, oxide(true_thickness(number), colors))
+  })
+
+  replies = run_wafer(port, calls)
+  if not replies.any(reply => reply is :refused(refused) and refused.reason is :too_many_spots) {
+    panic("the spot over the quota wasn't refused")
+  }
+
+  map = map_in(replies)
+  if map.counts
+      != Counts { submitted: 10_000, measured: 10_000, ambiguous: 0, failed: 0, canceled: 0 } {
+    panic("not every spot was measured")
+  }
+
+  for number, site in map.spots {
+    is_right =
+      site.thickness_nm is some(found) and found["oxide"].is_near(true_thickness(number), 0.01)
+    if not is_right or site.guided == (number % 3 == 0) { panic("a spot is mapped wrongly") }
+  }
+}
+
+// These would take minutes to search, so all but the first are canceled.
+fn try_largest_samples(port: net.Port) {
+  material = Material { n: List.filled(4096, 2.0), k: List.filled(4096, 0.0) }
+  largest = Sample {
+    wavelengths_nm: List.filled(4096, 500.0),
+    reflectance: List.filled(4096, 0.9),
+    noise: 0.002,
+    layers: List.filled_by(8, at => Layer {
+      name: "{at}",
+      material,
+      min_nm: 0.0,
+      max_nm: 1_000_000.0,
+    }),
+    substrate: material,
+  }
+
+  measures = List.filled_by(300, number => measure(number, largest))
+  cancels = List.filled_by(299, number => json.encode(Call.cancel(Cancel { spot: "{number + 1}" })))
+  counts = map_in(run_wafer(port, measures + cancels)).counts
+  if counts != Counts { submitted: 300, measured: 0, ambiguous: 0, failed: 1, canceled: 299 } {
+    panic("the largest samples were counted wrongly")
+  }
+}
+
+fn try_long_line(port: net.Port) {
+  replies = run_wafer(port, ["x".repeat(2 << 20), measure(0, oxide(250.0, [584.0]))])
+  is_refused = replies[1] is :refused(refused) and refused.reason is :line_too_long
+  if not is_refused or map_in(replies).counts.ambiguous != 1 { panic("a long line wasn't skipped") }
+}
+
+fn true_thickness(number: Int) -> F64 { 240.0 + F64(number) / 500.0 }
+
+// The readings come from Airy's formula for one transparent layer.
+fn oxide(nm: F64, wavelengths_nm: [Wavelength]) -> Sample {
+  (top, bottom) = ((1.0 - 1.46) / (1.0 + 1.46), (1.46 - 3.88) / (1.46 + 3.88))
+  var reflectance = List<Reflectance>()
+  for wavelength in wavelengths_nm {
+    beat = 2.0 * top * bottom * (4.0 * pi * 1.46 * nm / wavelength).cos()
+    reflectance.push((top * top + bottom * bottom + beat) / (1.0 + (top * bottom).powi(2) + beat))
+  }
+
+  layer = Layer { name: "oxide", material: Material { n: [1.46] }, min_nm: 0.0, max_nm: 600.0 }
+  Sample {
+    wavelengths_nm,
+    reflectance,
+    noise: 0.002,
+    layers: [layer],
+    substrate: Material { n: [3.88] },
+  }
+}
+
+// Spots are numbered along the rows of a square, a millimeter apart.
+fn measure(number: Int, sample: Sample) -> Text {
+  json.encode(Call.measure(Measure {
+    spot: "{number}",
+    x_mm: F64(number % 100),
+    y_mm: F64(number / 100),
+    sample: json.encode_raw(sample),
+  }))
+}
+
+// Sends a whole wafer and closes the sending side before it reads any reply.
+fn run_wafer(port: net.Port, calls: [Text]) -> List<Reply> {
+  client = net.connect("127.0.0.1", port)
+  client.add("{json.encode(Call.open(Open { wafer: "w" }))}\n".bytes)
+  for call in calls { client.add("{call}\n".bytes) }
+  client.add("{json.encode(Call.close)}\n".bytes)
+  Net.shutdown(client)
+
+  var received = List<u8>()
+  while client.next() is some(bytes) { received.extend(bytes) }
+  received.utf8_lossy().lines().map(line => json.decode<Reply>(line))
+}
+
+fn map_in(replies: [Reply]) -> WaferMap {
+  some(:map(map)) = replies.last() else panic("the last reply isn't the map")
+  map
+}
