@@ -24,7 +24,9 @@ pub fn search(model: Model, suggestions: [List<F64>], budget: Int = full_budget)
   var to_beat = model.max_chi_square(), spectra = Int(survey.heights.size)
   for rank, point in survey.lowest_first() {
     if rank > 0 and survey.heights[point] - reach > (to_beat + tie_margin).sqrt() { break }
-    if fits.size >= max_fits or spectra > max_spectra { return Found { fits, is_partial: true } }
+    if fits.size >= suggestions.size + max_fits or spectra > max_spectra {
+      return Found { fits, is_partial: true }
+    }
 
     // On a fine grid, a descent that wanders off is heading for a fit that has a nearer point.
     start = thickness_at(model, survey.counts, point)

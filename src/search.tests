@@ -66,6 +66,13 @@ test "a search that runs out during its descents is partial too" {
   expect search(model, [], budget: 200 * model.spectrum_cost()).is_partial
 }
 
+test "a suggestion never crowds out a fit that's found without it" {
+  model = Model(sample_of([oxide(1_000_000.0)], [30.0], laser))
+  alone = search(model, []).fits.map(fit => fit.thickness)
+  expect alone.size == max_fits
+  expect search(model, [[500.0]]).fits[1..].map(fit => fit.thickness) == alone
+}
+
 expect thinned([10, 5], 50) == [10, 5]
 expect thinned([10, 5], 30) == [6, 5]
 expect thinned(List.filled(8, 400_000_000), 1) == List.filled(8, 2)
