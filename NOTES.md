@@ -11,3 +11,19 @@
 4. If the search finds distinct fits that are equally good, I'm told of them all.
 5. Only nearby spots that were clear by themselves guide another, so a guess never spreads.
 6. A clear spot never waits for a doubtful one's neighbors, and the order in which I send spots changes no answer.
+
+## Other rules
+- Light comes straight down through air. Layers are flat and coherent, and nothing returns from the back of the substrate.
+- N readings support a fit if its misfit is at most 1 + 3/√N. So `noise` has to cover errors of calibration too, or good spots fail with `no_fit`.
+- Fits are equally good if their chi-squares are within 9 of the best, and distinct if some layer differs by over 0.1 nm. One that ties is listed even if it just misses being supported, but it's never measured.
+- A spot is doubtful if it has several fits, or its search was partial. One with a single loose fit is ambiguous at once, since neighbors can't make it more precise.
+- A doubtful spot's neighbors are the nearest eight clear spots that are closer than the radius and measured layers of the same names. Equal distances go by the spots' names.
+- Each neighbor's thickness is one more place for the search to start. A fit is chosen if over half of the neighbors are within the tolerance of it in every layer, and none is within the tolerance of another fit.
+- An uncertainty is never wider than the layer's limits allow.
+- A spot with a readable name and position but a bad `sample` counts as failed. A `measure` with no `sample` is refused. An unknown field is an error, so that a misspelled `k` isn't taken for 0.
+- A spot's name can't be used again on its wafer, even after a failure or a cancel.
+- After `close`, cancels still work, up to the first other call. That call and all behind it wait for the map.
+- The map's statistics cover clear and guided spots alike. A layer that was measured at one spot has no standard deviation or nonuniformity, and one whose mean is 0 has no nonuniformity.
+- A bad or overlong line ends the connection only if no wafer is open.
+- A connection may be silent for a minute before its first wafer, and for 30 minutes after that. Time spent waiting for a search doesn't count.
+- An instrument that closes its sending side still gets the replies that are due. A shutdown abandons open wafers, with no map.

@@ -10,6 +10,7 @@ import ./wafer_map { Counts, WaferMap }
 
 const open = `{"call":"open","wafer":"w"}`
 const close = `{"call":"close"}`
+const demo: [u8] = embed "../demo/wafer.jsonl"
 
 fn with_server(scenario: fn()) {
   scenarios.run(main, settings: ["--listen", "127.0.0.1:8090"], scenario)
@@ -259,5 +260,13 @@ test "an instrument may pause for half an hour, and a stranger for a minute" wit
     expect send("a", []).is_empty()
     wait(2m)
     expect send("a", []) == [`{"reply":"goodbye","reason":"idle"}`]
+  })
+}
+
+test "the demo wafer has every kind of answer" with scenarios {
+  with_server(() => {
+    replies = send("a", [demo.utf8_lossy().trim()])
+    expect statuses(replies) == "measured measured measured measured ambiguous failed canceled"
+    expect map_in(replies).layers[0].nonuniformity_percent == 1.1379
   })
 }
