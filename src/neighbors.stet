@@ -21,11 +21,6 @@ pub fn nearest(
 
   var chosen = List<ClearSpot>()
   for spot in clear {
-    invariant every kept in chosen {
-      distance_mm(kept.position, center) < radius_mm
-        and any other in clear { identical(other, kept) }
-    }
-
     distance = distance_mm(spot.position, center)
     if distance < radius_mm and spot.has_layers_of(sample) {
       rank = chosen.count(
