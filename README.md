@@ -55,7 +55,7 @@ Proved:
 - A spot that's accepted stays on its wafer's record. The map lists each spot on record once, with its recorded answer, and the four counts match that list and add up to it.
 - A spot is only given an answer if it had none. That answer is the one recorded, and it never changes.
 - Of the fits that a search finds, the best is kept, and so is every distinct one that ties with it. Copying them into the reply is only tested.
-- A measured fit is one of the spot's own. Without guides, it was the only fit of a whole search.
+- A measured fit is one of those kept. If it has no guides, the search wasn't partial and found no rival.
 - The spots that are offered as guides were clear by themselves, and those picked from them are inside the radius. Handing them to the search, and their vote, are only tested.
 
 Checked on every call: before a spot is called measured, its thickness is compared with its own readings. It's proved that the check can't be skipped.
