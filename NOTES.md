@@ -19,6 +19,7 @@
 - A spot is doubtful if it has several fits, or its search was partial. One with a single loose fit is ambiguous at once, since neighbors can't make it more precise.
 - A doubtful spot's neighbors are the nearest eight clear spots that are closer than the radius and measured layers of the same names. Equal distances go by the spots' names.
 - Each neighbor's thickness is one more place for the search to start. A fit is chosen if over half of the neighbors are within the tolerance of it in every layer, and none is within the tolerance of another fit.
+- Calculated numbers are reported to four places. A measured thickness keeps all its digits if the readings wouldn't support the rounded one.
 - An uncertainty is never wider than the layer's limits allow.
 - A spot with a readable name and position but a bad `sample` counts as failed. A `measure` with no `sample` is refused. An unknown field is an error, so that a misspelled `k` isn't taken for 0.
 - A spot's name can't be used again on its wafer, even after a failure or a cancel.

@@ -5,7 +5,7 @@ import ./sample { Sample }
 import ./search { Found, full_budget, search }
 import ./ties { best_fits, lists_every_tie }
 import ./uncertainty { uncertainty }
-import ./units { Nanometers }
+import ./units { ByLayer, Nanometers, rounded }
 
 // What an instrument may choose for each wafer.
 pub data Criteria {
@@ -21,7 +21,14 @@ pub data Verdict { conclusion: Conclusion, fits: List<Fit>, is_partial: Bool }
 
 pub type Conclusion = measured(Measurement) | ambiguous(Doubt) | no_fit
 pub type Doubt = several_fits | partial_search | loose_fit
-pub data Measurement { fit: Fit, uncertainty_nm: List<F64>, guides: List<Text> }
+
+// `thickness_nm` is the fit's thickness, just as the instrument is to be told it.
+pub data Measurement {
+  fit: Fit,
+  thickness_nm: ByLayer,
+  uncertainty_nm: List<F64>,
+  guides: List<Text>,
+}
 
 // Neighbors can choose among fits, or lead to one that a partial search missed. They can't make
 // the readings any more precise, or make them fit.
@@ -74,16 +81,34 @@ fn weigh(
     vote(nearby, fits, sample, criteria.neighbor_tolerance_nm)
   }
 
-  conclusion = conclude(model, fits, choice, criteria.max_uncertainty_nm)
+  conclusion = conclude(sample, model, fits, choice, criteria.max_uncertainty_nm)
   Verdict { conclusion, fits, is_partial: found.is_partial }
 }
 
-fn conclude(model: Model, fits: [Fit], choice: Choice?, max_uncertainty_nm: F64) -> Conclusion {
-  if choice is some(Choice { fit, guides }) and model.supports(fit.thickness) {
+fn conclude(
+  sample: Sample,
+  model: Model,
+  fits: [Fit],
+  choice: Choice?,
+  max_uncertainty_nm: F64,
+) -> Conclusion {
+  if choice is some(Choice { fit, guides })
+      and supported_thickness(sample, model, fit) is some(thickness_nm) {
     uncertainty_nm = uncertainty(model, fit, max_uncertainty_nm) else return :ambiguous(:loose_fit)
-    return :measured(Measurement { fit, uncertainty_nm, guides })
+    return :measured(Measurement { fit, thickness_nm, uncertainty_nm, guides })
   }
 
   if not model.supports(fits[0].thickness) { return :no_fit }
   :ambiguous(if fits.size > 1 { :several_fits } else { :partial_search })
+}
+
+// Returns the thickness to report, or none if the readings don't support the fit. Very precise
+// readings can rule out a rounded thickness, so the check is made on the very numbers that are
+// sent.
+fn supported_thickness(sample: Sample, model: Model, fit: Fit) -> ByLayer? {
+  if not model.supports(fit.thickness) { return none }
+  short = sample.by_layer(fit.thickness.map(rounded))
+  if model.supports(sample.stack(short)) { return short }
+  full = sample.by_layer(fit.thickness)
+  if model.supports(sample.stack(full)) { full } else { none }
 }

@@ -100,6 +100,17 @@ test "a clear spot is answered before the close, and leaves out its known layers
   })
 }
 
+test "a thickness keeps its digits if the readings rule the rounded one out" with scenarios {
+  with_server(() => {
+    exact = sample_of([layer("coat", 2.0, 0.0, 50.0)], [20.00004], [13.0, 14.0, 15.0, 16.0, 17.0])
+    (noise, expected) = each((0.001, 20.0), (0.000_001, 20.00004))
+    replies = run_wafer(open, [measure("s", 0, Sample { ..exact, noise })])
+    :measured(answer) = answer_to("s", replies) else panic("not measured")
+    expect answer.thickness_nm["coat"].is_near(expected, 1e-7)
+    expect map_in(replies).spots[0].thickness_nm == answer.thickness_nm
+  })
+}
+
 test "the map counts a bad sample as failed, and a repeated name once" with scenarios {
   with_server(() => {
     replies = send("a", [

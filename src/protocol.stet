@@ -96,7 +96,7 @@ pub fn answer_for(spot: Str, sample: Sample, verdict: Verdict) -> Reply {
   match verdict.conclusion {
     :measured(measurement) => :measured(Measured {
       spot,
-      thickness_nm: reported(sample, measurement.fit.thickness),
+      thickness_nm: measurement.thickness_nm,
       uncertainty_nm: reported(sample, measurement.uncertainty_nm),
       guided_by: measurement.guides,
       fits,

@@ -57,3 +57,8 @@ pub fn Sample.by_layer(self, values: [F64]) -> ByLayer {
 
   named
 }
+
+// Returns a thickness for every layer, given those of the unknown ones.
+pub fn Sample.stack(self, named: ByLayer) -> List<F64> {
+  @layers.map(layer => if layer.is_unknown() { named[layer.name] } else { F64(layer.min_nm) })
+}
