@@ -1,6 +1,7 @@
 // Decides what a spot's readings show.
 import ./model { Fit, Model }
 import ./neighbors { Choice, ClearSpot, vote }
+import ./rules { is_measured_at, is_supported }
 import ./sample { Sample }
 import ./search { Found, full_budget, search }
 import ./ties { best_fits, lists_every_tie }
@@ -47,7 +48,9 @@ pub fn judge(
   budget: Int = full_budget,
 ) -> Verdict {
   // A spot is only measured at a thickness that its own readings support.
-  claim if result.conclusion is :measured(found) { Model(sample).supports(found.fit.thickness) }
+  claim if result.conclusion is :measured(found) {
+    is_measured_at(found.thickness_nm, found.fit, sample)
+  }
 
   model = Model(sample)
   suggestions = nearby.map(neighbor => neighbor.suggestion(sample))
@@ -61,13 +64,17 @@ fn weigh(
   nearby: [ClearSpot],
   criteria: Criteria,
 ) -> Verdict {
+  proved require identical(model.sample, sample)
+
   // Whatever is concluded, no equally good fit goes unreported.
   claim lists_every_tie(result.fits, found.fits)
 
   claim if result.conclusion is :measured(measurement) {
-    model.supports(measurement.fit.thickness)
+    is_measured_at(measurement.thickness_nm, measurement.fit, sample)
       and any fit in result.fits { identical(fit, measurement.fit) }
   }
+
+  claim if result.conclusion is :no_fit { not is_supported(sample, result.fits[0].thickness) }
 
   // A spot has no guides only if it had no help, and a whole search found no rival.
   claim if result.conclusion is :measured(measurement) and measurement.guides.is_empty() {
@@ -92,6 +99,8 @@ fn conclude(
   choice: Choice?,
   max_uncertainty_nm: F64,
 ) -> Conclusion {
+  proved require identical(model.sample, sample)
+
   if choice is some(Choice { fit, guides })
       and supported_thickness(sample, model, fit) is some(thickness_nm) {
     uncertainty_nm = uncertainty(model, fit, max_uncertainty_nm) else return :ambiguous(:loose_fit)
@@ -106,6 +115,9 @@ fn conclude(
 // readings can rule out a rounded thickness, so the check is made on the very numbers that are
 // sent.
 fn supported_thickness(sample: Sample, model: Model, fit: Fit) -> ByLayer? {
+  proved require identical(model.sample, sample)
+  claim if result is some(thickness_nm) { is_measured_at(thickness_nm, fit, sample) }
+
   if not model.supports(fit.thickness) { return none }
   short = sample.by_layer(fit.thickness.map(rounded))
   if model.supports(sample.stack(short)) { return short }

@@ -1,6 +1,7 @@
 // Compares a guess at the thicknesses with one spot's readings.
 import math
 import ./optics { Optics }
+import ./rules { chi_square_of, errors_of, is_supported, optics_of }
 import ./sample { Reflectance, Sample }
 
 pub type Model {
@@ -9,7 +10,10 @@ pub type Model {
   noise: F64,
   pub readonly axes: List<Axis>,     // one for each unknown layer
   pub readonly thinnest: List<F64>,  // each layer's lower limit
+  pub readonly sample: ProofOnly<Sample>,
 }
+  claim optics_of(@sample) is some(optics) and identical(optics, @optics)
+  claim identical(@readings, @sample.reflectance) and identical(@noise, F64(@sample.noise))
 
 // A thickness for each layer, and how well it matches the readings. Only a model can make one.
 pub type Fit {
@@ -25,6 +29,8 @@ const strides_per_fringe = 12.0
 const spectrum_overhead = 32
 
 pub fn Model.new(sample: Sample) -> Model {
+  claim identical(result.sample, sample)
+
   optics = Optics(sample)
   var axes = List<Axis>()
   for at, layer in sample.layers {
@@ -34,20 +40,39 @@ pub fn Model.new(sample: Sample) -> Model {
   }
 
   thinnest = sample.layers.map(layer => F64(layer.min_nm))
-  Model { optics, readings: sample.reflectance, noise: sample.noise, axes, thinnest }
+  Model {
+    optics,
+    readings: sample.reflectance,
+    noise: sample.noise,
+    axes,
+    thinnest,
+    sample: proof_only(sample),
+  }
 }
 
 // Returns how far the calculated spectrum is from each reading, in units of the noise.
 pub fn Model.residuals(self, thickness: [F64]) -> List<F64> {
+  claim identical(result, errors_of(@sample, thickness))
+
   var residuals = @optics.spectrum(thickness)
   for at, edit residual in residuals { residual = (residual - @readings[at]) / @noise }
   residuals
 }
 
 pub fn Model.fit_at(self, take thickness: List<F64>) -> Fit {
+  claim identical(result.thickness, old thickness)
+  claim identical(result.chi_square, chi_square_of(@sample, result.thickness))
+  claim identical(result.misfit, (result.chi_square / F64(@sample.reflectance.size)).sqrt())
+
   residuals = @residuals(thickness)
-  chi_square = math.dot(residuals, residuals)
+  chi_square = squared_length(residuals)
   Fit { thickness, chi_square, misfit: (chi_square / F64(residuals.size)).sqrt() }
+}
+
+fn squared_length(values: [F64]) -> F64 {
+  claim same as rules.sum_of_squares
+
+  math.dot(values, values)
 }
 
 // Noise alone takes the true thickness past this limit less than once in 10,000 spots.
@@ -55,6 +80,8 @@ pub fn Model.max_chi_square(self) -> F64 { (F64(@readings.size).sqrt() + 3.0).po
 
 // This goes back to the readings, so it doesn't matter where the thicknesses came from.
 pub fn Model.supports(self, thickness: [F64]) -> Bool {
+  claim result == is_supported(@sample, thickness)
+
   @fit_at(thickness).chi_square <= @max_chi_square()
 }
 

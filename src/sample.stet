@@ -1,5 +1,6 @@
 // What an instrument supplies for one spot: its readings, and the stack of layers under them.
 import json { Json }
+import ./rules { names_layers, stack_of }
 import ./units { ByLayer, Name, Nanometers }
 
 pub const max_readings = 4096
@@ -49,6 +50,7 @@ fn has_distinct_names(layers: [Layer]) -> Bool {
 // Picks the unknown layers' values from a list that has one for every layer.
 pub fn Sample.by_layer(self, values: [F64]) -> ByLayer {
   require values.size == @layers.size
+  claim names_layers(result, self, values)
 
   var named = ByLayer()
   for at, layer in @layers {
@@ -60,5 +62,7 @@ pub fn Sample.by_layer(self, values: [F64]) -> ByLayer {
 
 // Returns a thickness for every layer, given those of the unknown ones.
 pub fn Sample.stack(self, named: ByLayer) -> List<F64> {
+  claim identical(result, stack_of(self, named))
+
   @layers.map(layer => if layer.is_unknown() { named[layer.name] } else { F64(layer.min_nm) })
 }
