@@ -2,6 +2,7 @@
 // Distances here are in strides, which puts all the layers on one scale.
 import math
 import ./model { Axis, Fit, Model }
+import ./rules { is_scored }
 
 const max_steps = 200
 const probe_strides = 1e-5
@@ -24,6 +25,8 @@ pub fn descend_while(
   start: [F64],
   is_wanted: fn(Fit) -> Bool,
 ) -> Descent {
+  claim is_scored(result.fit, model.sample)
+
   var fit = model.fit_at(start), spectra = 1, damping = first_damping
   for _ in 0..max_steps {
     if not is_wanted(fit) { break }

@@ -1,10 +1,10 @@
 // Decides what a spot's readings show.
 import ./model { Fit, Model }
 import ./neighbors { Choice, ClearSpot, vote }
-import ./rules { is_measured_at, is_supported }
+import ./rules { are_best_of, is_among, is_measured_at, is_scored, is_supported }
 import ./sample { Sample }
 import ./search { Found, full_budget, search }
-import ./ties { best_fits, lists_every_tie }
+import ./ties { best_fits }
 import ./uncertainty { uncertainty }
 import ./units { ByLayer, Nanometers, rounded }
 
@@ -52,6 +52,13 @@ pub fn judge(
     is_measured_at(found.thickness_nm, found.fit, sample)
   }
 
+  // The fits are the best of all that the search found, and each has its true misfit.
+  claim search.search.calls.size == 1
+    and last search.search returned found
+    and are_best_of(result.fits, found.fits)
+    and result.is_partial == found.is_partial
+  claim every fit in result.fits { is_scored(fit, sample) }
+
   model = Model(sample)
   suggestions = nearby.map(neighbor => neighbor.suggestion(sample))
   weigh(sample, model, search(model, suggestions, budget), nearby, criteria)
@@ -67,11 +74,11 @@ fn weigh(
   proved require identical(model.sample, sample)
 
   // Whatever is concluded, no equally good fit goes unreported.
-  claim lists_every_tie(result.fits, found.fits)
+  claim are_best_of(result.fits, found.fits) and result.is_partial == found.is_partial
 
   claim if result.conclusion is :measured(measurement) {
     is_measured_at(measurement.thickness_nm, measurement.fit, sample)
-      and any fit in result.fits { identical(fit, measurement.fit) }
+      and is_among(measurement.fit, result.fits)
   }
 
   claim if result.conclusion is :no_fit { not is_supported(sample, result.fits[0].thickness) }

@@ -1,7 +1,7 @@
 // Compares a guess at the thicknesses with one spot's readings.
 import math
 import ./optics { Optics }
-import ./rules { chi_square_of, errors_of, is_supported, optics_of }
+import ./rules { errors_of, is_scored, is_supported, optics_of }
 import ./sample { Reflectance, Sample }
 
 pub type Model {
@@ -60,9 +60,7 @@ pub fn Model.residuals(self, thickness: [F64]) -> List<F64> {
 }
 
 pub fn Model.fit_at(self, take thickness: List<F64>) -> Fit {
-  claim identical(result.thickness, old thickness)
-  claim identical(result.chi_square, chi_square_of(@sample, result.thickness))
-  claim identical(result.misfit, (result.chi_square / F64(@sample.reflectance.size)).sqrt())
+  claim identical(result.thickness, old thickness) and is_scored(result, @sample)
 
   residuals = @residuals(thickness)
   chi_square = squared_length(residuals)

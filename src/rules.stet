@@ -79,3 +79,43 @@ pub spec fn is_measured_at(reported: ByLayer, fit: Fit, sample: Sample) -> Bool 
     and (names_layers(reported, sample, to_four_places(fit.thickness))
       or names_layers(reported, sample, fit.thickness))
 }
+
+pub spec fn is_as_good(fit: Fit, best: Fit) -> Bool { fit.chi_square <= best.chi_square + 9.0 }
+
+pub spec fn is_apart(a: Fit, b: Fit) -> Bool {
+  any layer in 0..min(a.thickness.size, b.thickness.size) {
+    (a.thickness[layer] - b.thickness[layer]).abs() > 0.1
+  }
+}
+
+pub spec fn is_among(fit: Fit, fits: [Fit]) -> Bool {
+  any other in fits { identical(other, fit) }
+}
+
+// Every fit that ties with the first one listed is listed too, or is the same as one that is.
+pub spec fn lists_every_tie(listed: [Fit], found: [Fit]) -> Bool {
+  listed.size > 0 and every fit in found {
+    if is_as_good(fit, listed[0]) {
+      any other in listed { identical(fit, other) or not is_apart(fit, other) }
+    }
+  }
+}
+
+// What's listed is the best fit that was found, all that tie with it, and nothing else.
+pub spec fn are_best_of(listed: [Fit], found: [Fit]) -> Bool {
+  lists_every_tie(listed, found)
+    and (every fit in listed { is_among(fit, found) })
+    and (every fit in found { not (fit.chi_square < listed[0].chi_square) })
+    and every at in 1..listed.size {
+      is_as_good(listed[at], listed[0]) and every earlier in 0..at {
+        is_apart(listed[at], listed[earlier])
+          and not (listed[at].chi_square < listed[earlier].chi_square)
+      }
+    }
+}
+
+// The fit's scores are those of its own thicknesses, against this sample's readings.
+pub spec fn is_scored(fit: Fit, sample: Sample) -> Bool {
+  identical(fit.chi_square, chi_square_of(sample, fit.thickness))
+    and identical(fit.misfit, (fit.chi_square / F64(sample.reflectance.size)).sqrt())
+}

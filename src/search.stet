@@ -2,6 +2,7 @@
 // layers' limits, and descends from each point that could be next to a good fit.
 import ./descent { descend, descend_while }
 import ./model { Axis, Fit, Model }
+import ./rules { is_scored }
 import ./ties { tie_margin }
 
 // The work for one search, in the units of `spectrum_cost`, which takes a few seconds. Work is
@@ -16,6 +17,8 @@ pub data Found { fits: List<Fit>, is_partial: Bool } where fits.size > 0
 
 // Each suggestion is one more place to start from, and has to be within the layers' limits.
 pub fn search(model: Model, suggestions: [List<F64>], budget: Int = full_budget) -> Found {
+  claim every fit in result.fits { is_scored(fit, model.sample) }
+
   max_spectra = budget / model.spectrum_cost()
   survey = Survey(model, max_spectra / 2)
   reach = survey.reach()
