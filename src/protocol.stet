@@ -1,6 +1,8 @@
 // What goes over the wire: one JSON object on each line, in both directions.
 import json { Json }
 import ./judge { Criteria, Doubt, Verdict }
+import ./model { Fit }
+import ./rules { names_layers, to_four_places }
 import ./sample { Sample }
 import ./units { ByLayer, Millimeters, Name, rounded }
 import ./wafer_map { WaferMap }
@@ -86,11 +88,15 @@ pub fn Measure.parse_sample(self) -> Sample {
 pub fn Reply.line(self) -> Text { "{json.encode(self)}\n" }
 
 pub fn doubt_for(spot: Str, sample: Sample, verdict: Verdict) -> Reply {
+  claim result is :doubtful(_) and tells(result, spot, sample, verdict)
+
   fits = if verdict.conclusion is :no_fit { [] } else { listed_fits(sample, verdict) }
   :doubtful(Doubtful { spot, fits, partial_search: verdict.is_partial })
 }
 
 pub fn answer_for(spot: Str, sample: Sample, verdict: Verdict) -> Reply {
+  claim result is not :doubtful(_) and tells(result, spot, sample, verdict)
+
   fits = listed_fits(sample, verdict)
   partial_search = verdict.is_partial
   match verdict.conclusion {
@@ -112,6 +118,8 @@ pub fn answer_for(spot: Str, sample: Sample, verdict: Verdict) -> Reply {
 }
 
 fn listed_fits(sample: Sample, verdict: Verdict) -> List<ListedFit> {
+  claim lists_fits(result, sample, verdict.fits)
+
   verdict.fits.map(fit => ListedFit {
     thickness_nm: reported(sample, fit.thickness),
     misfit: rounded(fit.misfit),
@@ -119,5 +127,43 @@ fn listed_fits(sample: Sample, verdict: Verdict) -> List<ListedFit> {
 }
 
 fn reported(sample: Sample, nanometers: [F64]) -> ByLayer {
+  claim names_layers(result, sample, to_four_places(nanometers))
+
   sample.by_layer(nanometers.map(rounded))
+}
+
+// The reply is about this spot, and says just what the verdict does.
+pub spec fn tells(reply: Reply, spot: Str, sample: Sample, verdict: Verdict) -> Bool {
+  match reply {
+    :measured(told) => verdict.conclusion is :measured(measurement)
+      and told.spot == spot
+      and identical(told.thickness_nm, measurement.thickness_nm)
+      and names_layers(told.uncertainty_nm, sample, to_four_places(measurement.uncertainty_nm))
+      and told.guided_by == measurement.guides
+      and lists_fits(told.fits, sample, verdict.fits)
+      and told.partial_search == verdict.is_partial
+    :ambiguous(told) => verdict.conclusion is :ambiguous(reason)
+      and told.spot == spot
+      and told.reason == reason
+      and lists_fits(told.fits, sample, verdict.fits)
+      and told.partial_search == verdict.is_partial
+    :doubtful(told) => told.spot == spot
+      and lists_fits(
+        told.fits,
+        sample,
+        if verdict.conclusion is :no_fit { [] } else { verdict.fits },
+      )
+      and told.partial_search == verdict.is_partial
+    :failed(told) => verdict.conclusion is :no_fit
+      and told.spot == spot
+      and if verdict.is_partial { told.reason is :partial_search } else { told.reason is :no_fit }
+    :opened(_) | :canceled(_) | :map(_) | :refused(_) | :goodbye(_) => false
+  }
+}
+
+pub spec fn lists_fits(listed: [ListedFit], sample: Sample, fits: [Fit]) -> Bool {
+  listed.size == fits.size and every at, fit in fits {
+    names_layers(listed[at].thickness_nm, sample, to_four_places(fit.thickness))
+      and identical(listed[at].misfit, fit.misfit.round_to(4))
+  }
 }
