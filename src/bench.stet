@@ -3,8 +3,9 @@ must only panic explicitly
 
 import cores
 import tasks
-import ./judge { Criteria, Verdict, judge }
+import ./judge { Criteria, Verdict, is_sound, judge }
 import ./neighbors { ClearSpot }
+import ./rules { are_nearest, has_no_repeats }
 import ./sample { Sample }
 import ./units { Position }
 
@@ -19,11 +20,23 @@ const job_canceled = tasks.Notify.new()
 pub const report_ready: tasks.Notify = tasks.Notify.new()
 
 // `clear` is empty for a spot's first search. For its second, it has all the wafer's clear spots.
-pub data Job {
-  spot: Text,
+pub type Job {
+  pub readonly spot: Text,
+  pub readonly position: Position,
+  pub readonly sample: Frozen<Sample>,
+  pub readonly clear: Frozen<List<ClearSpot>>,
+}
+  claim has_no_repeats(@clear.value)  // So no neighbor votes twice.
+
+pub fn Job.new(
+  spot: Str,
   position: Position,
   sample: Frozen<Sample>,
   clear: Frozen<List<ClearSpot>>,
+) -> Job {
+  proved require has_no_repeats(clear.value)
+
+  Job { spot, position, sample, clear }
 }
 
 // There's no verdict if the search panicked or went over its limits.
@@ -87,6 +100,13 @@ pub fn work(criteria: Criteria) {
 }
 
 fn run(job: Job, criteria: Criteria) {
+  claim before Bench.add_report(report) {
+    report.spot == job.spot
+      and if report.verdict is some(verdict) { is_verdict_for(verdict, job, criteria) }
+  }
+
+  claim Bench.add_report.calls.size <= 1
+
   verdict = tasks.isolated(
     limits: search_limits,
     () => tasks.cancel_when(
@@ -104,7 +124,18 @@ fn run(job: Job, criteria: Criteria) {
   if verdict is not none { Bench.add_report(Report { spot: job.spot, verdict }) }
 }
 
-fn Job.verdict(self, criteria: Criteria) -> Verdict {
+pub fn Job.verdict(self, criteria: Criteria) -> Verdict {
+  claim is_verdict_for(result, self, criteria)
+
   nearby = neighbors.nearest(@clear.value, @position, criteria.neighbor_radius_mm, @sample.value)
   judge(@sample.value, nearby, criteria)
+}
+
+// The verdict rests on the job's own readings, and on just the clear spots that are nearest to it.
+spec fn is_verdict_for(verdict: Verdict, job: Job, criteria: Criteria) -> Bool {
+  any nearby: List<ClearSpot> {
+    are_nearest(
+      nearby, job.clear.value, job.position, criteria.neighbor_radius_mm, job.sample.value,
+    ) and is_sound(verdict, job.sample.value, nearby, criteria)
+  }
 }

@@ -1,7 +1,7 @@
 // Decides what a spot's readings show.
 import ./model { Fit, Model }
 import ./neighbors { Choice, ClearSpot, vote }
-import ./rules { are_best_of, is_among, is_measured_at, is_scored, is_supported }
+import ./rules { are_best_of, backers, is_among, is_measured_at, is_scored, is_supported, wins }
 import ./sample { Sample }
 import ./search { Found, full_budget, search }
 import ./ties { best_fits }
@@ -41,23 +41,45 @@ pub fn Verdict.is_doubtful(self) -> Bool {
   }
 }
 
+// What a verdict has to rest on, for this sample and these neighbors.
+pub spec fn is_sound(
+  verdict: Verdict,
+  sample: Sample,
+  nearby: [ClearSpot],
+  criteria: Criteria,
+) -> Bool {
+  fits = verdict.fits
+  tolerance_nm = criteria.neighbor_tolerance_nm
+  fits.size > 0 and (every fit in fits { is_scored(fit, sample) }) and match verdict.conclusion {
+    :measured(Measurement { fit, thickness_nm, guides, .. }) => is_among(fit, fits)
+      and is_measured_at(thickness_nm, fit, sample)
+      and if guides.size == 0 {
+        // It had no help, and a whole search found no rival.
+        nearby.size == 0 and fits.size == 1 and not verdict.is_partial
+      } else {
+        wins(fit, fits, nearby, sample, tolerance_nm)
+          and guides == backers(nearby, fit, sample, tolerance_nm)
+      }
+    :ambiguous(:several_fits) => fits.size > 1 and is_supported(sample, fits[0].thickness)
+    :ambiguous(:partial_search) => fits.size == 1 and is_supported(sample, fits[0].thickness)
+    :ambiguous(:loose_fit) => any fit in fits { is_supported(sample, fit.thickness) }
+    :no_fit => not is_supported(sample, fits[0].thickness)
+  }
+}
+
 pub fn judge(
   sample: Sample,
   nearby: [ClearSpot],
   criteria: Criteria,
   budget: Int = full_budget,
 ) -> Verdict {
-  // A spot is only measured at a thickness that its own readings support.
-  claim if result.conclusion is :measured(found) {
-    is_measured_at(found.thickness_nm, found.fit, sample)
-  }
+  claim is_sound(result, sample, nearby, criteria)
 
-  // The fits are the best of all that the search found, and each has its true misfit.
+  // The fits are the best of all that the search found.
   claim search.search.calls.size == 1
     and last search.search returned found
     and are_best_of(result.fits, found.fits)
     and result.is_partial == found.is_partial
-  claim every fit in result.fits { is_scored(fit, sample) }
 
   model = Model(sample)
   suggestions = nearby.map(neighbor => neighbor.suggestion(sample))
@@ -72,21 +94,11 @@ fn weigh(
   criteria: Criteria,
 ) -> Verdict {
   proved require identical(model.sample, sample)
+  proved require every fit in found.fits { is_scored(fit, sample) }
+  claim is_sound(result, sample, nearby, criteria)
 
   // Whatever is concluded, no equally good fit goes unreported.
   claim are_best_of(result.fits, found.fits) and result.is_partial == found.is_partial
-
-  claim if result.conclusion is :measured(measurement) {
-    is_measured_at(measurement.thickness_nm, measurement.fit, sample)
-      and is_among(measurement.fit, result.fits)
-  }
-
-  claim if result.conclusion is :no_fit { not is_supported(sample, result.fits[0].thickness) }
-
-  // A spot has no guides only if it had no help, and a whole search found no rival.
-  claim if result.conclusion is :measured(measurement) and measurement.guides.is_empty() {
-    nearby.is_empty() and result.fits.size == 1 and not found.is_partial
-  }
 
   fits = best_fits(found.fits)
   choice = if fits.size == 1 and not found.is_partial and nearby.is_empty() {

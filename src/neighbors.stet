@@ -1,5 +1,8 @@
 // How clear spots guide a doubtful one.
 import ./model { Fit }
+import ./rules {
+  agrees, are_nearest, backers, has_no_repeats, is_nearer, may_guide, millimeters_between, wins,
+}
 import ./sample { Sample }
 import ./units { ByLayer, Position }
 
@@ -15,17 +18,30 @@ pub fn nearest(
   radius_mm: F64,
   sample: Sample,
 ) -> List<ClearSpot> {
-  claim every spot in result {
-    distance_mm(spot.position, center) < radius_mm and any other in clear { identical(other, spot) }
-  }
+  proved require has_no_repeats(clear)
+  claim are_nearest(result, clear, center, radius_mm, sample)
 
   var chosen = List<ClearSpot>()
-  for spot in clear {
+  for at, spot in clear {
+    invariant are_nearest(chosen, clear[..at], center, radius_mm, sample)
+
     distance = distance_mm(spot.position, center)
     if distance < radius_mm and spot.has_layers_of(sample) {
       rank = chosen.count(
         kept => (distance_mm(kept.position, center), kept.name[..]) < (distance, spot.name[..])
       )
+      prove may_guide(spot, center, radius_mm, sample)
+      prove every kept in chosen { kept.name != spot.name }
+      prove every kept in chosen {
+        is_nearer(kept, spot, center) != is_nearer(spot, kept, center)
+      }
+
+      prove rank == chosen.count(kept => is_nearer(kept, spot, center))
+      proof nearer_ones_come_first(chosen, spot, center)
+      prove every place in 0..chosen.size {
+        is_nearer(chosen[place], spot, center) == (place < rank)
+      }
+
       if rank < max_neighbors { chosen.insert(rank, spot) }
       chosen.truncate(max_neighbors)
     }
@@ -35,6 +51,8 @@ pub fn nearest(
 }
 
 fn distance_mm(a: Position, b: Position) -> F64 {
+  claim identical(result, millimeters_between(a, b))
+
   ((a.x_mm - b.x_mm).powi(2) + (a.y_mm - b.y_mm).powi(2)).sqrt()
 }
 
@@ -54,6 +72,8 @@ pub fn ClearSpot.suggestion(self, sample: Sample) -> List<F64> {
 }
 
 fn ClearSpot.backs(self, fit: Fit, sample: Sample, tolerance_nm: F64) -> Bool {
+  claim result == agrees(self, fit, sample, tolerance_nm)
+
   every at, layer in sample.layers {
     not layer.is_unknown() or (fit.thickness[at] - @thickness[layer.name]).abs() <= tolerance_nm
   }
@@ -65,7 +85,12 @@ pub data Choice { fit: Fit, guides: List<Text> = [] }
 // Chooses the fit that more than half of the neighbors back, provided that none backs another.
 pub fn vote(voters: [ClearSpot], fits: [Fit], sample: Sample, tolerance_nm: F64) -> Choice? {
   claim if result is some(choice) {
-    any fit in fits { identical(fit, choice.fit) }
+    wins(choice.fit, fits, voters, sample, tolerance_nm)
+      and choice.guides == backers(voters, choice.fit, sample, tolerance_nm)
+  }
+
+  claim if result is none {
+    every fit in fits { not wins(fit, fits, voters, sample, tolerance_nm) }
   }
 
   backed = fits.filter(fit => voters.any(voter => voter.backs(fit, sample, tolerance_nm)))
@@ -73,4 +98,17 @@ pub fn vote(voters: [ClearSpot], fits: [Fit], sample: Sample, tolerance_nm: F64)
   guides =
     voters.filter(voter => voter.backs(winner, sample, tolerance_nm)).map(voter => voter.name)
   if 2 * guides.size > voters.size { Choice { fit: winner, guides } } else { none }
+}
+
+proof fn nearer_ones_come_first(ranked: [ClearSpot], spot: ClearSpot, center: Position) {
+  require every later in 0..ranked.size {
+    every earlier in 0..later { is_nearer(ranked[earlier], ranked[later], center) }
+  }
+
+  spec rank = ranked.count(kept => is_nearer(kept, spot, center))
+  claim every at in 0..ranked.size { is_nearer(ranked[at], spot, center) == (at < rank) }
+
+  if ranked.size > 0 {
+    nearer_ones_come_first(ranked[..ranked.size - 1], spot, center)
+  }
 }

@@ -3,9 +3,10 @@
 // slip in the code can't change a claim too.
 import math
 import ./model { Fit }
+import ./neighbors { ClearSpot }
 import ./optics { Optics }
 import ./sample { Layer, Sample }
-import ./units { ByLayer }
+import ./units { ByLayer, Position }
 
 pub spec fn is_sought(layer: Layer) -> Bool { layer.min_nm < layer.max_nm }
 
@@ -118,4 +119,76 @@ pub spec fn are_best_of(listed: [Fit], found: [Fit]) -> Bool {
 pub spec fn is_scored(fit: Fit, sample: Sample) -> Bool {
   identical(fit.chi_square, chi_square_of(sample, fit.thickness))
     and identical(fit.misfit, (fit.chi_square / F64(sample.reflectance.size)).sqrt())
+}
+
+// The neighbor is within the tolerance of the fit in every sought layer.
+pub spec fn agrees(neighbor: ClearSpot, fit: Fit, sample: Sample, tolerance_nm: F64) -> Bool {
+  every at, layer in sample.layers {
+    if is_sought(layer) {
+      neighbor.thickness.get(layer.name) is some(theirs)
+        and fit.thickness.get(at) is some(ours)
+        and (ours - theirs).abs() <= tolerance_nm
+    }
+  }
+}
+
+pub spec fn backers(voters: [ClearSpot], fit: Fit, sample: Sample, tolerance_nm: F64) -> [Text] {
+  voters.filter(voter => agrees(voter, fit, sample, tolerance_nm)).map(voter => voter.name)
+}
+
+// Over half of the voters back this fit, and it's the only one that any of them backs.
+pub spec fn wins(
+  fit: Fit,
+  fits: [Fit],
+  voters: [ClearSpot],
+  sample: Sample,
+  tolerance_nm: F64,
+) -> Bool {
+  is_among(fit, fits)
+    and 2 * backers(voters, fit, sample, tolerance_nm).size > voters.size
+    and fits.count(other => voters.any(voter => agrees(voter, other, sample, tolerance_nm))) == 1
+}
+
+pub spec fn millimeters_between(a: Position, b: Position) -> F64 {
+  opaque
+  ((a.x_mm - b.x_mm) * (a.x_mm - b.x_mm) + (a.y_mm - b.y_mm) * (a.y_mm - b.y_mm)).sqrt()
+}
+
+pub spec fn may_guide(spot: ClearSpot, center: Position, radius_mm: F64, sample: Sample) -> Bool {
+  millimeters_between(spot.position, center) < radius_mm
+    and every layer in sample.layers { not is_sought(layer) or spot.thickness.has(layer.name) }
+}
+
+pub spec fn is_nearer(a: ClearSpot, b: ClearSpot, center: Position) -> Bool {
+  (to_a, to_b) = (millimeters_between(a.position, center), millimeters_between(b.position, center))
+  to_a < to_b or (to_a == to_b and a.name < b.name)
+}
+
+// These are the nearest eight of the clear spots that may guide this one, or else all of them.
+pub spec fn are_nearest(
+  nearby: [ClearSpot],
+  clear: [ClearSpot],
+  center: Position,
+  radius_mm: F64,
+  sample: Sample,
+) -> Bool {
+  nearby.size == min(8, clear.count(spot => may_guide(spot, center, radius_mm, sample)))
+    and (every spot in nearby {
+      may_guide(spot, center, radius_mm, sample) and any other in clear { identical(other, spot) }
+    })
+    and (every later in 0..nearby.size {
+      every earlier in 0..later { is_nearer(nearby[earlier], nearby[later], center) }
+    })
+    and every spot in clear {
+      if may_guide(spot, center, radius_mm, sample) {
+        (any kept in nearby { identical(kept, spot) })
+          or (nearby.size == 8 and is_nearer(nearby[7], spot, center))
+      }
+    }
+}
+
+pub spec fn has_no_repeats(spots: [ClearSpot]) -> Bool {
+  every later in 0..spots.size {
+    every earlier in 0..later { spots[earlier].name != spots[later].name }
+  }
 }

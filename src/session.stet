@@ -2,6 +2,7 @@
 import ./bench { Bench, Job, Report }
 import ./neighbors { ClearSpot }
 import ./protocol { Call, Cancel, Failed, Measure, Refusal, Refused, Reply }
+import ./rules { has_no_repeats }
 import ./units { Position }
 import ./wafer { Outcome, Request, Spot, Stage, Wafer, keeps_spots }
 import ./wafer_map
@@ -54,7 +55,9 @@ fn Session.measure(edit self, call: Measure) -> Reply? {
 }
 
 fn Session.start_search(self, spot: Str, request: Request, clear: Frozen<List<ClearSpot>>) {
-  Bench.add_job(Job { spot, position: @wafer.spots[spot].position, sample: request.sample, clear })
+  proved require has_no_repeats(clear.value)
+
+  Bench.add_job(Job(spot, @wafer.spots[spot].position, request.sample, clear))
 }
 
 fn Session.submit(edit self, call: Measure, take stage: Stage) {

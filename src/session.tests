@@ -1,6 +1,6 @@
 // These tests play the workers themselves, so they choose when each search starts and ends.
 import json
-import ./judge { Criteria, judge }
+import ./judge { Criteria }
 import ./lab { laser, oxide, sample_of, visible }
 import ./wafer_map { Status }
 
@@ -41,11 +41,7 @@ fn Rig.take_step(edit self, step: Step) {
     :close => if @session.phase is :open { @call(:close) }
     :start => if Bench.next_job() is some(job) { @running.push(job) }
     :finish | :crash => if @running.pop() is some(job) {
-      verdict = if step is :finish {
-        some(judge(job.sample.value, job.clear.value, Criteria {}))
-      } else {
-        none
-      }
+      verdict = if step is :finish { some(job.verdict(Criteria {})) } else { none }
 
       Bench.add_report(Report { spot: job.spot, verdict })
     }

@@ -1,5 +1,6 @@
 // The record of a wafer's spots, from when each is submitted until it has its one answer.
 import ./neighbors { ClearSpot }
+import ./rules { has_no_repeats }
 import ./sample { Sample }
 import ./units { ByLayer, Position }
 
@@ -61,14 +62,22 @@ pub fn Wafer.resume(edit self, name: Str) -> Request? {
   request
 }
 
-pub fn Wafer.clear_spots(self) -> List<ClearSpot> {
-  // A spot that was itself guided is never among them.
-  claim every found in result {
-    @spots.get(found.name) is some(spot)
+// These are all of the spots that were clear by themselves. One that was guided is never among
+// them.
+pub spec fn are_clear_spots_of(clear: [ClearSpot], wafer: Wafer) -> Bool {
+  (every found in clear {
+    wafer.spots.get(found.name) is some(spot)
       and spot.stage is :answered(:clear(thickness))
       and identical(found.thickness, thickness)
       and identical(found.position, spot.position)
-  }
+  })
+    and every name, spot in wafer.spots {
+      spot.stage is not :answered(:clear(_)) or any found in clear { found.name == name }
+    }
+}
+
+pub fn Wafer.clear_spots(self) -> List<ClearSpot> {
+  claim are_clear_spots_of(result, self) and has_no_repeats(result)
 
   @spots.filter_map((name, spot) => {
     :answered(:clear(thickness)) = spot.stage else return none
