@@ -20,15 +20,7 @@ pub type Status = measured | ambiguous | failed | canceled
 // Returns none until every spot has its answer.
 pub fn draw(title: Str, wafer: Wafer) -> WaferMap? {
   claim (result is none) == any _, spot in wafer.spots { spot.stage is not :answered(_) }
-
-  // The map lists each spot once, in the order of submission, with the answer that it was given.
-  claim if result is some(map) {
-    map.spots.size == wafer.spots.size and every at, entry in wafer.spots.entry_list() {
-      map.spots[at].spot == entry.key and shows(map.spots[at], entry.value)
-    }
-  }
-
-  claim if result is some(map) { counts_each_once(map.counts, map.spots) }
+  claim if result is some(map) { is_map_of(map, title, wafer) }
 
   var spots = List<Site>()
   entries = wafer.spots.entry_list()
@@ -45,14 +37,28 @@ pub fn draw(title: Str, wafer: Wafer) -> WaferMap? {
   WaferMap { wafer: title, counts: count(spots), layers, spots }
 }
 
+// The map lists each spot once, in the order of submission, with the answer that it was given.
+pub spec fn is_map_of(map: WaferMap, title: Str, wafer: Wafer) -> Bool {
+  map.wafer == title
+    and map.spots.size == wafer.spots.size
+    and counts_each_once(map.counts, map.spots)
+    and every at, entry in wafer.spots.entry_list() {
+      map.spots[at].spot == entry.key and shows(map.spots[at], entry.value)
+    }
+}
+
 spec fn shows(site: Site, spot: Spot) -> Bool {
-  spot.stage is :answered(outcome) and site.guided == (outcome is :guided(_)) and match outcome {
-    :clear(thickness) | :guided(thickness) =>
-      site.status is :measured and identical(site.thickness_nm, some(thickness))
-    :ambiguous => site.status is :ambiguous and site.thickness_nm is none
-    :failed => site.status is :failed and site.thickness_nm is none
-    :canceled => site.status is :canceled and site.thickness_nm is none
-  }
+  identical(site.x_mm, F64(spot.position.x_mm))
+    and identical(site.y_mm, F64(spot.position.y_mm))
+    and spot.stage is :answered(outcome)
+    and site.guided == (outcome is :guided(_))
+    and match outcome {
+      :clear(thickness) | :guided(thickness) =>
+        site.status is :measured and identical(site.thickness_nm, some(thickness))
+      :ambiguous => site.status is :ambiguous and site.thickness_nm is none
+      :failed => site.status is :failed and site.thickness_nm is none
+      :canceled => site.status is :canceled and site.thickness_nm is none
+    }
 }
 
 spec fn counts_each_once(counts: Counts, sites: [Site]) -> Bool {
