@@ -1,10 +1,13 @@
 // One open wafer: what each call does to it, and which replies are due. Nothing here waits.
+part session_terms
+
 import ./bench { Bench, Job, Report }
 import ./neighbors { ClearSpot }
 import ./protocol { Call, Cancel, Failed, Measure, Refusal, Refused, Reply, tells }
 import ./rules { has_no_repeats }
+import ./sample { Sample }
 import ./units { Position }
-import ./wafer { Outcome, Request, Spot, Stage, Wafer, keeps_spots }
+import ./wafer { Outcome, Request, Spot, Stage, Wafer, are_clear_spots_of, keeps_spots }
 import ./wafer_map { is_map_of }
 
 pub data Quota { spots: Size = 10_000, backlog_bytes: Size = 64 << 20 }
@@ -32,9 +35,45 @@ pub fn Session.is_searching(self) -> Bool { @wafer.is_searching() }
 // Returns the reply if it's ready at once. Otherwise it comes from `next_reply`.
 pub fn Session.handle(edit self, call: Call) -> Reply? {
   proved require @phase is :open or call is :cancel(_)
-  claim if succeeds and call is :measure(measure) { @wafer.spots.has(measure.spot) }
+
+  // A call is refused for a true reason or not at all, and then it changes nothing.
+  claim if fails Refused { reason, .. } { is_cause(reason, call, old self) }
+  claim if must_refuse(call, old self) { fails }
+  claim if fails {
+    identical(self, old self) and Bench.add_job never called and Bench.cancel never called
+  }
+
   claim if succeeds and result is some(reply) { answers_once(reply, old @wafer, @wafer) }
-  claim if fails { identical(@wafer, old @wafer) }
+  claim @title == old @title and @phase == if call is :close { Phase.closing } else { old @phase }
+  claim every name: Text {
+    call.spot() == name or identical(@wafer.spots.get(name), (old @wafer).spots.get(name))
+  }
+
+  // A spot is recorded as it was sent, and is either searched with no neighbors or failed at once.
+  claim if succeeds and call is :measure(measure) {
+    is_placed(measure, @wafer)
+      and if last Measure.parse_sample(parsed) returned sample {
+        identical(parsed, measure)
+          and is_searched(measure, sample, @wafer)
+          and Bench.add_job.calls.size == 1
+          and result is none
+      } else {
+        result is some(:failed(failed))
+          and failed.spot == measure.spot
+          and failed.reason is :bad_sample
+      }
+  }
+
+  claim every Bench.add_job(job) returned _ {
+    call.spot() == job.spot and is_on_record(job, @wafer) and job.clear.value.size == 0
+  }
+
+  // A cancel is answered, and stops that spot's search and no other.
+  claim if succeeds and call is :cancel(cancel) {
+    result is some(:canceled(answer)) and answer.spot == cancel.spot and Bench.cancel called
+  }
+
+  claim before Bench.cancel(spot) { call is :cancel(cancel) and cancel.spot == spot }
 
   match call {
     :open(_) => fail Refused { reason: :wafer_already_open }
@@ -99,25 +138,39 @@ fn Session.cancel(edit self, call: Cancel) -> Reply {
 // Returns the next reply that has become due. The map is the last.
 pub fn Session.next_reply(edit self) -> Reply? {
   claim if result is some(reply) { answers_once(reply, old @wafer, @wafer) }
-  claim @title == old @title and @wafer.spots.size == old @wafer.spots.size
+  claim @title == old @title and changes_only_by(result, old @wafer, @wafer)
 
   // There's one map, which is this wafer's, and it's due as soon as the last search has ended.
   claim if result is some(:map(map)) { is_map_of(map, @title, @wafer) }
   claim (result is some(:map(_))) == (@phase is :closed and old @phase is not :closed)
   claim (@phase is :open) == (old @phase is :open)
     and if old @phase is :closed { @phase is :closed }
-  claim if result is none and @phase is :closing | :rechecking { @is_searching() }
+  claim if result is none and @phase is :closing | :rechecking { has_search(@wafer) }
 
-  // No answer goes on record without its reply.
-  claim every name, was in old @wafer.spots {
-    if was.stage is not :answered(_) and not @wafer.is_unanswered(name) {
-      result is some(reply) and spot_answered(reply) == name
+  // Any other reply passes on a report, and a report is only dropped if no search awaits it.
+  claim if result is some(reply) and reply is not :map(_) {
+    last Bench.next_report returned some(report) and passes_on(reply, report, old @wafer)
+  }
+
+  claim every Bench.next_report() returned taken {
+    if taken is some(report) and is_awaited(report.spot, old @wafer) {
+      result is some(reply) and passes_on(reply, report, old @wafer)
     }
   }
 
-  // Any other reply passes on the latest report.
-  claim if result is some(reply) and reply is not :map(_) {
-    last Bench.next_report returned some(report) and passes_on(reply, report, old @wafer)
+  // A recheck has the spot's own readings, and all of the wafer's clear spots. It only begins once
+  // every first search has ended, and no doubtful spot is left out.
+  claim every Bench.add_job(job) returned _ {
+    is_on_record(job, @wafer)
+      and are_clear_spots_of(job.clear.value, @wafer)
+      and old @phase is :closing
+      and not has_search(old @wafer)
+  }
+
+  claim every name, was in old @wafer.spots {
+    if was.stage is :doubtful(_) and is_awaited(name, @wafer) {
+      any Bench.add_job(job) returned _ { job.spot == name }
+    }
   }
 
   while Bench.next_report() is some(report) {
@@ -135,8 +188,17 @@ pub fn Session.next_reply(edit self) -> Reply? {
 }
 
 fn Session.recheck_doubtful_spots(edit self) {
+  claim every Bench.add_job(job) returned _ {
+    is_on_record(job, @wafer) and are_clear_spots_of(job.clear.value, @wafer)
+  }
+
   clear = Frozen.of(@wafer.clear_spots())
   for spot in @wafer.spots.keys() {
+    invariant are_clear_spots_of(clear.value, @wafer)
+    invariant every Bench.add_job(job) returned _ {
+      is_on_record(job, @wafer) and identical(job.clear.value, clear.value)
+    }
+
     if @wafer.resume(spot) is some(request) { @start_search(spot, request, clear) }
   }
 
@@ -169,55 +231,4 @@ fn outcome_of(reply: Reply) -> Outcome? {
     :canceled(_) => :canceled
     :opened(_) | :doubtful(_) | :map(_) | :refused(_) | :goodbye(_) => none
   }
-}
-
-// If the reply answers a spot, that spot had no answer before, and now has this one on record.
-spec fn answers_once(reply: Reply, before: Wafer, after: Wafer) -> Bool {
-  match reply {
-    :measured(answer) => match new_outcome(answer.spot, before, after) {
-      some(:clear(thickness)) =>
-        identical(thickness, answer.thickness_nm) and answer.guided_by.size == 0
-      some(:guided(thickness)) =>
-        identical(thickness, answer.thickness_nm) and answer.guided_by.size > 0
-      else => false
-    }
-    :ambiguous(answer) => new_outcome(answer.spot, before, after) is some(:ambiguous)
-    :failed(answer) => new_outcome(answer.spot, before, after) is some(:failed)
-    :canceled(answer) => new_outcome(answer.spot, before, after) is some(:canceled)
-    :opened(_) | :doubtful(_) | :map(_) | :refused(_) | :goodbye(_) => true
-  }
-}
-
-spec fn new_outcome(name: Str, before: Wafer, after: Wafer) -> Outcome? {
-  if before.spots.get(name) is some(was) and was.stage is :answered(_) { return none }
-  if after.spots.get(name) is some(now) and now.stage is :answered(outcome) {
-    outcome
-  } else {
-    none
-  }
-}
-
-spec fn spot_answered(reply: Reply) -> Text? {
-  match reply {
-    :measured(answer) => answer.spot
-    :ambiguous(answer) => answer.spot
-    :failed(answer) => answer.spot
-    :canceled(answer) => answer.spot
-    :opened(_) | :doubtful(_) | :map(_) | :refused(_) | :goodbye(_) => none
-  }
-}
-
-// A spot is only kept waiting if it has several fits, or its search was partial.
-spec fn passes_on(reply: Reply, report: Report, wafer: Wafer) -> Bool {
-  wafer.spots.get(report.spot) is some(spot)
-    and spot.stage is :searching(request)
-    and match report.verdict {
-      some(verdict) => tells(reply, report.spot, request.sample.value, verdict)
-        and if reply is :doubtful(_) {
-          verdict.conclusion is :ambiguous(:several_fits) | :ambiguous(:partial_search)
-            or (verdict.conclusion is :no_fit and verdict.is_partial)
-        }
-      none =>
-        reply is :failed(failed) and failed.spot == report.spot and failed.reason is :server_error
-    }
 }

@@ -88,6 +88,8 @@ pub fn Wafer.clear_spots(self) -> List<ClearSpot> {
 pub fn Wafer.is_searching(self) -> Bool { @spots.any((_, spot) => spot.stage is :searching(_)) }
 
 pub fn Wafer.backlog_bytes(self) -> Int {
+  claim result == @backlog()
+
   var total = 0
   for _, spot in @spots { total += spot.stage.bytes() }
   total
@@ -99,4 +101,13 @@ pub fn Stage.bytes(self) -> Size {
     :searching(request) | :doubtful(request) => request.bytes
     :answered(_) => 0
   }
+}
+
+pub spec fn Stage.request(self) -> Request? {
+  if self is :searching(request) | :doubtful(request) { request } else { none }
+}
+
+pub spec fn Wafer.backlog(self) -> Int {
+  @spots.values()
+    .sum(spot => if spot.stage.request() is some(request) { Int(request.bytes) } else { 0 })
 }
