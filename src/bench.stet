@@ -61,6 +61,8 @@ pub type Trays {
 pub fn new() -> Trays { Trays {} }
 
 fn Trays.add_job(edit self, take job: Job) {
+  claim identical(@jobs.items(), (old @jobs).items() + [old job])
+
   @jobs.push_back(job)
   job_ready.wake_all()
 }
@@ -71,6 +73,12 @@ fn Trays.next_job(edit self) -> Job? {
 
 // Stops a spot's search. If that has just finished, its report still comes.
 fn Trays.cancel(edit self, spot: Str) {
+  // No other spot loses its search.
+  claim identical(@jobs.items(), (old @jobs).items().filter(job => job.spot != spot))
+  claim every name: Text {
+    @canceled.has(name) == (name == spot or (old @canceled).has(name))
+  }
+
   @jobs.retain(job => job.spot != spot)
   @canceled.add(spot)
   job_canceled.wake_all()
@@ -92,6 +100,8 @@ fn Trays.next_report(edit self) -> Report? {
 
 // Turns jobs into reports until it's canceled.
 pub fn work(criteria: Criteria) {
+  claim before run(_, used) { identical(used, criteria) }
+
   tasks.workers(
     max_tasks: 2 * cores.count(),
     () => job_ready.wait_for_item(() => Bench.next_job()),

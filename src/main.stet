@@ -6,7 +6,14 @@ import cli
 import net
 import tasks
 import server/listener
+import ./bench
+import ./session
 import ./talk
+
+// Jobs and reports only pass through the functions whose claims say what's in them.
+claim never uses bench.Bench.add_job except [session.Session.handle, session.Session.next_reply]
+claim never uses bench.Bench.add_report except [bench.run]
+claim never uses bench.Bench.next_report except [session.Session.next_reply]
 
 data Options is cli.Cli {
   listen: net.Address,  // where instruments connect

@@ -51,6 +51,18 @@ fn serve_wafer(edit connection: Connection, open: Open) -> Line? {
 }
 
 fn converse(edit connection: Connection, title: Str) -> Line? {
+  claim before Session.new(named, _) { named == title and Session.new never called }
+
+  // Apart from refusals, what's sent is just what the session said, and none of that is held back.
+  claim before send(_, reply) {
+    reply is :refused(_)
+      or (last Session.handle returned some(ready) and identical(ready, reply))
+      or (last Session.next_reply returned some(due) and identical(due, reply))
+  }
+
+  claim after Session.handle(_, _) returned some(ready) { send(reply: ready) called }
+  claim after Session.next_reply(_) returned some(due) { send(reply: due) called }
+
   var session = Session(title)
   loop {
     send_due_replies(edit connection, edit session)
