@@ -1,5 +1,7 @@
 import random
-import ./lab { between, glass, laser, layer, nitride, oxide, sample_of, visible, with_noise }
+import ./lab {
+  between, glass, laser, layer, nitride, oxide, random_pair, sample_of, visible, with_noise,
+}
 import ./units { Position }
 
 fn alone(sample: Sample) -> Verdict { judge(sample, [], Criteria {}) }
@@ -20,6 +22,27 @@ test "a noisy spectrum is measured, to about its stated uncertainty" {
     expect verdict.conclusion is :measured(found)
       and found.fit.thickness[0].is_near(truth, 1.5 * found.uncertainty_nm[0])
   }
+}
+
+test "two layers aren't measured if a scan finds an equally good fit outside their uncertainty" {
+  set_time_limit(120s)
+  var rng = random.new(7), measured = 0
+  for round in 0..60 {
+    sample = random_pair(edit rng, 2 + round % 4)
+    :measured(found) = alone(sample).conclusion else continue
+    measured += 1
+    model = Model(sample)
+    for point in 0..201 * 201 {
+      rival = model.fit_at([F64(point / 201), F64(point % 201)])
+      if rival.chi_square <= found.fit.chi_square + 9.0 {
+        expect every at, nm in rival.thickness {
+          nm.is_near(found.fit.thickness[at], found.uncertainty_nm[at])
+        }
+      }
+    }
+  }
+
+  expect 20 <= measured < 60
 }
 
 test "one color leaves a spot ambiguous, with all its fits" {

@@ -59,6 +59,15 @@ pub fn with_noise(exact: Sample, edit rng: random.Rng) -> Sample {
   Sample { ..exact, reflectance }
 }
 
+// Returns noisy readings of two unknown layers of up to 200 nm. Few colors leave room for ties.
+pub fn random_pair(edit rng: random.Rng, colors: Int) -> Sample {
+  var wavelengths = List<Wavelength>()
+  for _ in 0..colors { wavelengths.push(between(edit rng, 400.0, 800.0)) }
+  layers = ["top", "under"].map(name => layer(name, between(edit rng, 1.2, 3.0), 0.0, 200.0))
+  truth = layers.map(film => between(edit rng, 0.0, film.max_nm))
+  with_noise(sample_of(layers, truth, wavelengths), edit rng)
+}
+
 pub fn between(edit rng: random.Rng, low: F64, high: F64) -> F64 {
   low + (high - low) * rng.float()
 }

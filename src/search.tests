@@ -1,5 +1,7 @@
 import random
-import ./lab { between, laser, laser_period, layer, nitride, oxide, sample_of, visible, with_noise }
+import ./lab {
+  between, laser, laser_period, layer, nitride, oxide, random_pair, sample_of, visible, with_noise,
+}
 import ./sample { Layer, Material, Wavelength }
 import ./ties { best_fits }
 
@@ -35,6 +37,48 @@ test "it finds every tie that a scan in steps of 0.1 nm does" {
       }
     }
   }
+}
+
+// Returns the points of a scan in steps of 1 nm that are no higher than any beside them.
+fn dips_of_pair(model: Model) -> List<Fit> {
+  scan = List.filled_by(201, a => List.filled_by(201, b => model.fit_at([F64(a), F64(b)])))
+  var dips = List<Fit>()
+  for a, row in scan {
+    for b, here in row {
+      is_dip = scan[max(a - 1, 0)..min(a + 2, 201)].all(
+        near => near[max(b - 1, 0)..min(b + 2, 201)].all(fit => here.chi_square <= fit.chi_square)
+      )
+      if is_dip { dips.push(here) }
+    }
+  }
+
+  dips
+}
+
+test "with two unknown layers, it finds every tie that a scan does" {
+  set_time_limit(120s)
+  var rng = random.new(6), rounds_with_ties = 0
+  for round in 0..60 {
+    model = Model(random_pair(edit rng, 2 + round % 3))
+    found = search(model, [])
+    listed = best_fits(found.fits)
+    expect not found.is_partial
+    if listed.size > 1 { rounds_with_ties += 1 }
+
+    for dip in dips_of_pair(model) {
+      // A narrow valley has dips all along it, so each is followed to the bottom. That starts off
+      // 0 nm, where there can be a saddle that would stall a descent.
+      bottom = descend(model, model.axes, dip.thickness.map(nm => max(nm, 0.5))).fit
+      expect listed[0].chi_square <= min(dip.chi_square, bottom.chi_square) + 1e-3
+      if bottom.chi_square <= listed[0].chi_square + 9.0 {
+        expect listed.any(fit => every at, nm in bottom.thickness {
+          fit.thickness[at].is_near(nm, 0.2)
+        })
+      }
+    }
+  }
+
+  expect rounds_with_ties >= 20
 }
 
 test "with several layers, it does as well as starting from the truth" {
