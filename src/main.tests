@@ -1,11 +1,13 @@
 // These tests run the real main on a simulated network and clock.
 import json
+import random
 import sim
 import tasks
 import server/scenarios { checkpoint, send_sigterm, wait, write_bytes }
-import ./lab { laser, layer, oxide, sample_of, visible }
-import ./protocol { Reply }
+import ./lab { laser, layer, nitride, oxide, sample_of, visible }
+import ./protocol { ListedFit, Reply }
 import ./sample { Sample }
+import ./units { ByLayer }
 import ./wafer_map { Counts, WaferMap }
 
 const open = `{"call":"open","wafer":"w"}`
@@ -23,12 +25,12 @@ fn send(connection: Str, calls: [Text]) -> List<Text> {
   received.lines().map(line => "{line}")
 }
 
-fn measure(spot: Str, x_mm: Int, sample: Sample) -> Text {
+fn measure(spot: Str, x_mm: Int, sample: Sample, y_mm: Int = 0) -> Text {
   json.object()
     .put("call", "measure")
     .put("spot", spot)
     .put("x_mm", x_mm)
-    .put("y_mm", 0)
+    .put("y_mm", y_mm)
     .put("sample", sample)
     .finish()
 }
@@ -219,6 +221,113 @@ test "neither the order of the spots nor their timing changes a reply" with scen
 
     expect replies[..replies.size - 1].sorted() == expected[..expected.size - 1].sorted()
   })
+}
+
+data Drawn { name: Text, x_mm: Int, y_mm: Int, sample: Sample }
+
+// Returns a crowded wafer, on a grid that makes many distances equal, and some just the radius.
+// Most of its oxide is near 250 nm, and the rest is near another of a doubtful spot's fits, or
+// none.
+fn drawn_wafer(edit rng: random.Rng) -> List<Drawn> {
+  var spots = List<Drawn>()
+  for number in 0..1 + rng.below(40) {
+    nm = if rng.chance(0.85) { 240.0 + F64(rng.below(20)) } else { [150.0, 290.0][rng.below(2)] }
+    pair = [nitride(60.0), oxide(400.0)]
+    sample = match rng.below(12) {
+      0 | 1 => doubtful(nm)
+      2 => sample_of([layer("cap", 2.0, 5.0, 5.0), oxide(400.0)], [5.0, nm], laser)
+      3 => sample_of(pair, [30.0, nm], [500.0, 584.0])
+      4 | 5 => sample_of(pair, [[30.0, 30.0, 55.0][rng.below(3)], nm], visible(8))
+      6 => sample_of([nitride(60.0)], [30.0], visible(6))
+      7 => clear(700.0)
+      else => clear(nm)
+    }
+
+    spots.push(Drawn { name: "{number}", x_mm: 10 * rng.below(8), y_mm: 10 * rng.below(5), sample })
+  }
+
+  spots
+}
+
+fn calls_for(spots: [Drawn]) -> List<Text> {
+  spots.map(spot => measure(spot.name, spot.x_mm, spot.sample, spot.y_mm))
+}
+
+// A plain model of the vote, from NOTES.md and the replies that came before the close.
+fn expected_choice(
+  doubter: Drawn,
+  fits: [ListedFit],
+  spots: [Drawn],
+  early: [Text],
+) -> (ByLayer, List<Text>)? {
+  layers = fits[0].thickness_nm.keys()
+  var near = List<(Int, Text, ByLayer)>()
+  for spot in spots {
+    :measured(answer) = answer_to(spot.name, early) else continue
+    squared_mm = (spot.x_mm - doubter.x_mm).pow(2) + (spot.y_mm - doubter.y_mm).pow(2)
+    if squared_mm < 50 * 50 and layers.all(name => answer.thickness_nm.has(name)) {
+      near.push((squared_mm, spot.name, answer.thickness_nm))
+    }
+  }
+
+  near.sort_by(voter => (voter.0, voter.1[..]))
+  near.truncate(8)
+  var choices = List<(ByLayer, List<Text>)>()
+  for fit in fits {
+    backers = near.filter(voter => {
+      layers.all(name => (voter.2[name] - fit.thickness_nm[name]).abs() <= 20.0)
+    })
+
+    if not backers.is_empty() {
+      choices.push((fit.thickness_nm, backers.map(voter => voter.1)))
+    }
+  }
+
+  if choices is [only] and 2 * only.1.size > near.size { only } else { none }
+}
+
+test "a wafer's doubtful spots are guided as a plain model says" (seed: u64) with scenarios {
+  var rng = random.new(seed)
+  spots = drawn_wafer(edit rng)
+  with_server(() => {
+    early = send("a", [open, calls_for(spots).join("\n")])
+    late = send("a", [close])
+    expect late.size == 1 + spots.count(spot => answer_to(spot.name, early) is :doubtful(_))
+    for spot in spots {
+      :doubtful(notice) = answer_to(spot.name, early) else continue
+      answer = answer_to(spot.name, late)
+      if expected_choice(spot, notice.fits, spots, early) is some((thickness, guides)) {
+        expect answer is :measured(guided)
+          and guided.guided_by == guides
+          and guided.fits.size == notice.fits.size
+          and thickness.all((name, nm) => guided.thickness_nm[name].is_near(nm, 0.001))
+      } else {
+        expect answer is :ambiguous(left) and left.fits.size == notice.fits.size
+      }
+    }
+  })
+}
+
+test "no order or timing of a drawn wafer changes a reply" (seed: u64) with scenarios {
+  set_time_limit(120s)
+  var rng = random.new(seed)
+  calls = calls_for(drawn_wafer(edit rng))
+  var shuffled = copy calls
+  rng.shuffle(edit shuffled)
+  with_server(() => {
+    // The first instrument waits for each spot's reply, and the second sends everything at once.
+    var expected = send("a", [open])
+    for call in calls { expected.append(send("a", [call])) }
+    expected.append(send("a", [close]))
+    replies = simulate(only: [], () => run_wafer(open, shuffled))
+
+    expect replies[..replies.size - 1].sorted() == expected[..expected.size - 1].sorted()
+    expect by_name(map_in(replies)) == by_name(map_in(expected))
+  })
+}
+
+fn by_name(map: WaferMap) -> WaferMap {
+  WaferMap { ..map, spots: map.spots.sorted_by(site => site.spot[..]) }
 }
 
 test "only a spot that has no answer yet can be canceled" with scenarios {
