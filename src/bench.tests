@@ -1,3 +1,4 @@
+import sim
 import ./lab { oxide, sample_of, visible }
 
 fn job_for(spot: Str) -> Job {
@@ -27,4 +28,31 @@ test "searching pauses while reports go unread, and then every job gets one" wit
   )
 
   expect spots.size == 300 and Set.of(spots).size == 300
+}
+
+// No sample is known to make a search panic, so this puts a panic inside the same isolated task.
+type FaultyBench { spot: Text }
+
+FaultyBench is Bench {
+  forward add_job, next_job, cancel, add_report, has_report, next_report
+
+  fn is_canceled(self, spot: Str) -> Bool {
+    if spot == @spot { panic("a bug") }
+    false
+  }
+}
+
+test "a search that panics is reported with no verdict, and the others go on" with Bench = new() {
+  sim.allow_panics(1)
+  for spot in ["a", "b", "c"] { Bench.add_job(job_for(spot)) }
+  with Bench = FaultyBench { spot: "b" } {
+    tasks.cancel_when(() => { _ = tasks.sleep(10s) }, () => work(Criteria {}))
+  }
+
+  var reports = List<Text>()
+  while Bench.next_report() is some(report) {
+    reports.push("{report.spot} {report.verdict is not none}")
+  }
+
+  expect reports.sorted() == ["a true", "b false", "c true"]
 }

@@ -151,6 +151,32 @@ test "the next wafer may be sent right behind a close" with scenarios {
   })
 }
 
+test "a call that comes during a close waits for the map, and isn't lost" with scenarios {
+  with_server(() => {
+    first = [open, measure("bright", 0, clear(260.0)), measure("dim", 0, doubtful(250.0)), close]
+    behind = [measure("late", 0, clear(90.0)), cancel("dim"), open, close]
+    replies = simulate(only: [], () => send("a", first[..] + behind))
+    expect replies.size == 9 and statuses(replies[..5]) == "measured measured"
+    expect replies[5..8] == [
+      `{"reply":"refused","reason":"no_open_wafer","spot":"late"}`,
+      `{"reply":"refused","reason":"no_open_wafer","spot":"dim"}`,
+      `{"reply":"opened","wafer":"w"}`,
+    ]
+    expect map_in(replies).counts.submitted == 0
+  })
+}
+
+test "an overlong line closes the connection, unless a wafer is open" with scenarios {
+  with_server(() => {
+    long = "x".repeat((1 << 20) + 1)
+    expect send("stranger", [long]) == [`{"reply":"goodbye","reason":"line_too_long"}`]
+
+    replies = run_wafer(open, [long, measure("s", 0, clear(250.0))])
+    expect replies[1] == `{"reply":"refused","reason":"line_too_long"}`
+    expect statuses(replies) == "measured"
+  })
+}
+
 test "instruments that use the same names at once don't see each other's spots" with scenarios {
   with_server(() => {
     maps = simulate(only: [], () => tasks.map_index(3, i => {

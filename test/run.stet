@@ -18,6 +18,7 @@ fn main() {
 
   try_largest_wafer(port)
   try_largest_samples(port)
+  try_full_backlog(port)
   try_long_line(port)
 
   if exec.stop(server, :term, 10s) is not :exited(0) { panic("the server didn't stop cleanly") }
@@ -75,6 +76,18 @@ fn try_largest_samples(port: net.Port) {
   if counts != Counts { submitted: 300, measured: 0, ambiguous: 0, failed: 1, canceled: 299 } {
     panic("the largest samples were counted wrongly")
   }
+}
+
+// Doubtful spots stay in the backlog until the close, and 64 MiB holds 67 of a million bytes.
+fn try_full_backlog(port: net.Port) {
+  padding = " ".repeat(1_000_000)
+  calls = List.filled_by(70, number => {
+    measure(number, oxide(250.0, [584.0])).replace(`"noise":`, `"noise":` + padding)
+  })
+
+  replies = run_wafer(port, calls)
+  refusals = replies.count(reply => reply is :refused(refused) and refused.reason is :backlog_full)
+  if refusals != 3 or map_in(replies).counts.ambiguous != 67 { panic("the backlog wasn't capped") }
 }
 
 fn try_long_line(port: net.Port) {
