@@ -117,6 +117,11 @@ test "a suggestion never crowds out a fit that's found without it" {
   expect search(model, [[500.0]]).fits[1..].map(fit => fit.thickness) == alone
 }
 
+test "a survey's reach allows for the steepest cell of every axis" {
+  heights: List<F64> = [0.0, 1.0, 3.0, 8.0, 9.0, 9.0]
+  expect Survey { counts: [3, 2], heights, is_coarse: false }.reach() == 0.75 * (2.0 + 8.0)
+}
+
 expect thinned([10, 5], 50) == [10, 5]
 expect thinned([10, 5], 30) == [6, 5]
 expect thinned(List.filled(8, 400_000_000), 1) == List.filled(8, 2)

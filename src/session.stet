@@ -2,6 +2,7 @@
 part session_terms
 
 import ./bench { Bench, Job, Report }
+import ./judge { Verdict }
 import ./neighbors { ClearSpot }
 import ./protocol { Call, Cancel, Failed, Measure, Refusal, Refused, Reply, tells }
 import ./rules { has_no_repeats }
@@ -149,12 +150,13 @@ pub fn Session.next_reply(edit self) -> Reply? {
 
   // Any other reply passes on a report, and a report is only dropped if no search awaits it.
   claim if result is some(reply) and reply is not :map(_) {
-    last Bench.next_report returned some(report) and passes_on(reply, report, old @wafer)
+    last Bench.next_report returned some(report)
+      and passes_on(reply, report, old @wafer, old @phase)
   }
 
   claim every Bench.next_report() returned taken {
     if taken is some(report) and is_awaited(report.spot, old @wafer) {
-      result is some(reply) and passes_on(reply, report, old @wafer)
+      result is some(reply) and passes_on(reply, report, old @wafer, old @phase)
     }
   }
 

@@ -50,19 +50,21 @@ spec fn spot_answered(reply: Reply) -> Text? {
   }
 }
 
-// A spot is only kept waiting if it has several fits, or its search was partial.
-spec fn passes_on(reply: Reply, report: Report, wafer: Wafer) -> Bool {
+// The reply says what the report does. It's a notice just when the neighbors may yet help.
+spec fn passes_on(reply: Reply, report: Report, wafer: Wafer, phase: Phase) -> Bool {
   wafer.spots.get(report.spot) is some(spot)
     and spot.stage is :searching(request)
     and match report.verdict {
       some(verdict) => tells(reply, report.spot, request.sample.value, verdict)
-        and if reply is :doubtful(_) {
-          verdict.conclusion is :ambiguous(:several_fits) | :ambiguous(:partial_search)
-            or (verdict.conclusion is :no_fit and verdict.is_partial)
-        }
+        and (reply is :doubtful(_)) == (needs_neighbors(verdict) and phase is :open | :closing)
       none =>
         reply is :failed(failed) and failed.spot == report.spot and failed.reason is :server_error
     }
+}
+
+spec fn needs_neighbors(verdict: Verdict) -> Bool {
+  verdict.conclusion is :ambiguous(:several_fits) | :ambiguous(:partial_search)
+    or (verdict.conclusion is :no_fit and verdict.is_partial)
 }
 
 // `reason` is a true reason to refuse the call.
