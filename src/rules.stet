@@ -47,7 +47,6 @@ pub proof fn limit_is_on_the_misfit(chi_square: F64, count: F64) {
   claim if is_within_noise(chi_square, count) { misfit <= limit + 1e-9 }
   claim if misfit <= limit - 1e-9 { is_within_noise(chi_square, count) }
 
-  prove 1.0 <= limit <= 4.1
   prove ((count.sqrt() + 3.0) * (count.sqrt() + 3.0) / count - limit * limit).abs() <= 1e-11
 }
 

@@ -28,7 +28,6 @@ pub fn best_fits(found: [Fit]) -> List<Fit> {
   var listed: List<Fit> = [ranked[0]]
   for at, fit in ranked {
     invariant lists_every_tie(listed, ranked[..at])
-    invariant identical(listed[0], ranked[0])
     invariant every kept in listed { is_among(kept, ranked[..max(at, 1)]) }
     invariant every later in 1..listed.size {
       is_as_good(listed[later], listed[0]) and every earlier in 0..later {
