@@ -30,6 +30,8 @@ pub fn nearest(
       rank = chosen.count(
         kept => (distance_mm(kept.position, center), kept.name[..]) < (distance, spot.name[..])
       )
+
+      // The chosen spots are in order, so counting the nearer ones finds this one's place.
       prove may_guide(spot, center, radius_mm, sample)
       prove every kept in chosen { kept.name != spot.name }
       prove every kept in chosen {

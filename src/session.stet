@@ -29,7 +29,12 @@ pub type Session {
 // the same neighbors, however the calls were ordered or the searches were timed.
 pub type Phase = open | closing | rechecking | closed
 
-pub fn Session.new(title: Str, quota: Quota = Quota {}) -> Session { Session { title, quota } }
+pub fn Session.new(title: Str, quota: Quota = Quota {}) -> Session {
+  claim result.title == title and result.quota == quota
+  claim result.phase is :open and result.wafer.spots.size == 0
+
+  Session { title, quota }
+}
 
 pub fn Session.is_searching(self) -> Bool { @wafer.is_searching() }
 
