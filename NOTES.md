@@ -17,6 +17,7 @@
 - N readings support a fit if its misfit is at most 1 + 3/√N. So `noise` has to cover errors of calibration too, or good spots fail with `no_fit`.
 - Fits are equally good if their chi-squares are within 9 of the best, and distinct if some layer differs by over 0.1 nm. One that ties is listed even if it just misses being supported, but it's never measured.
 - A spot is doubtful if it has several fits, or its search was partial. One with a single loose fit is ambiguous at once, since neighbors can't make it more precise.
+- If a partial search found nothing that the readings support, the `doubtful` notice lists no fits.
 - A doubtful spot's neighbors are the nearest eight clear spots that are closer than the radius and measured layers of the same names. Equal distances go by the spots' names.
 - Each neighbor's thickness is one more place for the search to start. A fit is chosen if over half of the neighbors are within the tolerance of it in every layer, and none is within the tolerance of another fit.
 - Calculated numbers are reported to four places. A measured thickness keeps all its digits if the readings wouldn't support the rounded one.

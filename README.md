@@ -51,18 +51,29 @@ A sample may have 4,096 wavelengths and 8 layers of up to 1 mm, on a line of up 
 
 ## What's proved, and what's tested
 
-Proved:
-- A spot that's accepted stays on its wafer's record. The map lists each spot on record once, with its recorded answer, and the four counts match that list and add up to it.
-- A spot is only given an answer if it had none. That answer is the one recorded, and it never changes.
-- Of the fits that a search finds, the best is kept, and so is every distinct one that ties with it. Copying them into the reply is only tested.
-- A measured fit is one of those kept. If it has no guides, the search wasn't partial and found no rival.
-- The spots that are offered as guides were clear by themselves, and those picked from them are inside the radius. Handing them to the search, and their vote, are only tested.
+The claims about support, ties and neighbors use their own formulas and limits, in src/rules.stet. They share only the optics with the code.
 
-Checked on every call: before a spot is called measured, its thickness is compared with its own readings. It's proved that the check can't be skipped.
+Proved:
+- **Calls.** On an open wafer, a call that's been parsed is refused only for a reason that's true, and then it changes nothing. A spot that's accepted is recorded at its position. It's queued for a search of its own readings, or failed at once if those can't be parsed. A cancel answers its spot, and takes no other's search off the queue.
+- **One answer.** A spot is only given an answer if it had none. That answer is the one recorded, it never changes, and none is recorded without a reply.
+- **The map.** It's drawn from this wafer, once, when the last search after the close has been answered. It lists each spot once, with its position and its recorded answer, and the four counts match that list and add up to it.
+- **Ties.** The fits that are kept are the best that the search found, every distinct one that ties with it, and no others. Each has the misfit of its own thicknesses.
+- **Measured spots.** A measured thickness is that of a kept fit. If it has no guides, the search wasn't partial and found no rival.
+- **Guides.** A spot's neighbors are the nearest eight that were clear by themselves, inside the radius and with its layers, each counted once. Its guides are just those that back the chosen fit. They're over half of the neighbors, and no neighbor backs another fit.
+- **Waiting.** A spot is held for its neighbors only if it has several fits or its search was partial. Every held spot that isn't canceled is queued again with all of the clear spots, and only after every first search has ended.
+- **Replies.** A reply has the thickness that was checked, the guides, and all of the kept fits to four places, under the right layers' names. One for a spot that nothing fits lists no fits. Each answer, notice and map is handed to the connection unchanged.
+
+Checked on every call: before a spot is called measured, the very thicknesses that will be sent are compared with its own readings. It's proved that the check can't be skipped, and that it's the one in NOTES.md.
+
+The proofs stop at the queues between a wafer and its searches. What goes into each is proved, and so is what's done with what comes out. That every job is run, and that its report comes back unchanged, is only tested. The proofs also suppose that calls return, so they don't rule out a panic or a hang. A search that panics fails its spot with `server_error`.
 
 Only tested:
 - The optics, against textbook cases and a separate matrix method.
-- That the search finds the fits, against a fine scan and known thicknesses. It samples the ranges, so even a whole search is no guarantee.
-- The distances, the thresholds for support and for ties, the uncertainties and the map's statistics.
-- That every spot is answered in the end, that cancels race safely, and that order and timing change no answer.
-- The wire format, the quotas, the timeouts and shutting down.
+- That the search finds the fits, against scans of one and two unknown layers, and against known thicknesses for three. It samples the ranges, so even a whole search is no guarantee. It can miss a shallow dip right beside another fit, as it did for one of 12,000 random pairs of layers.
+- That a good spot is measured, and isn't left ambiguous. Drawn wafers are compared with a plain model of the vote.
+- That fits stay within their layers' limits.
+- The uncertainties and the map's statistics.
+- That every spot is answered in the end, and that cancels race safely.
+- That order and timing change no answer, on drawn wafers of up to 40 spots with one or two layers.
+- That a cancel or a reset stops running searches, by the built server's CPU time. A client that just hangs up looks like one that has closed its sending side, so its searches go on until a reply can't be delivered.
+- Reading and writing JSON, which samples count as bad, the criteria's way from `open` to the searches, the sizes of the quotas, the timeouts and shutting down.
