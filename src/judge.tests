@@ -1,6 +1,7 @@
 import random
 import ./lab {
-  between, glass, laser, layer, nitride, oxide, random_pair, sample_of, visible, with_noise,
+  between, glass, known, laser, layer, nitride, oxide, random_pair, sample_of, silver, visible,
+  with_noise,
 }
 import ./units { Position }
 
@@ -48,6 +49,21 @@ test "two layers aren't measured if a scan finds an equally good fit outside the
 test "one color leaves a spot ambiguous, with all its fits" {
   verdict = alone(sample_of([oxide(600.0)], [250.0], laser))
   expect verdict.conclusion is :ambiguous(:several_fits) and verdict.fits.size == 6
+}
+
+test "narrow limits around the top of a fringe still show the fits on both sides" {
+  (truth, min_nm, max_nm) = each((106.0, 92.0, 108.0), (94.0, 90.0, 106.0), (93.0, 90.0, 107.0))
+  exact = sample_of([layer("oxide", 1.46, min_nm, max_nm)], [truth], laser)
+  verdict = alone(Sample { ..exact, noise: 0.0001 })
+  expect verdict.conclusion is :ambiguous(:several_fits) and verdict.fits.size == 2
+  expect verdict.fits.any(fit => fit.thickness[0].is_near(truth, 0.01))
+}
+
+test "a coating between two mirrors is measured, though its resonances are narrow" {
+  truth = each(200.0, 250.0, 450.0)
+  layers = [known("mirror", silver, 40.0), layer("oxide", 1.46, 50.0, 600.0)]
+  verdict = alone(sample_of(layers, [40.0, truth], visible(60), silver))
+  expect verdict.conclusion is :measured(found) and found.fit.thickness[1].is_near(truth, 0.01)
 }
 
 test "a coating outside its limits has no fit" {

@@ -6,6 +6,7 @@ import ./sample { Layer, Material, Sample, Wavelength }
 
 pub const silicon = Material { n: [3.88], k: [0.02] }
 pub const glass = Material { n: [1.5] }
+pub const silver = Material { n: [0.06], k: [4.2] }
 
 pub fn layer(name: Str, n: F64, min_nm: F64, max_nm: F64) -> Layer {
   Layer { name, material: Material { n: [n] }, min_nm, max_nm }
@@ -13,6 +14,10 @@ pub fn layer(name: Str, n: F64, min_nm: F64, max_nm: F64) -> Layer {
 
 pub fn oxide(max_nm: F64) -> Layer { layer("oxide", 1.46, 0.0, max_nm) }
 pub fn nitride(max_nm: F64) -> Layer { layer("nitride", 2.02, 0.0, max_nm) }
+
+pub fn known(name: Str, material: Material, nm: F64) -> Layer {
+  Layer { name, material, min_nm: nm, max_nm: nm }
+}
 
 // At this one color, oxide looks the same again after each `laser_period` nm.
 pub const laser: List<Wavelength> = [584.0]
