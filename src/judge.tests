@@ -1,7 +1,7 @@
 import random
 import ./lab {
-  between, glass, known, laser, layer, nitride, oxide, random_pair, sample_of, silver, visible,
-  with_noise,
+  between, glass, known, laser, layer, nitride, oxide, random_pair, random_stack, sample_of, silver,
+  visible, with_noise,
 }
 import ./units { Position }
 
@@ -23,6 +23,32 @@ test "a noisy spectrum is measured, to about its stated uncertainty" {
     expect verdict.conclusion is :measured(found)
       and found.fit.thickness[0].is_near(truth, 1.5 * found.uncertainty_nm[0])
   }
+}
+
+test "exact readings never fail, and are never measured at some other thickness" {
+  set_time_limit(120s)
+  stack = each(lab.Stack.all)
+  var rng = random.new(8), measured = 0
+  for _ in 0..2000 {
+    (sample, truth) = random_stack(edit rng, stack)
+    verdict = alone(sample)
+    expect verdict.conclusion is not :no_fit and not verdict.is_partial
+    if verdict.conclusion is :measured(found) {
+      measured += 1
+
+      // Fits that are within 0.1 nm count as one.
+      expect every at, nm in truth {
+        found.fit.thickness[at].is_near(nm, found.uncertainty_nm[at] + 0.1)
+      }
+    }
+
+    // One unknown layer has no valleys, so the truth itself has to be listed.
+    if stack is not :narrow_pair {
+      expect verdict.fits.any(fit => every at, nm in truth { fit.thickness[at].is_near(nm, 0.11) })
+    }
+  }
+
+  expect measured >= 500
 }
 
 test "two layers aren't measured if a scan finds an equally good fit outside their uncertainty" {

@@ -73,6 +73,46 @@ pub fn random_pair(edit rng: random.Rng, colors: Int) -> Sample {
   with_noise(sample_of(layers, truth, wavelengths), edit rng)
 }
 
+// The shapes that a search has to cope with: limits that are within a fringe, and resonances.
+pub type Stack = narrow | narrow_pair | metal_cavity | layered_cavity
+
+// Returns exact readings of a stack, and its true thicknesses.
+pub fn random_stack(edit rng: random.Rng, stack: Stack) -> (Sample, List<F64>) {
+  var wavelengths = List<Wavelength>()
+  colors = match stack {
+    :narrow => 1
+    :narrow_pair => 2 + rng.below(3)
+    :metal_cavity | :layered_cavity => [1, 3, 20][rng.below(3)]
+  }
+
+  for _ in 0..colors { wavelengths.push(between(edit rng, 400.0, 800.0)) }
+  spacer = layer("spacer", 1.46, 50.0, 600.0)
+  (high, low) = (Material { n: [3.5] }, Material { n: [1.46] })
+  layers: List<Layer> = match stack {
+    :narrow => [narrow_layer(edit rng, "top")]
+    :narrow_pair => [narrow_layer(edit rng, "top"), narrow_layer(edit rng, "under")]
+    :metal_cavity => [known("mirror", silver, between(edit rng, 20.0, 50.0)), spacer]
+    :layered_cavity => [
+      known("1", high, 45.0),
+      known("2", low, 108.0),
+      known("3", high, 45.0),
+      spacer,
+      known("4", high, 45.0),
+      known("5", low, 108.0),
+    ]
+  }
+
+  truth = layers.map(film => between(edit rng, film.min_nm, film.max_nm))
+  exact =
+    sample_of(layers, truth, wavelengths, if stack is :metal_cavity { silver } else { silicon })
+  (Sample { ..exact, noise: [0.002, 0.0005, 0.0001][rng.below(3)] }, truth)
+}
+
+fn narrow_layer(edit rng: random.Rng, name: Str) -> Layer {
+  min_nm = between(edit rng, 0.0, 300.0)
+  layer(name, between(edit rng, 1.3, 2.6), min_nm, min_nm + between(edit rng, 5.0, 30.0))
+}
+
 pub fn between(edit rng: random.Rng, low: F64, high: F64) -> F64 {
   low + (high - low) * rng.float()
 }
