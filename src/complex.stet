@@ -3,6 +3,7 @@
 pub data Complex { re: F64, im: F64 }
 pub Complex is vector
 
+pub const zero = Complex { re: 0.0, im: 0.0 }
 pub const one = Complex { re: 1.0, im: 0.0 }
 
 pub fn Complex.times(self, other: Complex) -> Complex {
@@ -10,9 +11,13 @@ pub fn Complex.times(self, other: Complex) -> Complex {
 }
 
 pub fn Complex.over(self, other: Complex) -> Complex {
-  self * Complex { re: other.re, im: -other.im } / other.abs_squared()
+  self * other.conjugate() / other.abs_squared()
 }
 
+pub fn Complex.conjugate(self) -> Complex { Complex { re: @re, im: -@im } }
+
 pub fn Complex.abs_squared(self) -> F64 { @re * @re + @im * @im }
+
+pub fn Complex.abs(self) -> F64 { @abs_squared().sqrt() }
 
 pub fn Complex.exp(self) -> Complex { Complex { re: @im.cos(), im: @im.sin() } * @re.exp() }

@@ -73,6 +73,20 @@ fn squared_length(values: [F64]) -> F64 {
   math.dot(values, values)
 }
 
+// What a whole range of thicknesses has to offer. None of them has a chi-square under `floor`.
+pub data Prospect { floor: F64, bend: F64 }
+
+pub fn Model.prospect(self, thinnest: [F64], thickest: [F64]) -> Prospect {
+  var floor = 0.0, bend = 0.0
+  for at, band in @optics.bands(thinnest, thickest) {
+    gap = max(max(band.low - @readings[at], @readings[at] - band.high), 0.0)
+    floor += (gap / @noise).powi(2)
+    bend = max(bend, band.bend)
+  }
+
+  Prospect { floor, bend }
+}
+
 // Noise alone takes the true thickness past this limit less than once in 10,000 spots.
 pub fn Model.max_chi_square(self) -> F64 { (F64(@readings.size).sqrt() + 3.0).powi(2) }
 

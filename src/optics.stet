@@ -57,9 +57,68 @@ fn Color.reflectance(self, thickness: [F64]) -> F64 {
   numerator.abs_squared() / denominator.abs_squared()
 }
 
+// One color's reflectance stays between `low` and `high` over some range of thicknesses. `bend`
+// says how much of the way to a resonance the range spans. Near one, a spectrum changes many times
+// faster than its fringes suggest.
+pub data Band { low: F64, high: F64, bend: F64 }
+
+// Returns a band for each wavelength, given a lower and an upper limit for each layer.
+pub fn Optics.bands(self, thinnest: [F64], thickest: [F64]) -> List<Band> {
+  @colors.map(color => color.band(thinnest, thickest))
+}
+
+// The amplitudes that are within `radius` of `center`.
+data Disc { center: Complex, radius: F64 }
+
+// This is Rouard's method again, on a disc that holds every amplitude that the limits allow.
+fn Color.band(self, thinnest: [F64], thickest: [F64]) -> Band {
+  require thinnest.size == @films.size, thickest.size == @films.size
+
+  var disc = Disc { center: @substrate_reflection, radius: 0.0 }, bend = 0.0
+  for at, film in reverse @films {
+    echo = film.echo(disc, thinnest[at], thickest[at])
+
+    // The film's top takes an echo e to (top + e) / (1 + top * e), and so takes a disc to a disc,
+    // unless that divisor can be 0.
+    top = film.top_reflection
+    divisor = complex.one + top * echo.center
+    bend = max(bend, echo.radius * (top.abs_squared() / divisor.abs_squared()).sqrt())
+    if bend >= 1.0 { return Band { low: 0.0, high: 1.0, bend } }
+
+    scale = divisor.abs_squared() - top.abs_squared() * echo.radius.powi(2)
+    center = (top + echo.center) * divisor.conjugate() - top.conjugate() * echo.radius.powi(2)
+    disc = Disc {
+      center: center / scale,
+      radius: echo.radius * (complex.one - top * top).abs() / scale,
+    }
+  }
+
+  amplitude = disc.center.abs()
+  Band {
+    low: max(amplitude - disc.radius, 0.0).powi(2),
+    high: (amplitude + disc.radius).powi(2),
+    bend,
+  }
+}
+
+// Returns what can come back up through the film, if `below` holds what its bottom reflects.
+fn Film.echo(self, below: Disc, thinnest: F64, thickest: F64) -> Disc {
+  most_kept = (@round_trip.re * thinnest).exp()
+  leeway = (thickest - thinnest) / 2.0
+  turn = @round_trip.abs() * leeway  // in radians, either way
+  if turn >= 1.0 {
+    return Disc { center: complex.zero, radius: most_kept * (below.center.abs() + below.radius) }
+  }
+
+  Disc {
+    center: below.center * (@round_trip * (thinnest + leeway)).exp(),
+    radius: most_kept * (below.center.abs() * turn + below.radius),
+  }
+}
+
 // Returns the least change in a layer's thickness that takes some color through a whole fringe.
 // Absorption counts too, since it changes the spectrum on the same scale.
 pub fn Optics.fringe_nm(self, layer: Int) -> F64 {
-  rates = @colors.map(color => color.films[layer].round_trip.abs_squared().sqrt())
+  rates = @colors.map(color => color.films[layer].round_trip.abs())
   tau / (rates.max() else panic("a sample has at least one wavelength"))
 }
