@@ -1,5 +1,6 @@
-// Looks for every set of thicknesses that fits a spot's readings. It surveys a grid over the
-// layers' limits, and descends from each point that could be next to a good fit.
+// Looks for every set of thicknesses that fits a spot's readings. It combs the layers' ranges if
+// its budget allows, and otherwise surveys a grid over them.
+import ./cells { Cell }
 import ./descent { descend, descend_while }
 import ./model { Axis, Fit, Model }
 import ./rules { is_scored }
@@ -11,6 +12,11 @@ pub const full_budget = 120_000_000
 
 const max_fits = 4096
 
+// Splitting a cell takes about as long as this many spectra.
+const spectra_per_split = 4
+
+const trial_splits_per_axis = 2
+
 // `fits` has where the descents ended, so it has repeats and poor fits too. A search is partial if
 // the budget didn't cover the layers' limits, and then there may be fits that it missed.
 pub data Found { fits: List<Fit>, is_partial: Bool } where fits.size > 0
@@ -20,51 +26,100 @@ pub fn search(model: Model, suggestions: [List<F64>], budget: Int = full_budget)
   claim every fit in result.fits { is_scored(fit, model.sample) }
 
   max_spectra = budget / model.spectrum_cost()
-  survey = Survey(model, max_spectra / 2)
-  reach = survey.reach()
+  wanted = model.axes.map(points_wanted)
+  counts = thinned(wanted, max_spectra / 2)
+  combed = if counts == wanted { comb(model, max_spectra) } else { Combed {} }
 
-  var fits = suggestions.map(start => descend(model, model.axes, start).fit)
-  var to_beat = model.max_chi_square(), spectra = Int(survey.heights.size)
-  for rank, point in survey.lowest_first() {
-    if rank > 0 and survey.heights[point] - reach > (to_beat + tie_margin).sqrt() { break }
-    if fits.size >= suggestions.size + max_fits or spectra > max_spectra {
-      return Found { fits, is_partial: true }
+  // After a whole search, a survey only finds the least misfit to report, so it descends just once.
+  surveyed = if combed.fits.any(fit => fit.chi_square <= model.max_chi_square()) {
+    List<Fit>()
+  } else {
+    survey(model, counts, if combed.is_whole { 0 } else { max_spectra })
+  }
+
+  suggested = suggestions.map(start => descend(model, model.axes, start).fit)
+  Found { fits: suggested + combed.fits + surveyed, is_partial: not combed.is_whole }
+}
+
+data Combed { fits: List<Fit> = [], is_whole: Bool = false }
+
+// Halves the layers' ranges into ever smaller cells, drops each one that can't hold a tie, and
+// descends from the corners of the simple ones that are left.
+fn comb(model: Model, max_spectra: Int) -> Combed {
+  claim every fit in result.fits { is_scored(fit, model.sample) }
+
+  var waiting: List<Cell> = [Cell(model)], tried = Set<(Int, List<u64>)>()
+  var fits = List<Fit>(), to_beat = model.max_chi_square(), spectra = 0
+  while waiting.pop() is some(cell) {
+    if cell.floor > to_beat + tie_margin { continue }
+    if spectra > max_spectra { return Combed { fits } }
+    if not cell.is_simple(model) {
+      spectra += spectra_per_split
+      waiting.append(cell.halves(model).reversed())
+      continue
     }
 
-    // On a fine grid, a descent that wanders off is heading for a fit that has a nearer point.
-    start = thickness_at(model, survey.counts, point)
-    may_wander = rank == 0 or survey.is_coarse
-    descent =
-      descend_while(model, model.axes, start, fit => may_wander or is_near(model, fit, start))
-    spectra += descent.spectra
-    if may_wander or is_near(model, descent.fit, start) {
-      to_beat = min(to_beat, descent.fit.chi_square)
-      fits.push(descent.fit)
+    splits = trial_splits_per_axis * model.axes.size
+    if not may_reach(model, cell, to_beat + tie_margin, splits, edit spectra) { continue }
+
+    axes = cell.axes(model)
+    for start in cell.corners(model) {
+      if not tried.add((cell.zoom, start.map(nm => nm.bits()))) { continue }
+      if fits.size >= max_fits or spectra > max_spectra { return Combed { fits } }
+
+      // A descent that wanders off is heading for a fit that has a nearer corner.
+      descent = descend_while(model, axes, start, fit => is_near(axes, fit, start))
+      spectra += descent.spectra
+      if is_near(axes, descent.fit, start) {
+        to_beat = min(to_beat, descent.fit.chi_square)
+        fits.push(descent.fit)
+      }
     }
   }
 
-  Found { fits, is_partial: survey.is_coarse }
+  Combed { fits, is_whole: true }
 }
 
-fn is_near(model: Model, fit: Fit, start: [F64]) -> Bool {
-  model.axes.all(axis => (fit.thickness[axis.layer] - start[axis.layer]).abs() <= 1.5 * axis.stride)
+// Returns false if that many more splits show that nothing in the cell is as low as `chi_square`.
+// Smaller cells have truer floors, and this costs less than the descents that it saves.
+fn may_reach(model: Model, cell: Cell, chi_square: F64, splits: Int, edit spectra: Int) -> Bool {
+  if cell.floor > chi_square { return false }
+  if splits == 0 { return true }
+
+  spectra += spectra_per_split
+  for half in cell.halves(model) {
+    if may_reach(model, half, chi_square, splits - 1, edit spectra) { return true }
+  }
+
+  false
 }
 
-// A grid with `counts` points along the axes. A point's height is the square root of its
-// chi-square, which is the distance between its spectrum and the readings.
-data Survey { counts: List<Int>, heights: List<F64>, is_coarse: Bool }
+fn is_near(axes: [Axis], fit: Fit, start: [F64]) -> Bool {
+  axes.all(axis => (fit.thickness[axis.layer] - start[axis.layer]).abs() <= 1.5 * axis.stride)
+}
 
-fn Survey.new(model: Model, max_points: Int) -> Survey {
-  wanted = model.axes.map(points_wanted)
-  counts = thinned(wanted, max_points)
+// Descends from the lowest points of a grid, with `counts` points along the axes, for as long as
+// the budget lasts. The grid can step over a fit.
+fn survey(model: Model, counts: [Int], max_spectra: Int) -> List<Fit> {
+  claim every fit in result { is_scored(fit, model.sample) }
+
   var point_count = 1
   for count in counts { point_count *= count }
-
   heights = List.filled_by(point_count, point => {
-    model.fit_at(thickness_at(model, counts, point)).chi_square.sqrt()
+    model.fit_at(thickness_at(model, counts, point)).chi_square
   })
 
-  Survey { is_coarse: counts != wanted, counts, heights }
+  var points = List.filled_by(point_count, point => Int(point))
+  points.sort_by(point => heights[point])
+  var fits = List<Fit>(), spectra = point_count
+  for point in points {
+    descent = descend(model, model.axes, thickness_at(model, counts, point))
+    fits.push(descent.fit)
+    spectra += descent.spectra
+    if fits.size >= max_fits or spectra > max_spectra { break }
+  }
+
+  fits
 }
 
 // Returns enough points to be under a stride apart, with one at each limit.
@@ -95,30 +150,4 @@ fn thickness_at(model: Model, counts: [Int], point: Int) -> List<F64> {
   }
 
   thickness
-}
-
-fn Survey.lowest_first(self) -> List<Int> {
-  var points = List.filled_by(@heights.size, point => Int(point))
-  points.sort_by(point => @heights[point])
-  points
-}
-
-// Estimates how far a fit can be below its nearest grid point. That point is within half a cell on
-// each axis, so this takes half of each axis's steepest cell, and half as much again to be safe.
-fn Survey.reach(self) -> F64 {
-  var total = 0.0, offset = 1
-  for count in @counts {
-    var steepest = 0.0
-    for point, height in @heights {
-      has_previous = point / offset % count > 0
-      if has_previous {
-        steepest = max(steepest, (height - @heights[point - offset]).abs())
-      }
-    }
-
-    total += steepest
-    offset *= count
-  }
-
-  0.75 * total
 }

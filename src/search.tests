@@ -106,7 +106,7 @@ test "a search that's over its budget says so, and a suggestion finds what it mi
 
 test "a search that runs out during its descents is partial too" {
   model = Model(sample_of([oxide(1000.0)], [30.0], laser))
-  expect not Survey(model, 100).is_coarse
+  expect model.axes.map(points_wanted).sum() <= 100  // So it does begin to comb.
   expect search(model, [], budget: 200 * model.spectrum_cost()).is_partial
 }
 
@@ -115,11 +115,6 @@ test "a suggestion never crowds out a fit that's found without it" {
   alone = search(model, []).fits.map(fit => fit.thickness)
   expect alone.size == max_fits
   expect search(model, [[500.0]]).fits[1..].map(fit => fit.thickness) == alone
-}
-
-test "a survey's reach allows for the steepest cell of every axis" {
-  heights: List<F64> = [0.0, 1.0, 3.0, 8.0, 9.0, 9.0]
-  expect Survey { counts: [3, 2], heights, is_coarse: false }.reach() == 0.75 * (2.0 + 8.0)
 }
 
 expect thinned([10, 5], 50) == [10, 5]
