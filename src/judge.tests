@@ -3,6 +3,7 @@ import ./lab {
   between, glass, known, laser, layer, nitride, oxide, random_pair, random_stack, sample_of, silver,
   visible, with_noise,
 }
+import ./sample { Material }
 import ./units { Position }
 
 fn alone(sample: Sample) -> Verdict { judge(sample, [], Criteria {}) }
@@ -90,6 +91,19 @@ test "a coating between two mirrors is measured, though its resonances are narro
   layers = [known("mirror", silver, 40.0), layer("oxide", 1.46, 50.0, 600.0)]
   verdict = alone(sample_of(layers, [40.0, truth], visible(60), silver))
   expect verdict.conclusion is :measured(found) and found.fit.thickness[1].is_near(truth, 0.01)
+}
+
+test "a trace of a second layer is measured, and 0 nm isn't taken for a rival" {
+  exact = sample_of([nitride(100.0), oxide(10.0)], [40.0, 1.0], visible(30), glass)
+  verdict = alone(Sample { ..exact, noise: 0.0001 })
+  expect verdict.fits.size == 1
+  expect verdict.conclusion is :measured(found) and found.fit.thickness[1].is_near(1.0, 0.01)
+}
+
+test "a limit at the very top of a fringe isn't taken for a rival" {
+  verdict =
+    alone(sample_of([layer("oxide", 1.46, 80.0, 100.0)], [98.0], laser, Material { n: [3.88] }))
+  expect verdict.conclusion is :measured(found) and found.fit.thickness[0].is_near(98.0, 0.01)
 }
 
 test "a coating outside its limits has no fit" {
