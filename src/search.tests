@@ -2,7 +2,7 @@ import random
 import ./lab {
   between, laser, laser_period, layer, nitride, oxide, random_pair, sample_of, visible, with_noise,
 }
-import ./sample { Layer, Material, Wavelength }
+import ./sample { Layer, Material, Sample, Wavelength }
 import ./ties { best_fits }
 
 test "one color fits twice in every fringe, even when the two are almost together" {
@@ -79,6 +79,33 @@ test "with two unknown layers, it finds every tie that a scan does" {
   }
 
   expect rounds_with_ties >= 20
+}
+
+test "it lists no more fits than a fine scan of a thin layer has dips" {
+  set_time_limit(120s)
+  var rng = random.new(11)
+  for round in 0..200 {
+    truth = [between(edit rng, 20.0, 80.0), between(edit rng, 0.5, 4.0)]
+    exact = sample_of(
+      [nitride(100.0), oxide(10.0)],
+      truth,
+      visible(12),
+      [lab.glass, lab.silicon][round % 2],
+    )
+    model = Model(with_noise(Sample { ..exact, noise: 0.0003 }, edit rng))
+
+    // At each thickness of the oxide, the nitride makes up for it as well as it can.
+    scan = List.filled_by(501, at => {
+      descend(model, model.axes[..1], [truth[0], F64(at) / 50.0]).fit.chi_square
+    })
+
+    var dips = 0
+    for at, height in scan {
+      if (at == 0 or height < scan[at - 1]) and (at == 500 or height < scan[at + 1]) { dips += 1 }
+    }
+
+    expect best_fits(search(model, []).fits).size <= dips
+  }
 }
 
 test "with several layers, it does as well as starting from the truth" {
