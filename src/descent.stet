@@ -7,6 +7,7 @@ import ./rules { is_scored }
 const max_steps = 200
 const probe_strides = 1e-5
 const negligible_strides = 1e-6
+const nudge_nm = 0.1
 const first_damping = 1e-3
 const least_damping = 1e-12
 
@@ -25,6 +26,36 @@ pub fn descend_while(
   start: [F64],
   is_wanted: fn(Fit) -> Bool,
 ) -> Descent {
+  claim is_scored(result.fit, model.sample)
+
+  // The slope can vanish at a limit that's no dip. It does at 0 nm, where a trace of one layer
+  // looks like a trace more of the next. So each layer that ends at a limit is also tried just
+  // inside it.
+  var descent = follow_slope(model, axes, start, is_wanted)
+  for axis in axes {
+    if not is_wanted(descent.fit) { break }
+    var nudged = copy descent.fit.thickness
+    nudged[axis.layer] = just_inside(axis, nudged[axis.layer]) else continue
+    others = axes.filter(other => other.layer != axis.layer)
+    beside = follow_slope(model, others, nudged, is_wanted)
+    descent.spectra += beside.spectra
+    if beside.fit.chi_square < descent.fit.chi_square {
+      onward = follow_slope(model, axes, beside.fit.thickness, is_wanted)
+      descent = Descent { fit: onward.fit, spectra: descent.spectra + onward.spectra }
+    }
+  }
+
+  descent
+}
+
+// Returns a thickness a little way inside the limit that `nm` is at, if it's at one.
+fn just_inside(axis: Axis, nm: F64) -> F64? {
+  if axis.high - axis.low <= nudge_nm { return none }
+  if nm < axis.low + nudge_nm { return axis.low + nudge_nm }
+  if nm > axis.high - nudge_nm { axis.high - nudge_nm } else { none }
+}
+
+fn follow_slope(model: Model, axes: [Axis], start: [F64], is_wanted: fn(Fit) -> Bool) -> Descent {
   claim is_scored(result.fit, model.sample)
 
   var fit = model.fit_at(start), spectra = 1, damping = first_damping
