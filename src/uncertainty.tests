@@ -1,5 +1,6 @@
 import random
 import ./lab { layer, nitride, oxide, sample_of, visible, with_noise }
+import ./sample { Sample }
 
 test "it's three standard deviations of what repeated measurements give" {
   truth = [60.0, 340.0]
@@ -28,4 +29,11 @@ test "two layers of one material aren't pinned down, since only their sum shows"
   layers = [layer("cap", 1.46, 0.0, 300.0), oxide(300.0)]
   model = Model(sample_of(layers, [100.0, 150.0], visible(100)))
   expect uncertainty(model, model.fit_at([100.0, 150.0]), 10.0) is none
+}
+
+test "it isn't overstated for precise readings, or at the top of a fringe" {
+  (truth, noise, expected) = each((250.0, 0.00001, 0.00125), (1.0, 0.004, 4.36))
+  model = Model(Sample { ..sample_of([oxide(600.0)], [truth], visible(60)), noise })
+  expect uncertainty(model, model.fit_at([truth]), 10.0) is some([margin])
+    and margin.is_near(expected, 0.1 * expected)
 }
