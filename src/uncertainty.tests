@@ -1,5 +1,5 @@
 import random
-import ./lab { layer, nitride, oxide, sample_of, visible, with_noise }
+import ./lab { between, layer, nitride, oxide, sample_of, visible, with_noise }
 import ./sample { Sample }
 
 test "it's three standard deviations of what repeated measurements give" {
@@ -36,4 +36,25 @@ test "it isn't overstated for precise readings, or at the top of a fringe" {
   model = Model(Sample { ..sample_of([oxide(600.0)], [truth], visible(60)), noise })
   expect uncertainty(model, model.fit_at([truth]), 10.0) is some([margin])
     and margin.is_near(expected, 0.1 * expected)
+}
+
+test "it reaches just past the last thickness that ties, at any noise" {
+  var rng = random.new(12)
+  for round in 0..400 {
+    truth = between(edit rng, 0.0, if round % 2 == 0 { 8.0 } else { 600.0 })
+    noise = F64(10.0).pow(between(edit rng, -5.9, -2.5))
+    model = Model(Sample { ..sample_of([oxide(600.0)], [truth], visible(30)), noise })
+    some([margin]) = uncertainty(model, model.fit_at([truth]), 100.0) else panic("too loose")
+
+    var farthest = 0.0
+    for step in -1000..=1000 {
+      nm = truth + 2.0 * margin * F64(step) / 1000.0
+      if 0.0 <= nm <= 600.0 and model.fit_at([nm]).chi_square <= 9.0 {
+        farthest = max(farthest, (nm - truth).abs())
+      }
+    }
+
+    // Replies have four places.
+    expect farthest - 1e-9 <= margin <= 1.1 * farthest + 0.0001
+  }
 }
