@@ -4,6 +4,7 @@ import ./model { Axis, Fit, Model }
 import ./ties { is_tied, tie_margin }
 
 const first_offset_nm = 0.01
+const finest_nm = 0.0001  // Replies have four places.
 
 // Returns how far each layer can move, while the others make up for it, before the fit is
 // measurably worse. Returns none if some layer can move by `limit_nm`.
@@ -18,22 +19,35 @@ pub fn uncertainty(model: Model, fit: Fit, limit_nm: F64) -> List<F64>? {
   margins
 }
 
-// This walks outward and doesn't trust the slope, which is zero at the top of a fringe.
+// This walks outward and doesn't trust the slope, which is zero at the top of a fringe. If a step
+// lands well past the margin, it closes in again by halves.
 fn slack(model: Model, fit: Fit, axis: Axis, direction: F64, limit_nm: F64) -> F64? {
   others = model.axes.filter(other => other.layer != axis.layer)
   center = fit.thickness[axis.layer]
-  var thickness = copy fit.thickness, offset = min(first_offset_nm, limit_nm)
+  room = if direction > 0.0 { axis.high - center } else { center - axis.low }
+  var thickness = copy fit.thickness, offset = first_offset_nm
+  var inside = 0.0, outside: F64? = none  // The margin is crossed between these offsets.
   loop {
-    wanted = center + direction * offset
-    reached = wanted.clamp(axis.low, axis.high)
-    thickness[axis.layer] = reached
+    offset = min(offset, min(room, limit_nm))
+    thickness[axis.layer] = (center + direction * offset).clamp(axis.low, axis.high)
     moved = descend(model, others, thickness).fit
-    if reached != wanted or not is_tied(moved, fit) { return (reached - center).abs() }
-    if offset >= limit_nm { return none }
+    rise = moved.chi_square - fit.chi_square
+    if is_tied(moved, fit) {
+      if offset >= limit_nm { return none }
+      if offset >= room { return room }
+      inside = offset
+      thickness = copy moved.thickness
+    } else {
+      if rise <= 1.1 * tie_margin { return offset }
+      outside = offset
+    }
 
-    // Aim just past where a parabola would cross the margin, but at most twice as far out.
-    rise = max(moved.chi_square - fit.chi_square, tie_margin / 4.0)
-    offset = min(1.02 * offset * (tie_margin / rise).sqrt(), limit_nm)
-    thickness = copy moved.thickness
+    if outside is some(beyond) {
+      if beyond - inside <= finest_nm { return beyond }
+      offset = (inside + beyond) / 2.0
+    } else {
+      // Aim just past where a parabola would cross the margin, but at most twice as far out.
+      offset = 1.02 * offset * (tie_margin / max(rise, tie_margin / 4.0)).sqrt()
+    }
   }
 }
