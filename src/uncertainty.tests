@@ -58,3 +58,12 @@ test "it reaches just past the last thickness that ties, at any noise" {
     expect farthest - 1e-9 <= margin <= 1.1 * farthest + 0.0001
   }
 }
+
+test "it covers the longer horn, where the thicknesses that tie form a crescent" {
+  layers = [layer("top", 1.39376, 0.0, 200.0), layer("under", 2.30862, 0.0, 200.0)]
+  dark = sample_of(layers, [124.0, 78.0], [573.934, 721.905, 572.966, 629.155])
+  model = Model(Sample { ..dark, reflectance: [0.011217, 0.029779, 0.010799, 0.022935] })
+  fit = descend(model, model.axes, [124.0, 78.0]).fit
+  expect is_tied(model.fit_at([132.0, 69.7]), fit)
+  expect uncertainty(model, fit, 10.0) is some(margins) and fit.thickness[0] + margins[0] >= 132.0
+}
