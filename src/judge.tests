@@ -3,7 +3,7 @@ import ./lab {
   between, glass, known, laser, layer, nitride, oxide, random_pair, random_stack, sample_of, silver,
   visible, with_noise,
 }
-import ./sample { Material }
+import ./sample { Material, Wavelength }
 import ./units { Position }
 
 fn alone(sample: Sample) -> Verdict { judge(sample, [], Criteria {}) }
@@ -71,6 +71,37 @@ test "two layers aren't measured if a scan finds an equally good fit outside the
   }
 
   expect 20 <= measured < 60
+}
+
+test "an uncertainty covers every tie near it, even for pairs of layers that reflect very little" {
+  set_time_limit(120s)
+  var rng = random.new(6), measured = 0
+  for round in 0..7000 {
+    var wavelengths = List<Wavelength>()
+    for _ in 0..3 + round % 3 { wavelengths.push(between(edit rng, 500.0, 750.0)) }
+    top = layer("top", between(edit rng, 1.3, 1.6), 60.0, 160.0)
+    under = layer("under", between(edit rng, 2.0, 2.6), 30.0, 110.0)
+    truth = [between(edit rng, 80.0, 140.0), between(edit rng, 50.0, 90.0)]
+    exact = sample_of([top, under], truth, wavelengths)
+    sample = with_noise(Sample { ..exact, noise: between(edit rng, 0.001, 0.004) }, edit rng)
+    :measured(found) = alone(sample).conclusion else continue
+    measured += 1
+
+    model = Model(sample)
+    for point in 0..61 * 61 {
+      moves = [F64(point / 61 - 30) / 2.0, F64(point % 61 - 30) / 2.0]
+      rival = model.fit_at(List.filled_by(2, at => found.fit.thickness[at] + moves[at]))
+      is_allowed = every at, film in sample.layers {
+        film.min_nm <= rival.thickness[at] <= film.max_nm
+      }
+
+      if is_allowed and rival.chi_square <= found.fit.chi_square + 9.0 {
+        expect every at, nm in moves { nm.abs() <= found.uncertainty_nm[at] }
+      }
+    }
+  }
+
+  expect measured >= 1000
 }
 
 test "one color leaves a spot ambiguous, with all its fits" {
