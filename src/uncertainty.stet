@@ -6,14 +6,38 @@ import ./ties { is_tied, tie_margin }
 const first_offset_nm = 0.01
 const finest_nm = 0.0001  // Replies have four places.
 
+// One way to move away from a fit. `direction` is 1 or -1.
+data Way { axis: Axis, direction: F64 }
+
+// Where a walk stopped, and the last thicknesses on its way that tied with the fit.
+data Edge { way: Way, offset: F64, tied: List<F64> }
+
 // Returns how far each layer can move, while the others make up for it, before the fit is
 // measurably worse. Returns none if some layer can move by `limit_nm`.
 pub fn uncertainty(model: Model, fit: Fit, limit_nm: F64) -> List<F64>? {
-  var margins = List.filled(fit.thickness.size, 0.0)
+  var edges = List<Edge>()
   for axis in model.axes {
-    thinner = try slack(model, fit, axis, -1.0, limit_nm)
-    thicker = try slack(model, fit, axis, 1.0, limit_nm)
-    margins[axis.layer] = max(thinner, thicker)
+    for direction in [-1.0, 1.0] {
+      start = Edge { way: Way { axis, direction }, offset: 0.0, tied: copy fit.thickness }
+      edges.push(try walk(model, fit, start, limit_nm))
+    }
+  }
+
+  // The ties can fork, like the horns of a crescent, and a walk follows only one branch. So each is
+  // taken up again from where the other layers' walks stopped.
+  var margins = List.filled(fit.thickness.size, 0.0)
+  for Edge { way, offset, .. } in edges {
+    layer = way.axis.layer
+    var farthest = offset
+    for other in edges {
+      if other.way.axis.layer == layer { continue }
+      branch = way.best_at(model, fit, farthest, other.tied)
+      if not is_tied(branch, fit) { continue }
+      start = Edge { way, offset: farthest, tied: branch.thickness }
+      farthest = (try walk(model, fit, start, limit_nm)).offset
+    }
+
+    margins[layer] = max(margins[layer], farthest)
   }
 
   margins
@@ -21,33 +45,44 @@ pub fn uncertainty(model: Model, fit: Fit, limit_nm: F64) -> List<F64>? {
 
 // This walks outward and doesn't trust the slope, which is zero at the top of a fringe. If a step
 // lands well past the margin, it closes in again by halves.
-fn slack(model: Model, fit: Fit, axis: Axis, direction: F64, limit_nm: F64) -> F64? {
-  others = model.axes.filter(other => other.layer != axis.layer)
-  center = fit.thickness[axis.layer]
-  room = if direction > 0.0 { axis.high - center } else { center - axis.low }
-  var thickness = copy fit.thickness, offset = first_offset_nm
-  var inside = 0.0, outside: F64? = none  // The margin is crossed between these offsets.
+fn walk(model: Model, fit: Fit, start: Edge, limit_nm: F64) -> Edge? {
+  way = start.way
+  room = way.room(fit)
+  var tied = start.tied, inside = start.offset, offset = inside + first_offset_nm
+  var outside: F64? = none  // The margin is crossed between `inside` and this.
   loop {
     offset = min(offset, min(room, limit_nm))
-    thickness[axis.layer] = (center + direction * offset).clamp(axis.low, axis.high)
-    moved = descend(model, others, thickness).fit
+    moved = way.best_at(model, fit, offset, copy tied)
     rise = moved.chi_square - fit.chi_square
     if is_tied(moved, fit) {
       if offset >= limit_nm { return none }
-      if offset >= room { return room }
       inside = offset
-      thickness = copy moved.thickness
+      tied = copy moved.thickness
+      if offset >= room { return Edge { way, offset, tied } }
     } else {
-      if rise <= 1.1 * tie_margin { return offset }
+      if rise <= 1.1 * tie_margin { return Edge { way, offset, tied } }
       outside = offset
     }
 
     if outside is some(beyond) {
-      if beyond - inside <= finest_nm { return beyond }
+      if beyond - inside <= finest_nm { return Edge { way, offset: beyond, tied } }
       offset = (inside + beyond) / 2.0
     } else {
       // Aim just past where a parabola would cross the margin, but at most twice as far out.
       offset = 1.02 * offset * (tie_margin / max(rise, tie_margin / 4.0)).sqrt()
     }
   }
+}
+
+// Returns how far it is from the fit to the layer's limit.
+fn Way.room(self, fit: Fit) -> F64 {
+  limit = if @direction > 0.0 { @axis.high } else { @axis.low }
+  (limit - fit.thickness[@axis.layer]).abs()
+}
+
+// Holds this layer `offset` away from the fit, and lets the others make up for it, from `guess`.
+fn Way.best_at(self, model: Model, fit: Fit, offset: F64, take guess: List<F64>) -> Fit {
+  layer = @axis.layer
+  guess[layer] = (fit.thickness[layer] + @direction * offset).clamp(@axis.low, @axis.high)
+  descend(model, model.axes.filter(other => other.layer != layer), guess).fit
 }
