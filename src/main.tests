@@ -409,6 +409,31 @@ test "an instrument may pause for half an hour, and a stranger for a minute" wit
   })
 }
 
+test "a pause partway through a line doesn't lose the wafer" with scenarios {
+  with_server(() => {
+    call = measure("s", 0, clear(250.0))
+    _ = write_bytes("a", "{open}\n{call[..50]}", 1s)
+    wait(2m)
+    replies = send("a", ["{call[50..]}", close])
+    expect replies.size == 2 and statuses(replies) == "measured"
+  })
+}
+
+// These spots' notices are more than the network holds for an instrument that isn't reading.
+fn wordy_spots() -> Text {
+  sample = sample_of([oxide(20_000.0)], [250.0], laser)
+  List.filled_by(20, number => "{measure("{number}", 0, sample)}\n").join("")
+}
+
+test "leaving replies unread for a while doesn't lose the wafer" with scenarios {
+  with_server(() => {
+    _ = send("a", [open])
+    _ = write_bytes("a", wordy_spots(), 0s)
+    wait(2m)
+    expect send("a", [close]).last() is some(line) and line.contains(`"submitted":20,`)
+  })
+}
+
 test "the demo wafer has every kind of answer" with scenarios {
   with_server(() => {
     replies = send("a", [demo.utf8_lossy().trim()])
