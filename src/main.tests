@@ -434,6 +434,24 @@ test "leaving replies unread for a while doesn't lose the wafer" with scenarios 
   })
 }
 
+test "once a wafer is open, a pause of 29 minutes anywhere changes no reply" (seed: u64)
+    with scenarios {
+  set_time_limit(120s)
+  var rng = random.new(seed)
+  spots = if rng.chance(0.2) { wordy_spots() } else { "{measure("s", 0, clear(250.0))}\n" }
+  calls = "{spots}{close}\n{open}\n{close}\n"
+  cut = rng.below(calls.size)
+  with_server(() => {
+    for name in ["steady", "paused"] { _ = send(name, [open]) }
+    expected = write_bytes("steady", calls, 1s).bytes().utf8_lossy()
+
+    var received = copy write_bytes("paused", calls[..cut], 0s).bytes()
+    wait(29m)
+    received.extend(write_bytes("paused", calls[cut..], 1s).bytes())
+    expect received.utf8_lossy().lines().sorted() == expected.lines().sorted()
+  })
+}
+
 test "the demo wafer has every kind of answer" with scenarios {
   with_server(() => {
     replies = send("a", [demo.utf8_lossy().trim()])
