@@ -27,5 +27,5 @@
 - After `close`, cancels still work, up to the first other call. That call and all behind it wait for the map.
 - The map's statistics cover clear and guided spots alike. A layer that was measured at one spot has no standard deviation or nonuniformity, and one whose mean is 0 has no nonuniformity.
 - A bad or overlong line ends the connection only if no wafer is open.
-- A connection may be silent for a minute before its first wafer, and for 30 minutes after that. Time spent waiting for a search doesn't count.
+- A connection may be silent for a minute before its first wafer, and for 30 minutes after that, even partway through a line or with replies unread. Time spent between calls, waiting for a search, doesn't count.
 - An instrument that closes its sending side still gets the replies that are due. A shutdown abandons open wafers, with no map.

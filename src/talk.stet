@@ -11,7 +11,7 @@ const max_line_size = 1 << 20
 // An instrument may send this much before it reads any reply.
 const max_read_ahead = 64 << 20
 
-// How long an instrument that has opened a wafer may be silent while nothing is being searched.
+// How long an instrument that has opened a wafer may be silent, or leave its replies unread.
 const max_silence = 30m
 
 pub const options: listener.Options = listener.Options {
@@ -45,6 +45,8 @@ pub fn handle_connection(edit connection: Connection) {
 fn serve_wafer(edit connection: Connection, open: Open) -> Line? {
   send(edit connection, :opened(Opened { wafer: open.wafer }))
   connection.idle_timeout = max_silence
+  connection.read_timeout = max_silence
+  connection.write_timeout = max_silence
   with Bench = bench.new() {
     tasks.cancel_when(() => converse(edit connection, open.wafer), () => bench.work(open.criteria))
   }
