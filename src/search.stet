@@ -49,27 +49,27 @@ fn comb(model: Model, max_spectra: Int) -> Combed {
   claim every fit in result.fits { is_scored(fit, model.sample) }
 
   var waiting: List<Cell> = [Cell(model)], tried = Set<(Int, List<u64>)>()
-  var fits = List<Fit>(), to_beat = model.max_chi_square(), spectra = 0
+  var fits = List<Fit>(), to_beat = model.max_chi_square(), spectra_left = max_spectra
   while waiting.pop() is some(cell) {
     if cell.floor > to_beat + tie_margin { continue }
-    if spectra > max_spectra { return Combed { fits } }
+    if spectra_left < 0 { return Combed { fits } }
     if not cell.is_simple(model) {
-      spectra += spectra_per_split
+      spectra_left -= spectra_per_split
       waiting.append(cell.halves(model).reversed())
       continue
     }
 
     splits = trial_splits_per_axis * model.axes.size
-    if not may_reach(model, cell, to_beat + tie_margin, splits, edit spectra) { continue }
+    if not may_reach(model, cell, to_beat + tie_margin, splits, edit spectra_left) { continue }
 
     axes = cell.axes(model)
     for start in cell.corners(model) {
       if not tried.add((cell.zoom, start.map(nm => nm.bits()))) { continue }
-      if fits.size >= max_fits or spectra > max_spectra { return Combed { fits } }
+      if fits.size >= max_fits or spectra_left < 0 { return Combed { fits } }
 
       // A descent that wanders off is heading for a fit that has a nearer corner.
       descent = descend_while(model, axes, start, fit => is_near(axes, fit, start))
-      spectra += descent.spectra
+      spectra_left -= descent.spectra
       if is_near(axes, descent.fit, start) {
         to_beat = min(to_beat, descent.fit.chi_square)
         fits.push(descent.fit)
@@ -82,13 +82,19 @@ fn comb(model: Model, max_spectra: Int) -> Combed {
 
 // Returns false if that many more splits show that nothing in the cell is as low as `chi_square`.
 // Smaller cells have truer floors, and this costs less than the descents that it saves.
-fn may_reach(model: Model, cell: Cell, chi_square: F64, splits: Int, edit spectra: Int) -> Bool {
+fn may_reach(
+  model: Model,
+  cell: Cell,
+  chi_square: F64,
+  splits: Int,
+  edit spectra_left: Int,
+) -> Bool {
   if cell.floor > chi_square { return false }
-  if splits == 0 { return true }
+  if splits <= 0 or spectra_left < 0 { return true }
 
-  spectra += spectra_per_split
+  spectra_left -= spectra_per_split
   for half in cell.halves(model) {
-    if may_reach(model, half, chi_square, splits - 1, edit spectra) { return true }
+    if may_reach(model, half, chi_square, splits - 1, edit spectra_left) { return true }
   }
 
   false

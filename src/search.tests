@@ -137,6 +137,13 @@ test "a search that runs out during its descents is partial too" {
   expect search(model, [], budget: 200 * model.spectrum_cost()).is_partial
 }
 
+test "trial splits stop when the budget does, and leave the cell in doubt" {
+  model = Model(sample_of([oxide(1000.0)], [30.0], laser))
+  var spectra_left = 10
+  expect may_reach(model, Cell(model), 9.0, 30, edit spectra_left)
+  expect spectra_left >= -spectra_per_split
+}
+
 test "a suggestion never crowds out a fit that's found without it" {
   model = Model(sample_of([oxide(1_000_000.0)], [30.0], laser))
   alone = search(model, []).fits.map(fit => fit.thickness)
