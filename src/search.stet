@@ -89,6 +89,8 @@ fn may_reach(
   splits: Int,
   edit spectra_left: Int,
 ) -> Bool {
+  claim terminates
+
   if cell.floor > chi_square { return false }
   if splits <= 0 or spectra_left < 0 { return true }
 
