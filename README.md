@@ -45,7 +45,7 @@ Each spot gets one of the first four replies as its answer. Answers come in any 
 | `refused` | The call changed nothing, and submitted no spot. The `reason` is `bad_call`, `line_too_long`, `no_open_wafer`, `wafer_already_open`, `duplicate_spot`, `too_many_spots`, `backlog_full`, `no_such_spot` or `already_answered`. |
 | `goodbye` | The connection is ending. The `reason` is `server_full`, `shutting_down`, `idle` or `line_too_long`. |
 
-`measured`, `ambiguous` and `doubtful` list all the equally good `fits` that were found, best first. A fit's `misfit` is its root-mean-square error over the noise. If `partial_search` is true, the layers' ranges were too wide to search in a few seconds, and there may be other fits.
+`measured`, `ambiguous` and `doubtful` list all the equally good `fits` that were found, best first. A fit's `misfit` is its root-mean-square error over the noise. If `partial_search` is true, the layers' ranges were too wide, or held too many fits, to search in a few seconds, and there may be other fits.
 
 A sample may have 4,096 wavelengths and 8 layers of up to 1 mm, on a line of up to 1 MiB. A wafer may have 10,000 spots, with 64 MiB of samples unanswered at a time.
 
@@ -60,7 +60,7 @@ Proved:
 - **Ties.** The fits that are kept are the best that the search found, every distinct one that ties with it, and no others. Each has the misfit of its own thicknesses.
 - **Measured spots.** A measured thickness is that of a kept fit. If it has no guides, the search wasn't partial and found no rival.
 - **Guides.** A spot's neighbors are the nearest eight that were clear by themselves, inside the radius and with its layers, each counted once. Its guides are just those that back the chosen fit. They're over half of the neighbors, and no neighbor backs another fit.
-- **Waiting.** A spot is held for its neighbors only if it has several fits or its search was partial. Every held spot that isn't canceled is queued again with all of the clear spots, and only after every first search has ended.
+- **Waiting.** A spot is held for its neighbors just when its verdict is `several_fits` or `partial_search`. The first always has several fits. That the second always comes from a partial search is only tested. Every held spot that isn't canceled is queued again with all of the clear spots, and only after every first search has ended.
 - **Replies.** A reply has the thickness that was checked, the guides, and all of the kept fits to four places, under the right layers' names. One for a spot that nothing fits lists no fits. Each answer, notice and map is handed to the connection unchanged.
 
 Checked on every call: before a spot is called measured, the very thicknesses that will be sent are compared with its own readings. It's proved that the check can't be skipped, and that it's the one in NOTES.md.
@@ -69,10 +69,10 @@ The proofs stop at the queues between a wafer and its searches. What goes into e
 
 Only tested:
 - The optics, against textbook cases and a separate matrix method.
-- That the search finds the fits, against scans of one and two unknown layers, and against known thicknesses for three. It samples the ranges, so even a whole search is no guarantee. It can miss a shallow dip right beside another fit, as it did for one of 12,000 random pairs of layers.
+- That the search finds the fits. A whole search only drops a range of thicknesses when a bound on its reflectance rules out a tie, and that bound is tested on drawn stacks. The fits are compared with scans of one and two unknown layers, and with known thicknesses for three, for narrow limits and for coatings between mirrors. Where two layers can make up for each other almost exactly, the list may have a few points along that valley that aren't its lowest, or lack a shallow dip in it.
 - That a good spot is measured, and isn't left ambiguous. Drawn wafers are compared with a plain model of the vote.
 - That fits stay within their layers' limits.
-- The uncertainties and the map's statistics.
+- The uncertainties, against scans of one and two unknown layers, and the map's statistics.
 - That every spot is answered in the end, and that cancels race safely.
 - That order and timing change no answer, on drawn wafers of up to 40 spots with one or two layers.
 - That a cancel or a reset stops running searches, by the built server's CPU time. A client that just hangs up looks like one that has closed its sending side, so its searches go on until a reply can't be delivered.

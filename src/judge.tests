@@ -34,6 +34,7 @@ test "exact readings never fail, and are never measured at some other thickness"
     (sample, truth) = random_stack(edit rng, stack)
     verdict = alone(sample)
     expect verdict.conclusion is not :no_fit and not verdict.is_partial
+    expect verdict.conclusion is not :ambiguous(:partial_search)
     if verdict.conclusion is :measured(found) {
       measured += 1
 
