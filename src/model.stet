@@ -22,7 +22,8 @@ pub type Fit {
   pub readonly misfit: F64,      // their root mean square, which noise alone makes about 1
 }
 
-// A layer whose thickness may vary. The spectrum is nearly linear over one `stride` of it.
+// A layer whose thickness may vary. Away from a resonance, the spectrum is nearly linear over one
+// `stride` of it.
 pub data Axis { layer: Size, low: F64, high: F64, stride: F64 }
 
 const strides_per_fringe = 12.0

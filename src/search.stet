@@ -15,6 +15,7 @@ const max_fits = 4096
 // Splitting a cell takes about as long as this many spectra.
 const spectra_per_split = 4
 
+// A simple cell is tried at a quarter of its width before any descent is spent on it.
 const trial_splits_per_axis = 2
 
 // `fits` has where the descents ended, so it has repeats and poor fits too. A search is partial if
@@ -82,6 +83,7 @@ fn comb(model: Model, max_spectra: Int) -> Combed {
 
 // Returns false if that many more splits show that nothing in the cell is as low as `chi_square`.
 // Smaller cells have truer floors, and this costs less than the descents that it saves.
+// allow(deep-input): `splits` counts down from two for each layer.
 fn may_reach(
   model: Model,
   cell: Cell,
