@@ -45,6 +45,8 @@ Each spot gets one of the first four replies as its answer. Answers come in any 
 | `refused` | The call changed nothing, and submitted no spot. The `reason` is `bad_call`, `line_too_long`, `no_open_wafer`, `wafer_already_open`, `duplicate_spot`, `too_many_spots`, `backlog_full`, `no_such_spot` or `already_answered`. |
 | `goodbye` | The connection is ending. The `reason` is `server_full`, `shutting_down`, `idle` or `line_too_long`. |
 
+A spot with several fits is still clear if the best one's uncertainty is small enough, and covers all the others. Two dips under 0.1 nm apart count as one fit, so the other can then lie up to 0.1 nm outside the uncertainty.
+
 `measured`, `ambiguous` and `doubtful` list all the equally good `fits` that were found, best first. A fit's `misfit` is its root-mean-square error over the noise. If `partial_search` is true, the layers' ranges were too wide, or held too many fits, to search in a few seconds, and there may be other fits.
 
 A sample may have 4,096 wavelengths and 8 layers of up to 1 mm, on a line of up to 1 MiB. A wafer may have 10,000 spots, with 64 MiB of samples unanswered at a time.
@@ -58,7 +60,7 @@ Proved:
 - **One answer.** A spot is only given an answer if it had none. That answer is the one recorded, it never changes, and none is recorded without a reply.
 - **The map.** It's drawn from this wafer, once, when the last search after the close has been answered. It lists each spot once, with its position and its recorded answer, and the four counts match that list and add up to it.
 - **Ties.** The fits that are kept are the best that the search found, every distinct one that ties with it, and no others. Each has the misfit of its own thicknesses.
-- **Measured spots.** A measured thickness is that of a kept fit. If it has no guides, the search wasn't partial and found no rival.
+- **Measured spots.** A measured thickness is that of a kept fit. If it has no guides, the search wasn't partial, it's the best fit, and every other kept fit lies within its uncertainty before rounding.
 - **Guides.** A spot's neighbors are the nearest eight that were clear by themselves, inside the radius and with its layers, each counted once. Its guides are just those that back the chosen fit. They're over half of the neighbors, and no neighbor backs another fit.
 - **Waiting.** A spot is held for its neighbors just when its verdict is `several_fits` or `partial_search`. The first always has several fits. That the second always comes from a partial search is only tested. Every held spot that isn't canceled is queued again with all of the clear spots, and only after every first search has ended.
 - **Replies.** A reply has the thickness that was checked, the guides, and all of the kept fits to four places, under the right layers' names. One for a spot that nothing fits lists no fits. Each answer, notice and map is handed to the connection unchanged.

@@ -1,7 +1,9 @@
 // Decides what a spot's readings show.
 import ./model { Fit, Model }
 import ./neighbors { Choice, ClearSpot, vote }
-import ./rules { are_best_of, backers, is_among, is_measured_at, is_scored, is_supported, wins }
+import ./rules {
+  are_best_of, are_within, backers, is_among, is_measured_at, is_scored, is_supported, wins,
+}
 import ./sample { Sample }
 import ./search { Found, full_budget, search }
 import ./ties { best_fits }
@@ -51,11 +53,14 @@ pub spec fn is_sound(
   fits = verdict.fits
   tolerance_nm = criteria.neighbor_tolerance_nm
   fits.size > 0 and (every fit in fits { is_scored(fit, sample) }) and match verdict.conclusion {
-    :measured(Measurement { fit, thickness_nm, guides, .. }) => is_among(fit, fits)
+    :measured(Measurement { fit, thickness_nm, uncertainty_nm, guides }) => is_among(fit, fits)
       and is_measured_at(thickness_nm, fit, sample)
       and if guides.size == 0 {
-        // It had no help, and a whole search found no rival.
-        nearby.size == 0 and fits.size == 1 and not verdict.is_partial
+        // It had no help, and a whole search found no rival outside the best fit's uncertainty.
+        nearby.size == 0
+          and not verdict.is_partial
+          and identical(fit, fits[0])
+          and are_within(fits[1..], fit, uncertainty_nm, sample)
       } else {
         wins(fit, fits, nearby, sample, tolerance_nm)
           and guides == backers(nearby, fit, sample, tolerance_nm)
@@ -101,7 +106,12 @@ fn weigh(
   claim are_best_of(result.fits, found.fits) and result.is_partial == found.is_partial
 
   fits = best_fits(found.fits)
-  choice = if fits.size == 1 and not found.is_partial and nearby.is_empty() {
+
+  // An uncertainty takes time to work out, so first see if the widest one allowed would be enough.
+  widest = sample.layers.map(_ => F64(criteria.max_uncertainty_nm))
+  may_be_clear =
+    not found.is_partial and nearby.is_empty() and covers(widest, fits[0], fits[1..], sample)
+  choice = if may_be_clear {
     some(Choice { fit: fits[0] })
   } else {
     vote(nearby, fits, sample, criteria.neighbor_tolerance_nm)
@@ -122,12 +132,27 @@ fn conclude(
 
   if choice is some(Choice { fit, guides })
       and supported_thickness(sample, model, fit) is some(thickness_nm) {
-    uncertainty_nm = uncertainty(model, fit, max_uncertainty_nm) else return :ambiguous(:loose_fit)
-    return :measured(Measurement { fit, thickness_nm, uncertainty_nm, guides })
+    // Guides rule the other fits out. Without any, the uncertainty has to cover them.
+    rivals = if guides.is_empty() { fits[1..] } else { [] }
+    if uncertainty(model, fit, max_uncertainty_nm) is some(uncertainty_nm)
+        and covers(uncertainty_nm, fit, rivals, sample) {
+      return :measured(Measurement { fit, thickness_nm, uncertainty_nm, guides })
+    }
+
+    if rivals.is_empty() { return :ambiguous(:loose_fit) }
   }
 
   if not model.supports(fits[0].thickness) { return :no_fit }
   :ambiguous(if fits.size > 1 { :several_fits } else { :partial_search })
+}
+
+// The edge counts as covered. There's no slack, since rounding a reply can itself add 0.0001 nm.
+fn covers(margins: [F64], best: Fit, rivals: [Fit], sample: Sample) -> Bool {
+  claim result == are_within(rivals, best, margins, sample)
+
+  rivals.all(rival => every at, layer in sample.layers {
+    not layer.is_unknown() or (rival.thickness[at] - best.thickness[at]).abs() <= margins[at]
+  })
 }
 
 // Returns the thickness to report, or none if the readings don't support the fit. Very precise

@@ -1,7 +1,7 @@
 import random
 import ./lab {
   between, glass, known, laser, layer, nitride, oxide, random_pair, random_stack, sample_of, silver,
-  visible, with_noise,
+  twin_fits, visible, with_noise,
 }
 import ./sample { Material, Wavelength }
 import ./units { Position }
@@ -170,6 +170,28 @@ test "the only fit of a partial search isn't taken for the only one that there i
   model = Model(exact)
   found = Found { fits: [model.fit_at([250.0])], is_partial: true }
   expect weigh(exact, model, found, [], Criteria {}).conclusion is :ambiguous(:partial_search)
+}
+
+test "fits that share one uncertainty stay in doubt if the search was partial" {
+  model = Model(twin_fits())
+  found = Found { ..search(model, []), is_partial: true }
+  expect weigh(twin_fits(), model, found, [], Criteria {}).conclusion is :ambiguous(:several_fits)
+}
+
+test "fits that share one uncertainty fail if the readings don't support the best" {
+  sample = Sample { ..twin_fits(), reflectance: [0.0835, 0.0876] }
+  model = Model(sample)
+  found = Found { fits: [model.fit_at([104.0]), model.fit_at([104.2])], is_partial: false }
+  verdict = weigh(sample, model, found, [], Criteria {})
+  expect verdict.conclusion is :no_fit and verdict.fits.size == 2
+}
+
+test "a rival on the very edge of the uncertainty is within it, and one just past it isn't" {
+  model = Model(twin_fits())
+  best = model.fit_at([104.0])
+  (margin, is_covered) = each((2.0, true), (1.9999, false))
+  rivals = [model.fit_at([105.0]), model.fit_at([each(102.0, 106.0)])]
+  expect covers([margin], best, rivals, twin_fits()) == is_covered
 }
 
 test "a neighbor chooses among the spot's own fits, which are all still listed" {

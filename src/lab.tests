@@ -57,6 +57,17 @@ pub fn sample_of(
   Sample { wavelengths_nm: wavelengths, reflectance, noise: 0.002, layers, substrate }
 }
 
+// Returns readings from near the bottom of a fringe, where two fits lie close together.
+pub fn twin_fits(min_nm: F64 = 50.0, max_nm: F64 = 150.0) -> Sample {
+  Sample {
+    wavelengths_nm: [630.0, 636.0],
+    reflectance: [0.0853, 0.0858],
+    noise: 0.0005,
+    layers: [layer("oxide", 1.46, min_nm, max_nm)],
+    substrate: silicon,
+  }
+}
+
 // Adds as much noise to the readings as the sample says that they have.
 pub fn with_noise(exact: Sample, edit rng: random.Rng) -> Sample {
   var reflectance = List<sample.Reflectance>()

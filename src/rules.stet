@@ -114,6 +114,20 @@ pub spec fn are_best_of(listed: [Fit], found: [Fit]) -> Bool {
     }
 }
 
+// Each rival is no farther from the best fit than the margin, in every sought layer.
+pub spec fn are_within(rivals: [Fit], best: Fit, margins: [F64], sample: Sample) -> Bool {
+  every rival in rivals {
+    every at, layer in sample.layers {
+      if is_sought(layer) {
+        rival.thickness.get(at) is some(theirs)
+          and best.thickness.get(at) is some(ours)
+          and margins.get(at) is some(margin)
+          and (theirs - ours).abs() <= margin
+      }
+    }
+  }
+}
+
 // The fit's scores are those of its own thicknesses, against this sample's readings.
 pub spec fn is_scored(fit: Fit, sample: Sample) -> Bool {
   identical(fit.chi_square, chi_square_of(sample, fit.thickness))
