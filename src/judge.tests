@@ -172,6 +172,44 @@ test "the only fit of a partial search isn't taken for the only one that there i
   expect weigh(exact, model, found, [], Criteria {}).conclusion is :ambiguous(:partial_search)
 }
 
+// A plain model of the rule in NOTES.md for a spot with several fits and no neighbors.
+fn should_be_clear(sample: Sample, verdict: Verdict, max_uncertainty_nm: F64) -> Bool {
+  best = verdict.fits[0]
+  if verdict.is_partial { return false }
+  if best.misfit > 1.0 + 3.0 / F64(sample.reflectance.size).sqrt() { return false }
+  margins = uncertainty(Model(sample), best, max_uncertainty_nm) else return false
+  for fit in verdict.fits {
+    for at, margin in margins {
+      if (fit.thickness[at] - best.thickness[at]).abs() > margin { return false }
+    }
+  }
+
+  true
+}
+
+test "a drawn spot with several fits is clear just when a plain model says, and else doubtful" {
+  set_time_limit(120s)
+  var rng = random.new(13), clear = 0, doubtful = 0
+  for round in 0..3000 {
+    (exact, _) = random_stack(edit rng, if round % 2 == 0 { :narrow } else { :narrow_pair })
+    sample = with_noise(exact, edit rng)
+    max_uncertainty_nm = between(edit rng, 0.0, 30.0)
+    verdict = judge(sample, [], Criteria { max_uncertainty_nm })
+    if verdict.fits.size == 1 or verdict.conclusion is :no_fit { continue }
+    if should_be_clear(sample, verdict, max_uncertainty_nm) {
+      expect verdict.conclusion is :measured(found)
+        and found.fit.thickness == verdict.fits[0].thickness
+        and found.guides.is_empty()
+      clear += 1
+    } else {
+      expect verdict.conclusion is :ambiguous(:several_fits)
+      doubtful += 1
+    }
+  }
+
+  expect clear >= 50 and doubtful >= 50
+}
+
 test "fits that share one uncertainty stay in doubt if the search was partial" {
   model = Model(twin_fits())
   found = Found { ..search(model, []), is_partial: true }

@@ -8,6 +8,13 @@ pub const silicon = Material { n: [3.88], k: [0.02] }
 pub const glass = Material { n: [1.5] }
 pub const silver = Material { n: [0.06], k: [4.2] }
 
+// A transparent material whose index falls with the wavelength, by Cauchy's formula.
+pub fn cauchy(a: F64, b_nm2: F64, wavelengths: [Wavelength]) -> Material {
+  var n = List<sample.RefractiveIndex>()
+  for wavelength in wavelengths { n.push(a + b_nm2 / wavelength.powi(2)) }
+  Material { n }
+}
+
 pub fn layer(name: Str, n: F64, min_nm: F64, max_nm: F64) -> Layer {
   Layer { name, material: Material { n: [n] }, min_nm, max_nm }
 }
