@@ -29,6 +29,7 @@ Each call and each reply is one JSON object and a newline. A connection has one 
 - `reflectance` is a fraction for each wavelength, and `noise` is the standard deviation of one reading.
 - `layers` go from the air down. Each is searched from `min_nm` to `max_nm`. If those are equal, the layer is known, and replies leave it out.
 - `n` and `k` are the refractive index and the extinction coefficient. Each has one value, or one for each wavelength. `k` is 0 if it's left out.
+- A bare `NaN`, `Infinity` or `-Infinity` in a `sample` is read as `null`, so its spot fails with `bad_sample`.
 - `open` may change any of these defaults: `"criteria":{"max_uncertainty_nm":10,"neighbor_radius_mm":50,"neighbor_tolerance_nm":20}`.
 
 Each spot gets one of the first four replies as its answer. Answers come in any order, and name their `spot`.
@@ -78,4 +79,5 @@ Only tested:
 - That every spot is answered in the end, and that cancels race safely.
 - That order and timing change no answer, on drawn wafers of up to 40 spots with one or two layers.
 - That a cancel or a reset stops running searches, by the built server's CPU time. A client that just hangs up looks like one that has closed its sending side, so its searches go on until a reply can't be delivered.
+- That a spot with a NaN or an infinity in its sample is read, and fails.
 - Reading calls and handing them to the wafer, writing JSON, which samples count as bad, the criteria's way from `open` to the searches, the sizes of the quotas, the timeouts and shutting down.

@@ -2,6 +2,7 @@
 import json { Json }
 import ./judge { Criteria, Doubt, Verdict }
 import ./model { Fit }
+import ./non_finite
 import ./rules { names_layers, to_four_places }
 import ./sample { Sample }
 import ./units { ByLayer, Millimeters, Name, rounded }
@@ -68,7 +69,16 @@ pub data Goodbye { reason: Farewell }
 pub type Farewell = server_full | shutting_down | idle | line_too_long
 
 pub fn parse_call(line: [u8]) -> Call {
-  json.decode_strict<Call>(line) catch e { fail Refused { reason: :bad_call, detail: "{e}" } }
+  json.decode_strict<Call>(line) catch e {
+    measure_with_nulls(line) else fail Refused { reason: :bad_call, detail: "{e}" }
+  }
+}
+
+// Reads a measure whose only fault is a bare NaN or infinity in its sample. None of a measure's
+// other fields may be null, so such a word anywhere else still spoils the call.
+fn measure_with_nulls(line: [u8]) -> Call? {
+  call = json.decode_strict<Call>(try non_finite.as_nulls(line)) catch _ { return none }
+  if call is :measure(_) { call } else { none }
 }
 
 pub fn Call.spot(self) -> Text? {
@@ -81,7 +91,9 @@ pub fn Call.spot(self) -> Text? {
 
 pub fn Measure.parse_sample(self) -> Sample {
   json.decode_strict<Sample>(@sample.text()) catch e {
-    fail Failed { spot: @spot, reason: :bad_sample, detail: "{e}" }
+    // The error names a value by its path inside the sample, and the whole sample has none.
+    detail = if @sample.text() == "null" { "\"sample\": {e}" } else { "{e}" }
+    fail Failed { spot: @spot, reason: :bad_sample, detail }
   }
 }
 

@@ -1,6 +1,8 @@
 import random
 import ./judge { judge }
-import ./lab { cauchy, layer, nitride, oxide, random_stack, sample_of, visible, with_noise }
+import ./lab {
+  cauchy, layer, nitride, oxide, random_stack, sample_of, twin_fits, visible, with_noise,
+}
 import ./sample { Layer }
 
 test "a reply names each unknown layer's own thickness, and leaves out a known one between" {
@@ -68,4 +70,86 @@ test "nitride under a trace of oxide is measured, though 0 nm of oxide often tie
 
   // One site's oxide is good to 2.34 nm, which doesn't reach its rival.
   expect with_rivals == 8 and in_doubt == [[2.7496, 0.0]]
+}
+
+fn measure_line(sample: Str) -> Text {
+  `{"call":"measure","spot":"s","x_mm":1,"y_mm":2,"sample":` + sample + "}"
+}
+
+fn sample_failure(line: Str) -> Failed {
+  :measure(measure) = parse_call(line) else panic("not a measure")
+  _ = measure.parse_sample() catch failed { return failed }
+  panic("the sample was accepted")
+}
+
+test "a bare word in place of any value of a sample fails as null does, and the value is named" {
+  sample = json.encode(twin_fits())
+  (value, path) = each(
+    (sample[..], "sample"),
+    ("[630,636]", "wavelengths_nm"),
+    ("630", "wavelengths_nm[0]"),
+    ("0.0858", "reflectance[1]"),
+    ("0.0005", "noise"),
+    (`"oxide"`, "layers[0].name"),
+    (`{"n":[1.46],"k":[0]}`, "layers[0].material"),
+    ("1.46", "layers[0].material.n[0]"),
+    ("150", "layers[0].max_nm"),
+    ("[0.02]", "substrate.k"),
+    ("0.02", "substrate.k[0]"),
+  )
+
+  failed = sample_failure(measure_line(sample.replace(value, each("NaN", "Infinity", "-Infinity"))))
+  expect failed == Failed { spot: "s", reason: :bad_sample, detail: "\"{path}\": is null" }
+  expect failed == sample_failure(measure_line(sample.replace(value, "null")))
+}
+
+test "a sample with a bare word may come first, under a name that has an escape" {
+  line = `{ "s\u0061mple" : NaN , "spot":"\"NaN\\","x_mm":1,"y_mm":2,"call":"measure"}`
+  failed = sample_failure(line)
+  expect failed.spot == `"NaN\` and failed.reason is :bad_sample
+}
+
+test "a bare word outside a sample is a bad call, whatever the sample holds" {
+  word = each("NaN", "Infinity", "-Infinity")
+  measure = measure_line(each(json.encode(twin_fits()), "[NaN]"))
+  line = each(
+    measure.replace(`"measure"`, "WORD"),
+    measure.replace(`"s"`, "WORD"),
+    measure.replace(`"x_mm":1`, `"x_mm":WORD`),
+    measure.replace(`"y_mm":2`, `"y_mm":WORD`),
+    measure.replace(`"x_mm"`, `"other":WORD,"x_mm"`),
+    measure.replace(`"measure"`, `"cancel"`).replace(`"x_mm":1,"y_mm":2`, `"x_mm":WORD`),
+    `{"call":"open","wafer":"w","criteria":WORD}`,
+    `{"call":"open","wafer":"w","criteria":{"max_uncertainty_nm":WORD}}`,
+    `{"call":"close","sample":WORD}`,
+    "WORD",
+  )
+
+  expect parse_call(line.replace("WORD", word)) fails Refused { reason: :bad_call, spot: none, .. }
+}
+
+test "a bare word in a sample doesn't excuse other broken JSON, or a repeated key" {
+  sample = each(
+    "[NaN,]",
+    "[NaN/**/]",
+    "[NaN NaN]",
+    "[NaNNaN]",
+    "[NaN1]",
+    "[1NaN]",
+    "[-NaN]",
+    "[+Infinity]",
+    "[--Infinity]",
+    "[- Infinity]",
+    "[1e-Infinity]",
+    "[NaN,nan]",
+    "[NaN,Inf]",
+    "[NaN",
+    `[NaN,"]`,
+    `{NaN:1}`,
+    `{"noise":NaN,"noise":1}`,
+    `NaN,"sample":NaN`,
+    `NaN}`,
+  )
+
+  expect parse_call(measure_line(sample)) fails Refused { reason: :bad_call, spot: none, .. }
 }
