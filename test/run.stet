@@ -20,6 +20,7 @@ fn main() {
   try_largest_samples(port)
   try_full_backlog(port)
   try_long_line(port)
+  try_longest_line_of_nans(port)
 
   if exec.stop(server, :term, 10s) is not :exited(0) { panic("the server didn't stop cleanly") }
 }
@@ -94,6 +95,16 @@ fn try_long_line(port: net.Port) {
   replies = run_wafer(port, ["x".repeat(2 << 20), measure(0, oxide(250.0, [584.0]))])
   is_refused = replies[1] is :refused(refused) and refused.reason is :line_too_long
   if not is_refused or map_in(replies).counts.ambiguous != 1 { panic("a long line wasn't skipped") }
+}
+
+// The line is just at the limit, and would be over it with null for each NaN.
+fn try_longest_line_of_nans(port: net.Port) {
+  call = measure(0, oxide(250.0, [584.0]))
+    .replace(`"reflectance":[`, `"reflectance":[` + "NaN,".repeat(262_000))
+  counts = map_in(run_wafer(port, [call.pad_end(1 << 20)])).counts
+  if counts != Counts { submitted: 1, measured: 0, ambiguous: 0, failed: 1, canceled: 0 } {
+    panic("a spot full of NaNs wasn't counted")
+  }
 }
 
 fn true_thickness(number: Int) -> F64 { 240.0 + F64(number) / 500.0 }
