@@ -64,7 +64,7 @@ Proved:
 - **Measured spots.** A measured thickness is that of a kept fit. If it has no guides, the search wasn't partial, it's the best fit, and every other kept fit lies within its uncertainty before rounding.
 - **Guides.** A spot's neighbors are the nearest eight that were clear by themselves, inside the radius and with its layers, each counted once. Its guides are just those that back the chosen fit. They're over half of the neighbors, and no neighbor backs another fit.
 - **Waiting.** A spot is held for its neighbors just when its verdict is `several_fits` or `partial_search`. The first always has several fits. That the second always comes from a partial search is only tested. Every held spot that isn't canceled is queued again with all of the clear spots, and only after every first search has ended.
-- **Replies.** A reply has the thickness that was checked, the guides, and all of the kept fits to four places, under the right layers' names. One for a spot that nothing fits lists no fits. Each answer, notice and map is handed to the connection unchanged.
+- **Replies.** A reply has the thickness that was checked, the guides, and the uncertainty and all of the kept fits to four places, under the right layers' names. One for a spot that nothing fits lists no fits. Each answer, notice and map is handed to the connection unchanged.
 
 Checked on every call: before a spot is called measured, the very thicknesses that will be sent are compared with its own readings. It's proved that the check can't be skipped, and that it's the one in NOTES.md.
 
@@ -73,7 +73,8 @@ The proofs stop at the queues between a wafer and its searches. What goes into e
 Only tested:
 - The optics, against textbook cases and a separate matrix method.
 - That the search finds the fits. A whole search only drops a range of thicknesses when a bound on its reflectance rules out a tie, and that bound is tested on drawn stacks. The fits are compared with scans of one and two unknown layers, and with known thicknesses for three, for narrow limits and for coatings between mirrors. Where two layers can make up for each other almost exactly, the list may have a few points along that valley that aren't its lowest, or lack a shallow dip in it.
-- That a good spot is measured, and isn't left ambiguous. Drawn wafers are compared with a plain model of the vote.
+- That a good spot is measured, and isn't left ambiguous. Drawn spots with several fits are compared with a plain model of which are clear, and drawn wafers with one of the vote.
+- That rounding leaves a clear spot's fits no more than 0.0001 nm outside its uncertainty.
 - That fits stay within their layers' limits.
 - The uncertainties, against scans of one and two unknown layers, and the map's statistics.
 - That every spot is answered in the end, and that cancels race safely.
