@@ -7,24 +7,28 @@ None.
 1. The map counts every spot that I submitted exactly once, as measured, ambiguous, failed or canceled.
 2. A spot gets one answer. It never changes afterward, and the map agrees with it.
 3. A spot is never measured at a thickness that its own readings don't support, whatever its neighbors say.
-4. If the search finds distinct fits that are equally good, I'm told of them all.
+4. If the search finds distinct fits that are equally good, I'm told of them all, whatever gain or shifts they need.
 5. Only nearby spots that were clear by themselves guide another, so a guess never spreads.
 6. A clear spot never waits for a doubtful one's neighbors, and the order in which I send spots changes no answer.
 7. A spot that's measured without guides had a whole search, and every fit that it lists lies within the uncertainty that I'm told, but for rounding.
 8. A spot with a NaN or an infinity in its sample is never measured, and the map counts it exactly once.
+9. A measured spot's gain and shifts are inside its tolerances, and its own readings support the very thicknesses, gain and shifts that I'm told, taken together.
+10. A wafer with no tolerances gets the replies that it got before there were any, and no slower.
 
 ## Other rules
 - Light comes straight down through air. Layers are flat and coherent, and nothing returns from the back of the substrate.
-- N readings support a fit if its misfit is at most 1 + 3/√N. So `noise` has to cover errors of calibration too, or good spots fail with `no_fit`.
-- Fits are equally good if their chi-squares are within 9 of the best, and distinct if some layer differs by over 0.1 nm. One that ties is listed even if it just misses being supported, but it's never measured.
+- A tolerance is a hard limit, and also counts as three standard deviations. So chi-square includes 9 × ((gain − 1) / tolerance)², and 9 × (shift / tolerance)² for each shifted layer. That total decides the best fit, ties, support and `misfit`.
+- N readings support a fit if its misfit, √(chi-square / N), is at most 1 + 3/√N. So errors of calibration need a `gain_tolerance` or an `n_tolerance`, or good spots fail with `no_fit`.
+- A search is whole only if it covered the tolerances as well as the thicknesses. Oxide or nitride alone on silicon gets one from 0 to 2,000 nm at 401 colors, with a gain tolerance of 0.03 and an index tolerance of 0.05.
+- Fits are equally good if their chi-squares are within 9 of the best, and distinct if some layer's thickness differs by over 0.1 nm. Of two that aren't distinct, the better is kept, with its own gain and shifts. One that ties is listed even if it just misses being supported, but it's never measured.
 - A spot is clear if its search was whole, its readings support the best fit, that fit's uncertainty is small enough, and every other fit lies within that uncertainty in every sought layer. The edge counts as within, and rounding may move it by 0.0001 nm. It's measured at the best fit.
 - Any other spot is doubtful if it has several fits, or its search was partial. One with a single loose fit is ambiguous at once, since neighbors can't make it more precise.
 - If a partial search found nothing that the readings support, the `doubtful` notice lists no fits.
 - A doubtful spot's neighbors are the nearest eight clear spots that are closer than the radius and measured layers of the same names. Equal distances go by the spots' names.
-- Each neighbor's thickness is one more place for the search to start. A fit is chosen if over half of the neighbors are within the tolerance of it in every layer, and none is within the tolerance of another fit.
+- Each neighbor's thickness is one more place for the search to start. Its tolerances, gain and shifts play no part. A fit is chosen if over half of the neighbors are within the tolerance of it in every layer, and none is within the tolerance of another fit.
 - Neighbors may break a tie. The spot then counts as measured, and still lists every fit. A `neighbor_radius_mm` of 0 leaves ties alone.
-- Calculated numbers are reported to four places. A measured thickness keeps all its digits if the readings wouldn't support the rounded one.
-- An uncertainty errs on the wide side, by a few percent or by 0.0001 nm. It's never wider than the layer's limits allow.
+- Calculated numbers are reported to four places. A measured spot's thicknesses, gain and shifts all keep their digits if rounding would break rule 9. Its listed fits are rounded even then.
+- An uncertainty is how far a thickness can move while the gain, the shifts and the other layers make up for it. It errs on the wide side, by a few percent or by 0.0001 nm. It's never wider than the layer's limits allow.
 - A spot that's sent as valid JSON, with a good name and position but a bad `sample`, counts as failed. A `measure` with no `sample` is refused. An unknown field is an error, so that a misspelled `k` isn't taken for 0.
 - A bare `NaN`, `Infinity` or `-Infinity` is read as `null` in place of a `sample`, or of any value in one, so the spot fails as `bad_sample` and the `detail` names the value. Anywhere else outside a string it's a `bad_call`, as is any other broken JSON or a repeated key. Such a line submits no spot.
 - A spot's name can't be used again on its wafer, even after a failure or a cancel.
