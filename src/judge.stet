@@ -2,13 +2,14 @@
 import ./model { Fit, Model }
 import ./neighbors { Choice, ClearSpot, vote }
 import ./rules {
-  are_best_of, are_within, backers, is_among, is_measured_at, is_scored, is_supported, wins,
+  are_best_of, are_within, backers, is_among, is_borne_out, is_good, is_measured_at, is_rounded,
+  is_scored, wins,
 }
 import ./sample { Sample }
 import ./search { Found, full_budget, search }
 import ./ties { best_fits }
 import ./uncertainty { uncertainty }
-import ./units { ByLayer, Nanometers, rounded }
+import ./units { Estimate, Nanometers, rounded }
 
 // What an instrument may choose for each wafer.
 pub data Criteria {
@@ -25,13 +26,8 @@ pub data Verdict { conclusion: Conclusion, fits: List<Fit>, is_partial: Bool }
 pub type Conclusion = measured(Measurement) | ambiguous(Doubt) | no_fit
 pub type Doubt = several_fits | partial_search | loose_fit
 
-// `thickness_nm` is the fit's thickness, just as the instrument is to be told it.
-pub data Measurement {
-  fit: Fit,
-  thickness_nm: ByLayer,
-  uncertainty_nm: List<F64>,
-  guides: List<Text>,
-}
+// `estimate` has the fit's numbers, just as the instrument is to be told them.
+pub data Measurement { fit: Fit, estimate: Estimate, uncertainty_nm: List<F64>, guides: List<Text> }
 
 // Neighbors can choose among fits, or lead to one that a partial search missed. They can't make
 // the readings any more precise, or make them fit.
@@ -53,8 +49,8 @@ pub spec fn is_sound(
   fits = verdict.fits
   tolerance_nm = criteria.neighbor_tolerance_nm
   fits.size > 0 and (every fit in fits { is_scored(fit, sample) }) and match verdict.conclusion {
-    :measured(Measurement { fit, thickness_nm, uncertainty_nm, guides }) => is_among(fit, fits)
-      and is_measured_at(thickness_nm, fit, sample)
+    :measured(Measurement { fit, estimate, uncertainty_nm, guides }) => is_among(fit, fits)
+      and is_measured_at(estimate, fit, sample)
       and if guides.size == 0 {
         // It had no help, and a whole search found no rival outside the best fit's uncertainty.
         nearby.size == 0
@@ -65,10 +61,10 @@ pub spec fn is_sound(
         wins(fit, fits, nearby, sample, tolerance_nm)
           and guides == backers(nearby, fit, sample, tolerance_nm)
       }
-    :ambiguous(:several_fits) => fits.size > 1 and is_supported(sample, fits[0].thickness)
-    :ambiguous(:partial_search) => fits.size == 1 and is_supported(sample, fits[0].thickness)
-    :ambiguous(:loose_fit) => any fit in fits { is_supported(sample, fit.thickness) }
-    :no_fit => not is_supported(sample, fits[0].thickness)
+    :ambiguous(:several_fits) => fits.size > 1 and is_good(fits[0], sample)
+    :ambiguous(:partial_search) => fits.size == 1 and is_good(fits[0], sample)
+    :ambiguous(:loose_fit) => any fit in fits { is_good(fit, sample) }
+    :no_fit => not is_good(fits[0], sample)
   }
 }
 
@@ -131,18 +127,18 @@ fn conclude(
   proved require identical(model.sample, sample)
 
   if choice is some(Choice { fit, guides })
-      and supported_thickness(sample, model, fit) is some(thickness_nm) {
+      and supported_estimate(sample, model, fit) is some(estimate) {
     // Guides rule the other fits out. Without any, the uncertainty has to cover them.
     rivals = if guides.is_empty() { fits[1..] } else { [] }
     if uncertainty(model, fit, max_uncertainty_nm) is some(uncertainty_nm)
         and covers(uncertainty_nm, fit, rivals, sample) {
-      return :measured(Measurement { fit, thickness_nm, uncertainty_nm, guides })
+      return :measured(Measurement { fit, estimate, uncertainty_nm, guides })
     }
 
     if rivals.is_empty() { return :ambiguous(:loose_fit) }
   }
 
-  if not model.supports(fits[0].thickness) { return :no_fit }
+  if not model.supports(fits[0].thickness, fits[0].gain) { return :no_fit }
   :ambiguous(if fits.size > 1 { :several_fits } else { :partial_search })
 }
 
@@ -155,16 +151,37 @@ fn covers(margins: [F64], best: Fit, rivals: [Fit], sample: Sample) -> Bool {
   })
 }
 
-// Returns the thickness to report, or none if the readings don't support the fit. Very precise
-// readings can rule out a rounded thickness, so the check is made on the very numbers that are
-// sent.
-fn supported_thickness(sample: Sample, model: Model, fit: Fit) -> ByLayer? {
+// Returns the numbers to report, or none if the readings don't support the fit. Rounding can pass a
+// tolerance, or be ruled out by very precise readings, so the check is made on the very numbers
+// that are sent.
+fn supported_estimate(sample: Sample, model: Model, fit: Fit) -> Estimate? {
   proved require identical(model.sample, sample)
-  claim if result is some(thickness_nm) { is_measured_at(thickness_nm, fit, sample) }
+  claim if result is some(estimate) { is_measured_at(estimate, fit, sample) }
 
-  if not model.supports(fit.thickness) { return none }
-  short = sample.by_layer(fit.thickness.map(rounded))
-  if model.supports(sample.stack(short)) { return short }
-  full = sample.by_layer(fit.thickness)
-  if model.supports(sample.stack(full)) { full } else { none }
+  if not model.supports(fit.thickness, fit.gain) { return none }
+  short = rounded_estimate(sample, fit)
+  if bears_out(sample, model, short) { return short }
+  full = Estimate {
+    thickness_nm: sample.by_layer(fit.thickness),
+    gain: sample.fitted_gain(fit.gain),
+  }
+
+  if bears_out(sample, model, full) { full } else { none }
+}
+
+pub fn rounded_estimate(sample: Sample, fit: Fit) -> Estimate {
+  claim is_rounded(result, fit, sample)
+
+  Estimate {
+    thickness_nm: sample.by_layer(fit.thickness.map(rounded)),
+    gain: sample.fitted_gain(rounded(fit.gain)),
+  }
+}
+
+fn bears_out(sample: Sample, model: Model, estimate: Estimate) -> Bool {
+  proved require identical(model.sample, sample)
+  claim result == is_borne_out(estimate, sample)
+
+  gain = estimate.gain else 1.0
+  sample.allows(gain) and model.supports(sample.stack(estimate.thickness_nm), gain)
 }

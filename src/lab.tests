@@ -75,6 +75,24 @@ pub fn twin_fits(min_nm: F64 = 50.0, max_nm: F64 = 150.0) -> Sample {
   }
 }
 
+// Returns readings at six colors, which is how the owner gives examples of tolerances.
+pub fn six_colors(layers: [Layer], reflectance: [sample.Reflectance]) -> Sample {
+  Sample { wavelengths_nm: visible(6), reflectance, noise: 0.001, layers, substrate: silicon }
+}
+
+// Returns readings of 265 nm of oxide, under a lamp that's 2% high.
+pub fn bright_oxide(gain_tolerance: F64) -> Sample {
+  readings = six_colors([oxide(600.0)], [0.3474, 0.1297, 0.1330, 0.2748, 0.3445, 0.3533])
+  Sample { ..readings, gain_tolerance }
+}
+
+// Scales the readings by a lamp's gain.
+pub fn with_gain(exact: Sample, gain: F64, gain_tolerance: F64) -> Sample {
+  var reflectance = List<sample.Reflectance>()
+  for reading in exact.reflectance { reflectance.push(gain * reading) }
+  Sample { ..exact, reflectance, gain_tolerance }
+}
+
 // Adds as much noise to the readings as the sample says that they have.
 pub fn with_noise(exact: Sample, edit rng: random.Rng) -> Sample {
   var reflectance = List<sample.Reflectance>()

@@ -1,11 +1,11 @@
 // What goes over the wire: one JSON object on each line, in both directions.
 import json { Json }
-import ./judge { Criteria, Doubt, Verdict }
+import ./judge { Criteria, Doubt, Verdict, rounded_estimate }
 import ./model { Fit }
 import ./non_finite
-import ./rules { names_layers, to_four_places }
+import ./rules { is_rounded, names_layers, to_four_places }
 import ./sample { Sample }
-import ./units { ByLayer, Millimeters, Name, rounded }
+import ./units { ByLayer, Estimate, Millimeters, Name, rounded }
 import ./wafer_map { WaferMap }
 
 pub type Call = open(Open) | measure(Measure) | cancel(Cancel) | close
@@ -40,13 +40,14 @@ pub data Measured {
   spot: Text,
   thickness_nm: ByLayer,
   uncertainty_nm: ByLayer,
+  gain: F64?,
   guided_by: List<Text>,
   fits: List<ListedFit>,
   partial_search: Bool,
 }
 
 pub data Ambiguous { spot: Text, reason: Doubt, fits: List<ListedFit>, partial_search: Bool }
-pub data ListedFit { thickness_nm: ByLayer, misfit: F64 }
+pub data ListedFit { thickness_nm: ByLayer, gain: F64?, misfit: F64 }
 
 pub data Failed { spot: Text, reason: Failure, detail: Text? = none }
 pub type Failure = bad_sample | no_fit | partial_search | server_error
@@ -97,6 +98,8 @@ pub fn Measure.parse_sample(self) -> Sample {
   }
 }
 
+pub fn Measured.estimate(self) -> Estimate { Estimate { thickness_nm: @thickness_nm, gain: @gain } }
+
 pub fn Reply.line(self) -> Text { "{json.encode(self)}\n" }
 
 pub fn doubt_for(spot: Str, sample: Sample, verdict: Verdict) -> Reply {
@@ -114,8 +117,9 @@ pub fn answer_for(spot: Str, sample: Sample, verdict: Verdict) -> Reply {
   match verdict.conclusion {
     :measured(measurement) => :measured(Measured {
       spot,
-      thickness_nm: measurement.thickness_nm,
+      thickness_nm: measurement.estimate.thickness_nm,
       uncertainty_nm: reported(sample, measurement.uncertainty_nm),
+      gain: measurement.estimate.gain,
       guided_by: measurement.guides,
       fits,
       partial_search,
@@ -132,9 +136,9 @@ pub fn answer_for(spot: Str, sample: Sample, verdict: Verdict) -> Reply {
 fn listed_fits(sample: Sample, verdict: Verdict) -> List<ListedFit> {
   claim lists_fits(result, sample, verdict.fits)
 
-  verdict.fits.map(fit => ListedFit {
-    thickness_nm: reported(sample, fit.thickness),
-    misfit: rounded(fit.misfit),
+  verdict.fits.map(fit => {
+    Estimate { thickness_nm, gain } = rounded_estimate(sample, fit)
+    ListedFit { thickness_nm, gain, misfit: rounded(fit.misfit) }
   })
 }
 
@@ -149,7 +153,7 @@ pub spec fn tells(reply: Reply, spot: Str, sample: Sample, verdict: Verdict) -> 
   match reply {
     :measured(told) => verdict.conclusion is :measured(measurement)
       and told.spot == spot
-      and identical(told.thickness_nm, measurement.thickness_nm)
+      and identical(told.estimate(), measurement.estimate)
       and names_layers(told.uncertainty_nm, sample, to_four_places(measurement.uncertainty_nm))
       and told.guided_by == measurement.guides
       and lists_fits(told.fits, sample, verdict.fits)
@@ -175,7 +179,8 @@ pub spec fn tells(reply: Reply, spot: Str, sample: Sample, verdict: Verdict) -> 
 
 pub spec fn lists_fits(listed: [ListedFit], sample: Sample, fits: [Fit]) -> Bool {
   listed.size == fits.size and every at, fit in fits {
-    names_layers(listed[at].thickness_nm, sample, to_four_places(fit.thickness))
-      and identical(listed[at].misfit, fit.misfit.round_to(4))
+    ListedFit { thickness_nm, gain, misfit } = listed[at]
+    is_rounded(Estimate { thickness_nm, gain }, fit, sample)
+      and identical(misfit, fit.misfit.round_to(4))
   }
 }

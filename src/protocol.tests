@@ -1,7 +1,8 @@
 import random
 import ./judge { judge }
 import ./lab {
-  cauchy, layer, nitride, oxide, random_stack, sample_of, twin_fits, visible, with_noise,
+  bright_oxide, cauchy, layer, nitride, oxide, random_stack, sample_of, six_colors, twin_fits,
+  visible, with_gain, with_noise,
 }
 import ./sample { Layer }
 
@@ -70,6 +71,72 @@ test "nitride under a trace of oxide is measured, though 0 nm of oxide often tie
 
   // One site's oxide is good to 2.34 nm, which doesn't reach its rival.
   expect with_rivals == 8 and in_doubt == [[2.7496, 0.0]]
+}
+
+fn answer_alone(sample: Sample, criteria: Criteria = Criteria {}) -> Reply {
+  answer_for("s", sample, judge(sample, [], criteria))
+}
+
+fn measured_alone(sample: Sample) -> Measured {
+  :measured(answer) = answer_alone(sample) else panic("not measured")
+  answer
+}
+
+fn is_about(told: F64?, expected: F64) -> Bool {
+  told is some(value) and value.is_near(expected, 0.0002)
+}
+
+test "a bright lamp's gain is fitted and reported" {
+  answer = measured_alone(bright_oxide(0.03))
+  expect answer.thickness_nm["oxide"].is_near(265.0, 0.02) and is_about(answer.gain, 1.0196)
+  expect 0.43 <= answer.uncertainty_nm["oxide"] <= 0.47 and answer.guided_by.is_empty()
+  expect answer.fits is [fit] and fit.gain == answer.gain and fit.misfit.is_near(0.81, 0.02)
+}
+
+test "a gain stops at its limit" {
+  answer = measured_alone(bright_oxide(0.018))
+  expect answer.thickness_nm["oxide"].is_near(264.98, 0.02) and answer.gain == 1.018
+  expect answer.fits is [fit] and fit.misfit.is_near(1.34, 0.02)
+}
+
+test "a lamp that's too far outside its tolerance leaves no fit" {
+  expect answer_alone(bright_oxide(each(0.0, 0.01))) is :failed(failed) and failed.reason is :no_fit
+}
+
+test "a gain that can make up for a thin layer widens its uncertainty" {
+  readings = six_colors([oxide(100.0)], [0.3058, 0.3176, 0.3247, 0.3294, 0.3326, 0.3349])
+  dim = Sample { ..readings, noise: 0.002 }
+  strict = measured_alone(dim)
+  expect strict.thickness_nm["oxide"].is_near(21.24, 0.02)
+  expect strict.uncertainty_nm["oxide"].is_near(1.05, 0.02)
+  expect not answer_alone(dim).line().contains("gain")
+
+  answer = measured_alone(Sample { ..dim, gain_tolerance: 0.03 })
+  expect answer.thickness_nm["oxide"].is_near(20.30, 0.02) and is_about(answer.gain, 0.9924)
+  expect 2.25 <= answer.uncertainty_nm["oxide"] <= 2.4
+}
+
+test "a gain at a limit of four places is told to four places, whatever its binary digits" {
+  exact = Sample { ..sample_of([oxide(300.0)], [200.0], visible(20)), noise: 0.0002 }
+  direction = each(1, -1)
+  for step in 100..=2000 {
+    limit = F64(10_000 + direction * step) / 10_000.0
+    sample = with_gain(exact, limit + F64(direction) * 0.0005, F64(step) / 10_000.0)
+    expect measured_alone(sample).gain == limit
+  }
+}
+
+test "a measured spot keeps its digits if its rounded gain would pass the tolerance" {
+  answer = measured_alone(bright_oxide(0.01796))
+  expect answer.gain is some(gain) and gain.is_near(1.01796, 1e-15)
+  expect answer.thickness_nm["oxide"] != answer.fits[0].thickness_nm["oxide"]
+  expect answer.fits[0].gain == 1.018
+}
+
+test "a measured spot keeps its digits if the readings rule its rounded gain out" {
+  exact = sample_of([oxide(600.0)], [250.0], visible(20))
+  answer = measured_alone(Sample { ..with_gain(exact, 1.01234, 0.03), noise: 0.000_001 })
+  expect answer.gain is some(gain) and gain.is_near(1.01234, 1e-8)
 }
 
 fn measure_line(sample: Str) -> Text {

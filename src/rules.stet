@@ -6,7 +6,7 @@ import ./model { Fit }
 import ./neighbors { ClearSpot }
 import ./optics { Optics }
 import ./sample { Layer, Sample }
-import ./units { ByLayer, Position }
+import ./units { ByLayer, Estimate, Position }
 
 pub spec fn is_sought(layer: Layer) -> Bool { layer.min_nm < layer.max_nm }
 
@@ -14,24 +14,38 @@ pub spec fn is_sought(layer: Layer) -> Bool { layer.min_nm < layer.max_nm }
 pub fn optics_of(sample: Sample) -> Optics? { Optics(sample) }
 fn spectrum_of(optics: Optics, thickness: [F64]) -> List<F64>? { optics.spectrum(thickness) }
 
-// How far the light that these thicknesses would reflect is from each reading, over the noise.
-pub spec fn errors_of(sample: Sample, thickness: [F64]) -> [F64] {
-  optics = optics_of(sample) else return []
-  spectrum = spectrum_of(optics, thickness) else return []
-  range_list(0, min(spectrum.size, sample.reflectance.size))
-    .map(at => (spectrum[at] - sample.reflectance[at]) / sample.noise)
+// How far the light is from each reading, and the gain from 1, in standard deviations.
+pub spec fn errors_of(sample: Sample, spectrum: [F64], gain: F64) -> [F64] {
+  of_readings = range_list(0, min(spectrum.size, sample.reflectance.size))
+    .map(at => (gain * spectrum[at] - sample.reflectance[at]) / sample.noise)
+  if sample.gain_tolerance > 0.0 {
+    of_readings + [3.0 * (gain - 1.0) / sample.gain_tolerance]
+  } else {
+    of_readings
+  }
 }
 
 pub fn sum_of_squares(values: [F64]) -> F64 { math.dot(values, values) }
 
-pub spec fn chi_square_of(sample: Sample, thickness: [F64]) -> F64 {
+pub spec fn chi_square_of(sample: Sample, thickness: [F64], gain: F64) -> F64 {
   opaque
-  sum_of_squares(errors_of(sample, thickness))
+  optics = optics_of(sample) else return F64.nan()
+  spectrum = spectrum_of(optics, thickness) else return F64.nan()
+  sum_of_squares(errors_of(sample, spectrum, gain))
 }
 
-pub spec fn is_supported(sample: Sample, thickness: [F64]) -> Bool {
+pub spec fn is_supported(sample: Sample, thickness: [F64], gain: F64) -> Bool {
   opaque
-  is_within_noise(chi_square_of(sample, thickness), F64(sample.reflectance.size))
+  is_within_noise(chi_square_of(sample, thickness, gain), F64(sample.reflectance.size))
+}
+
+pub spec fn is_good(fit: Fit, sample: Sample) -> Bool {
+  is_supported(sample, fit.thickness, fit.gain)
+}
+
+// The gain is within its tolerance of 1, but for the last binary digits.
+pub spec fn is_tolerated(sample: Sample, gain: F64) -> Bool {
+  (gain - 1.0).abs() <= sample.gain_tolerance + 1e-15
 }
 
 spec fn is_within_noise(chi_square: F64, count: F64) -> Bool {
@@ -72,12 +86,35 @@ pub spec fn stack_of(sample: Sample, named: ByLayer) -> [F64] {
 
 pub spec fn to_four_places(values: [F64]) -> [F64] { values.map(value => value.round_to(4)) }
 
-// The readings support both the fit and the thicknesses that are reported, which are the fit's.
-pub spec fn is_measured_at(reported: ByLayer, fit: Fit, sample: Sample) -> Bool {
-  is_supported(sample, fit.thickness)
-    and is_supported(sample, stack_of(sample, reported))
-    and (names_layers(reported, sample, to_four_places(fit.thickness))
-      or names_layers(reported, sample, fit.thickness))
+// There's a gain just if it had a tolerance.
+pub spec fn names_gain(told: F64?, sample: Sample, gain: F64) -> Bool {
+  if sample.gain_tolerance > 0.0 {
+    told is some(value) and identical(value, gain)
+  } else {
+    told is none
+  }
+}
+
+pub spec fn is_in_full(told: Estimate, fit: Fit, sample: Sample) -> Bool {
+  names_layers(told.thickness_nm, sample, fit.thickness) and names_gain(told.gain, sample, fit.gain)
+}
+
+pub spec fn is_rounded(told: Estimate, fit: Fit, sample: Sample) -> Bool {
+  names_layers(told.thickness_nm, sample, to_four_places(fit.thickness))
+    and names_gain(told.gain, sample, fit.gain.round_to(4))
+}
+
+// What's told is inside the tolerances, and the readings support all of it together.
+pub spec fn is_borne_out(told: Estimate, sample: Sample) -> Bool {
+  gain = told.gain else 1.0
+  is_tolerated(sample, gain) and is_supported(sample, stack_of(sample, told.thickness_nm), gain)
+}
+
+// The readings support both the fit and the numbers that are told, which are the fit's.
+pub spec fn is_measured_at(told: Estimate, fit: Fit, sample: Sample) -> Bool {
+  is_good(fit, sample)
+    and is_borne_out(told, sample)
+    and (is_rounded(told, fit, sample) or is_in_full(told, fit, sample))
 }
 
 pub spec fn is_as_good(fit: Fit, best: Fit) -> Bool { fit.chi_square <= best.chi_square + 9.0 }
@@ -128,9 +165,9 @@ pub spec fn are_within(rivals: [Fit], best: Fit, margins: [F64], sample: Sample)
   }
 }
 
-// The fit's scores are those of its own thicknesses, against this sample's readings.
+// The fit's scores are those of its own thicknesses and gain, against this sample's readings.
 pub spec fn is_scored(fit: Fit, sample: Sample) -> Bool {
-  identical(fit.chi_square, chi_square_of(sample, fit.thickness))
+  identical(fit.chi_square, chi_square_of(sample, fit.thickness, fit.gain))
     and identical(fit.misfit, (fit.chi_square / F64(sample.reflectance.size)).sqrt())
 }
 

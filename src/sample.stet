@@ -1,6 +1,6 @@
 // What an instrument supplies for one spot: its readings, and the stack of layers under them.
 import json { Json }
-import ./rules { names_layers, stack_of }
+import ./rules { is_tolerated, names_layers, stack_of }
 import ./units { ByLayer, Name, Nanometers }
 
 pub const max_readings = 4096
@@ -11,6 +11,10 @@ pub type Reflectance = F64 where -0.5 <= it <= 1.5  // Noise can take a reading 
 pub type Noise = F64 where 0.000_001 <= it <= 1.0
 pub type RefractiveIndex = F64 where 0.01 <= it <= 100.0
 pub type Extinction = F64 where 0.0 <= it <= 200.0
+
+// How far a value may be off. It's a hard limit, and also counts as this many standard deviations.
+pub type Tolerance = F64 where 0.0 <= it <= 0.2
+pub const deviations_per_tolerance = 3.0
 
 // Each list has a value for every wavelength, or one value for them all.
 pub data Material { n: List<RefractiveIndex>, k: List<Extinction> = [0.0] }
@@ -28,7 +32,8 @@ pub fn Layer.is_unknown(self) -> Bool { @min_nm < @max_nm }
 pub data Sample {
   wavelengths_nm: List<Wavelength>,
   reflectance: List<Reflectance>,
-  noise: Noise,         // the standard deviation of one reading
+  noise: Noise,  // the standard deviation of one reading
+  gain_tolerance: Tolerance = 0.0,
   layers: List<Layer>,  // from the air down
   substrate: Material,
 }
@@ -65,4 +70,16 @@ pub fn Sample.stack(self, named: ByLayer) -> List<F64> {
   claim identical(result, stack_of(self, named))
 
   @layers.map(layer => if layer.is_unknown() { named[layer.name] } else { F64(layer.min_nm) })
+}
+
+// Returns the gain if it's one to report.
+pub fn Sample.fitted_gain(self, gain: F64) -> F64? {
+  if @gain_tolerance > 0.0 { gain } else { none }
+}
+
+// The slack is for binary numbers, in which 1.018 - 1 is a little over 0.018.
+pub fn Sample.allows(self, gain: F64) -> Bool {
+  claim result == is_tolerated(self, gain)
+
+  (gain - 1.0).abs() <= @gain_tolerance + 1e-15
 }

@@ -36,3 +36,12 @@ test "a number out of range, or a misspelled field, is named" {
   expect complaint("[0.02]", "[-0.02]").contains("substrate.k[0]")
   expect complaint(`"k"`, `"K"`).contains("K")
 }
+
+fn with_gain_tolerance(value: Str) -> Text {
+  complaint(`"noise"`, "\"gain_tolerance\":{value},\"noise\"")
+}
+
+test "a gain tolerance is from 0 to 0.2" {
+  expect with_gain_tolerance(each("0", "0.2")) == "accepted"
+  expect with_gain_tolerance(each("0.21", "-0.01", "null", `"NaN"`)).contains("gain_tolerance")
+}

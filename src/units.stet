@@ -9,5 +9,8 @@ pub data Position { x_mm: Millimeters, y_mm: Millimeters }
 // A number of nanometers for each unknown layer, by the layer's name.
 pub type ByLayer = Map<Text, F64>
 
+// What an instrument is told of a fit. There's only a gain if it had a tolerance.
+pub data Estimate { thickness_nm: ByLayer, gain: F64? = none }
+
 // Calculated numbers are reported to four places.
 pub fn rounded(value: F64) -> F64 { value.round_to(4) }
