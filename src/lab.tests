@@ -86,6 +86,18 @@ pub fn bright_oxide(gain_tolerance: F64) -> Sample {
   Sample { ..readings, gain_tolerance }
 }
 
+// Returns the layer with `shift` added to its n.
+pub fn shifted(film: Layer, shift: F64) -> Layer {
+  var n = List<sample.RefractiveIndex>()
+  for value in film.material.n { n.push(value + shift) }
+  Layer {
+    name: film.name,
+    material: Material { n, k: film.material.k },
+    min_nm: film.min_nm,
+    max_nm: film.max_nm,
+  }
+}
+
 // Scales the readings by a lamp's gain.
 pub fn with_gain(exact: Sample, gain: F64, gain_tolerance: F64) -> Sample {
   var reflectance = List<sample.Reflectance>()

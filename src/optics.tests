@@ -1,6 +1,6 @@
 import random
 import ./lab {
-  between, glass, known, laser, laser_period, layer, oxide, sample_of, silver, visible,
+  between, glass, known, laser, laser_period, layer, oxide, sample_of, shifted, silver, visible,
 }
 import ./sample { Layer }
 
@@ -73,6 +73,78 @@ test "whatever a stack reflects within its limits is inside its bands" {
   }
 
   expect informative >= 1000
+}
+
+// Returns a layer whose n differs between two colors.
+fn random_layer(edit rng: random.Rng, depth: Int) -> Layer {
+  n: List<sample.RefractiveIndex> = [between(edit rng, 0.05, 4.0), between(edit rng, 0.05, 4.0)]
+  k = [0.0, 0.0, rng.float(), 5.0 * rng.float()][rng.below(4)]
+  Layer { ..oxide(900.0), name: "layer {depth}", material: Material { n, k: [k] } }
+}
+
+fn random_shift(edit rng: random.Rng, film: Layer) -> F64 {
+  between(edit rng, -1.0, 1.0) * min(0.2, min(film.material.n[0], film.material.n[1]) / 2.0)
+}
+
+fn shifted_readings(
+  layers: [Layer],
+  thickness: [F64],
+  n_shift: [F64],
+  substrate: Material,
+) -> List<sample.Reflectance> {
+  films = List.filled_by(layers.size, at => shifted(layers[at], n_shift[at]))
+  sample_of(films, thickness, visible(2), substrate).reflectance
+}
+
+test "a shifted stack reflects what the matrix method says of its shifted materials" {
+  var rng = random.new(17)
+  for round in 0..400 {
+    layers = List.filled_by(1 + round % 8, depth => random_layer(edit rng, depth))
+    thickness = layers.map(_ => between(edit rng, 0.0, 300.0))
+    n_shift = layers.map(film => random_shift(edit rng, film))
+    expected = shifted_readings(layers, thickness, n_shift, glass)
+    optics = Optics(sample_of(layers, thickness, visible(2), glass))
+    for at, reflectance in optics.spectrum(thickness, n_shift) {
+      expect reflectance.is_near(expected[at], 1e-10)
+    }
+  }
+}
+
+fn end_or_between(edit rng: random.Rng, lows: [F64], highs: [F64]) -> List<F64> {
+  List.filled_by(
+    lows.size,
+    at => [lows[at], highs[at], between(edit rng, lows[at], highs[at])][rng.below(3)],
+  )
+}
+
+test "whatever a stack reflects within its limits and its shifts is inside its bands" {
+  var rng = random.new(18), informative = 0
+  for round in 0..6000 {
+    layers = List.filled_by(1 + round % 4, depth => random_layer(edit rng, depth))
+    thinnest = layers.map(_ => [0.0, 30.0, 300.0][rng.below(3)] * rng.float())
+    thickest = thinnest.map(nm => nm + [0.0, 1.0, 10.0, 300.0][rng.below(4)] * rng.float())
+    var least = List<F64>(), most = List<F64>()
+    for film in layers {
+      one = random_shift(edit rng, film)
+      other = one + [0.0, 0.1, 1.0][rng.below(3)] * (random_shift(edit rng, film) - one)
+      least.push(min(one, other))
+      most.push(max(one, other))
+    }
+
+    substrate = [glass, silver][rng.below(2)]
+    optics = Optics(sample_of(layers, thinnest, visible(2), substrate))
+    bands = optics.bands(thinnest, thickest, least, most)
+    if bands[0].high - bands[0].low < 0.1 { informative += 1 }
+    for _ in 0..10 {
+      thickness = end_or_between(edit rng, thinnest, thickest)
+      n_shift = end_or_between(edit rng, least, most)
+      for at, reflectance in shifted_readings(layers, thickness, n_shift, substrate) {
+        expect bands[at].low - 1e-9 <= reflectance <= bands[at].high + 1e-9
+      }
+    }
+  }
+
+  expect informative >= 2000
 }
 
 test "a band bends near a resonance, and not in a plain coating" {
