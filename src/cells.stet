@@ -4,25 +4,29 @@ import ./model { Axis, Model }
 // A cell that spans more of the way to a resonance than this needs shorter strides.
 const max_bend = 0.25
 
-// A range of thicknesses for each layer.
+// A range of thicknesses and of shifts for each layer.
 pub type Cell {
-  thinnest: List<F64>,
-  thickest: List<F64>,
+  lowest: List<F64>,
+  highest: List<F64>,
   pub readonly zoom: Int,   // how many times the model's strides are halved here
-  pub readonly floor: F64,  // No thickness in the cell has a lower chi-square.
+  pub readonly floor: F64,  // No point in the cell has a lower chi-square.
   bend: F64,
 }
 
-// Returns the cell that covers all that the layers' limits allow.
+// Returns the cell that covers all that the layers' limits and tolerances allow.
 pub fn Cell.new(model: Model) -> Cell {
-  var thickest = copy model.thinnest
-  for axis in model.axes { thickest[axis.layer] = axis.high }
-  spanning(model, model.thinnest, thickest, 0)
+  var lowest = copy model.origin, highest = copy model.origin
+  for axis in model.axes {
+    lowest[axis.slot] = axis.low
+    highest[axis.slot] = axis.high
+  }
+
+  spanning(model, lowest, highest, 0)
 }
 
-fn spanning(model: Model, take thinnest: List<F64>, take thickest: List<F64>, zoom: Int) -> Cell {
-  prospect = model.prospect(thinnest, thickest)
-  Cell { thinnest, thickest, zoom, floor: prospect.floor, bend: prospect.bend }
+fn spanning(model: Model, take lowest: List<F64>, take highest: List<F64>, zoom: Int) -> Cell {
+  prospect = model.prospect(lowest, highest)
+  Cell { lowest, highest, zoom, floor: prospect.floor, bend: prospect.bend }
 }
 
 // A simple cell is at most a stride across, and bends little.
@@ -34,35 +38,35 @@ fn Cell.is_short(self, model: Model) -> Bool { model.axes.all(axis => @strides_a
 pub fn Cell.halves(self, model: Model) -> List<Cell> {
   longest =
     model.axes.max_by(axis => @strides_along(axis)) else panic("a sample has an unknown layer")
-  var below_cut = copy @thickest, above_cut = copy @thinnest
-  cut = (@thinnest[longest.layer] + @thickest[longest.layer]) / 2.0
-  below_cut[longest.layer] = cut
-  above_cut[longest.layer] = cut
+  var below_cut = copy @highest, above_cut = copy @lowest
+  cut = (@lowest[longest.slot] + @highest[longest.slot]) / 2.0
+  below_cut[longest.slot] = cut
+  above_cut[longest.slot] = cut
 
   zoom = if @is_short(model) { @zoom + 1 } else { @zoom }
-  lower = spanning(model, @thinnest, below_cut, zoom)
-  upper = spanning(model, above_cut, @thickest, zoom)
+  lower = spanning(model, @lowest, below_cut, zoom)
+  upper = spanning(model, above_cut, @highest, zoom)
   if upper.floor < lower.floor { [upper, lower] } else { [lower, upper] }
 }
 
 fn Cell.strides_along(self, axis: Axis) -> F64 {
-  (@thickest[axis.layer] - @thinnest[axis.layer]) / @stride_of(axis)
+  (@highest[axis.slot] - @lowest[axis.slot]) / @zoomed(axis).stride_at(@highest)
 }
 
-fn Cell.stride_of(self, axis: Axis) -> F64 { axis.stride * F64(0.5).pow(F64(@zoom)) }
+fn Cell.zoomed(self, axis: Axis) -> Axis {
+  Axis { ..axis, stride: axis.stride * F64(0.5).pow(F64(@zoom)) }
+}
 
 // Returns the model's axes, with the strides that suit this cell.
-pub fn Cell.axes(self, model: Model) -> List<Axis> {
-  model.axes.map(axis => Axis { ..axis, stride: @stride_of(axis) })
-}
+pub fn Cell.axes(self, model: Model) -> List<Axis> { model.axes.map(axis => @zoomed(axis)) }
 
 pub fn Cell.corners(self, model: Model) -> List<List<F64>> {
   List.filled_by(1 << model.axes.size, corner => {
-    var thickness = copy @thinnest
+    var point = copy @lowest
     for at, axis in model.axes {
-      if (corner >> at) % 2 == 1 { thickness[axis.layer] = @thickest[axis.layer] }
+      if (corner >> at) % 2 == 1 { point[axis.slot] = @highest[axis.slot] }
     }
 
-    thickness
+    point
   })
 }

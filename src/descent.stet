@@ -1,5 +1,5 @@
 // Improves a guess until it's the best fit nearby, by the method of Levenberg and Marquardt.
-// Distances here are in strides, which puts all the layers on one scale.
+// Distances here are in strides, which puts all the axes on one scale.
 import math
 import ./model { Axis, Fit, Model }
 import ./rules { is_scored }
@@ -14,7 +14,7 @@ const least_damping = 1e-12
 // `spectra` counts how many were calculated on the way, for the search's budget.
 pub data Descent { fit: Fit, spectra: Int }
 
-// Moves along `axes`, within their limits, and leaves the other layers as they are in `start`.
+// Moves along `axes`, within their limits, and leaves the rest of the point as it is in `start`.
 pub fn descend(model: Model, axes: [Axis], start: [F64]) -> Descent {
   descend_while(model, axes, start, _ => true)
 }
@@ -34,13 +34,14 @@ pub fn descend_while(
   var descent = follow_slope(model, axes, start, is_wanted)
   for axis in axes {
     if not is_wanted(descent.fit) { break }
-    var nudged = copy descent.fit.thickness
-    nudged[axis.layer] = just_inside(axis, nudged[axis.layer]) else continue
-    others = axes.filter(other => other.layer != axis.layer)
+    if axis.is_shift() { continue }
+    var nudged = descent.fit.point()
+    nudged[axis.slot] = just_inside(axis, nudged[axis.slot]) else continue
+    others = axes.filter(other => other.slot != axis.slot)
     beside = follow_slope(model, others, nudged, is_wanted)
     descent.spectra += beside.spectra
     if beside.fit.chi_square < descent.fit.chi_square {
-      onward = follow_slope(model, axes, beside.fit.thickness, is_wanted)
+      onward = follow_slope(model, axes, beside.fit.point(), is_wanted)
       descent = Descent { fit: onward.fit, spectra: descent.spectra + onward.spectra }
     }
   }
@@ -61,10 +62,10 @@ fn follow_slope(model: Model, axes: [Axis], start: [F64], is_wanted: fn(Fit) -> 
   var fit = model.fit_at(start), spectra = 1, damping = first_damping
   for _ in 0..max_steps {
     if not is_wanted(fit) { break }
-    slope = slope_at(model, axes, fit.thickness)
+    slope = slope_at(model, axes, fit.point())
     spectra += 1 + axes.size
     loop {
-      moved = slope.step_from(fit.thickness, damping) else return Descent { fit, spectra }
+      moved = slope.step(damping) else return Descent { fit, spectra }
       trial = model.fit_at(moved)
       spectra += 1
       if trial.chi_square < fit.chi_square {
@@ -82,19 +83,19 @@ fn follow_slope(model: Model, axes: [Axis], start: [F64], is_wanted: fn(Fit) -> 
 }
 
 // The linear least-squares problem at one point, over the axes that are free to move there.
-data Slope { axes: List<Axis>, downhill: List<F64>, curvature: List<List<F64>> }
+data Slope { point: List<F64>, axes: List<Axis>, downhill: List<F64>, curvature: List<List<F64>> }
 
-fn slope_at(model: Model, axes: [Axis], thickness: [F64]) -> Slope {
-  residuals = model.residuals(thickness)
+fn slope_at(model: Model, axes: [Axis], take point: List<F64>) -> Slope {
+  residuals = model.residuals(point)
   var free = List<Axis>(), downhill = List<F64>(), columns = List<List<F64>>()
   for axis in axes {
-    var probe = copy thickness
-    probe[axis.layer] += probe_strides * axis.stride
+    var probe = copy point
+    probe[axis.slot] += probe_strides * step_unit(axis, point)
     var column = model.residuals(probe)
     for at, edit rate in column { rate = (rate - residuals[at]) / probe_strides }
 
     pull = -math.dot(column, residuals)
-    here = thickness[axis.layer]
+    here = point[axis.slot]
     if (pull < 0.0 and here > axis.low) or (pull > 0.0 and here < axis.high) {
       free.push(axis)
       downhill.push(pull)
@@ -102,12 +103,22 @@ fn slope_at(model: Model, axes: [Axis], thickness: [F64]) -> Slope {
     }
   }
 
-  Slope { axes: free, downhill, curvature: columns.map(a => columns.map(b => math.dot(a, b))) }
+  Slope {
+    point,
+    axes: free,
+    downhill,
+    curvature: columns.map(a => columns.map(b => math.dot(a, b))),
+  }
 }
 
-// Returns the next thicknesses to try, or none if the step is too small to matter. A step is at
+// Straying from 0 has a cost of its own, so a shift's tolerance sets its scale if that's finer.
+fn step_unit(axis: Axis, point: [F64]) -> F64 {
+  if axis.is_shift() { min(axis.stride_at(point), axis.high - axis.low) } else { axis.stride }
+}
+
+// Returns the next point to try, or none if the step is too small to matter. A step is at
 // most one stride, so that it can't jump over the nearest fit.
-fn Slope.step_from(self, thickness: [F64], damping: F64) -> List<F64>? {
+fn Slope.step(self, damping: F64) -> List<F64>? {
   var matrix = @curvature
   steepest = try List.filled_by(matrix.size, at => matrix[at][at]).max()
   for at, edit row in matrix { row[at] += damping * steepest }
@@ -116,10 +127,10 @@ fn Slope.step_from(self, thickness: [F64], damping: F64) -> List<F64>? {
   length = math.dot(step, step).sqrt()
   if not length.is_finite() or length < negligible_strides { return none }
 
-  var moved = copy thickness
+  var moved = copy @point
   for at, axis in @axes {
-    target = moved[axis.layer] + axis.stride * step[at] / max(length, 1.0)
-    moved[axis.layer] = target.clamp(axis.low, axis.high)
+    target = moved[axis.slot] + step_unit(axis, @point) * step[at] / max(length, 1.0)
+    moved[axis.slot] = target.clamp(axis.low, axis.high)
   }
 
   moved

@@ -9,7 +9,7 @@ import ./sample { Sample }
 import ./search { Found, full_budget, search }
 import ./ties { best_fits }
 import ./uncertainty { uncertainty }
-import ./units { Estimate, Nanometers, rounded }
+import ./units { Estimate, Nanometers, rounded, rounded_signed }
 
 // What an instrument may choose for each wafer.
 pub data Criteria {
@@ -138,7 +138,7 @@ fn conclude(
     if rivals.is_empty() { return :ambiguous(:loose_fit) }
   }
 
-  if not model.supports(fits[0].thickness, fits[0].gain) { return :no_fit }
+  if not model.supports(fits[0].thickness, fits[0].gain, fits[0].n_shift) { return :no_fit }
   :ambiguous(if fits.size > 1 { :several_fits } else { :partial_search })
 }
 
@@ -158,12 +158,13 @@ fn supported_estimate(sample: Sample, model: Model, fit: Fit) -> Estimate? {
   proved require identical(model.sample, sample)
   claim if result is some(estimate) { is_measured_at(estimate, fit, sample) }
 
-  if not model.supports(fit.thickness, fit.gain) { return none }
+  if not model.supports(fit.thickness, fit.gain, fit.n_shift) { return none }
   short = rounded_estimate(sample, fit)
   if bears_out(sample, model, short) { return short }
   full = Estimate {
     thickness_nm: sample.by_layer(fit.thickness),
     gain: sample.fitted_gain(fit.gain),
+    n_shift: sample.fitted_shifts(fit.n_shift),
   }
 
   if bears_out(sample, model, full) { full } else { none }
@@ -175,6 +176,7 @@ pub fn rounded_estimate(sample: Sample, fit: Fit) -> Estimate {
   Estimate {
     thickness_nm: sample.by_layer(fit.thickness.map(rounded)),
     gain: sample.fitted_gain(rounded(fit.gain)),
+    n_shift: sample.fitted_shifts(fit.n_shift.map(rounded_signed)),
   }
 }
 
@@ -183,5 +185,7 @@ fn bears_out(sample: Sample, model: Model, estimate: Estimate) -> Bool {
   claim result == is_borne_out(estimate, sample)
 
   gain = estimate.gain else 1.0
-  sample.allows(gain) and model.supports(sample.stack(estimate.thickness_nm), gain)
+  n_shift = sample.shifts(estimate.n_shift)
+  sample.allows(gain, n_shift)
+    and model.supports(sample.stack(estimate.thickness_nm), gain, n_shift)
 }

@@ -86,16 +86,18 @@ pub fn bright_oxide(gain_tolerance: F64) -> Sample {
   Sample { ..readings, gain_tolerance }
 }
 
-// Returns the layer with `shift` added to its n.
+// Returns readings of 265 nm of oxide, under a known cap whose n is 0.04 low, and a dim lamp.
+pub fn capped_oxide() -> Sample {
+  cap = Layer { ..layer("nitride", 2.0, 40.0, 40.0), n_tolerance: 0.1 }
+  readings = six_colors([cap, oxide(600.0)], [0.1695, 0.5194, 0.3076, 0.0225, 0.1289, 0.3003])
+  Sample { ..readings, gain_tolerance: 0.03 }
+}
+
+// Returns the layer as it really is, with `shift` added to its n.
 pub fn shifted(film: Layer, shift: F64) -> Layer {
   var n = List<sample.RefractiveIndex>()
   for value in film.material.n { n.push(value + shift) }
-  Layer {
-    name: film.name,
-    material: Material { n, k: film.material.k },
-    min_nm: film.min_nm,
-    max_nm: film.max_nm,
-  }
+  Layer { ..film, material: Material { ..film.material, n }, n_tolerance: 0.0 }
 }
 
 // Scales the readings by a lamp's gain.

@@ -41,13 +41,14 @@ pub data Measured {
   thickness_nm: ByLayer,
   uncertainty_nm: ByLayer,
   gain: F64?,
+  n_shift: ByLayer?,
   guided_by: List<Text>,
   fits: List<ListedFit>,
   partial_search: Bool,
 }
 
 pub data Ambiguous { spot: Text, reason: Doubt, fits: List<ListedFit>, partial_search: Bool }
-pub data ListedFit { thickness_nm: ByLayer, gain: F64?, misfit: F64 }
+pub data ListedFit { thickness_nm: ByLayer, gain: F64?, n_shift: ByLayer?, misfit: F64 }
 
 pub data Failed { spot: Text, reason: Failure, detail: Text? = none }
 pub type Failure = bad_sample | no_fit | partial_search | server_error
@@ -98,7 +99,9 @@ pub fn Measure.parse_sample(self) -> Sample {
   }
 }
 
-pub fn Measured.estimate(self) -> Estimate { Estimate { thickness_nm: @thickness_nm, gain: @gain } }
+pub fn Measured.estimate(self) -> Estimate {
+  Estimate { thickness_nm: @thickness_nm, gain: @gain, n_shift: @n_shift }
+}
 
 pub fn Reply.line(self) -> Text { "{json.encode(self)}\n" }
 
@@ -120,6 +123,7 @@ pub fn answer_for(spot: Str, sample: Sample, verdict: Verdict) -> Reply {
       thickness_nm: measurement.estimate.thickness_nm,
       uncertainty_nm: reported(sample, measurement.uncertainty_nm),
       gain: measurement.estimate.gain,
+      n_shift: measurement.estimate.n_shift,
       guided_by: measurement.guides,
       fits,
       partial_search,
@@ -137,8 +141,8 @@ fn listed_fits(sample: Sample, verdict: Verdict) -> List<ListedFit> {
   claim lists_fits(result, sample, verdict.fits)
 
   verdict.fits.map(fit => {
-    Estimate { thickness_nm, gain } = rounded_estimate(sample, fit)
-    ListedFit { thickness_nm, gain, misfit: rounded(fit.misfit) }
+    Estimate { thickness_nm, gain, n_shift } = rounded_estimate(sample, fit)
+    ListedFit { thickness_nm, gain, n_shift, misfit: rounded(fit.misfit) }
   })
 }
 
@@ -179,8 +183,8 @@ pub spec fn tells(reply: Reply, spot: Str, sample: Sample, verdict: Verdict) -> 
 
 pub spec fn lists_fits(listed: [ListedFit], sample: Sample, fits: [Fit]) -> Bool {
   listed.size == fits.size and every at, fit in fits {
-    ListedFit { thickness_nm, gain, misfit } = listed[at]
-    is_rounded(Estimate { thickness_nm, gain }, fit, sample)
+    ListedFit { thickness_nm, gain, n_shift, misfit } = listed[at]
+    is_rounded(Estimate { thickness_nm, gain, n_shift }, fit, sample)
       and identical(misfit, fit.misfit.round_to(4))
   }
 }

@@ -1,8 +1,8 @@
 import random
 import ./judge { judge }
 import ./lab {
-  bright_oxide, cauchy, layer, nitride, oxide, random_stack, sample_of, six_colors, twin_fits,
-  visible, with_gain, with_noise,
+  bright_oxide, capped_oxide, cauchy, layer, nitride, oxide, random_stack, sample_of, shifted,
+  six_colors, twin_fits, visible, with_gain, with_noise,
 }
 import ./sample { Layer }
 
@@ -137,6 +137,64 @@ test "a measured spot keeps its digits if the readings rule its rounded gain out
   exact = sample_of([oxide(600.0)], [250.0], visible(20))
   answer = measured_alone(Sample { ..with_gain(exact, 1.01234, 0.03), noise: 0.000_001 })
   expect answer.gain is some(gain) and gain.is_near(1.01234, 1e-8)
+}
+
+// The readings came from 300 nm, with an n of 2.03.
+fn dense_nitride(n_tolerance: F64) -> Sample {
+  film = Layer { ..layer("nitride", 2.0, 0.0, 600.0), n_tolerance }
+  six_colors([film], [0.3435, 0.0087, 0.2790, 0.3278, 0.1482, 0.0038])
+}
+
+fn shifts_only(told: ByLayer?, name: Str, expected: F64) -> Bool {
+  told is some(shifts) and shifts.size == 1 and is_about(shifts.get(name), expected)
+}
+
+test "a shift that can make up for a thickness widens its uncertainty" {
+  strict = measured_alone(dense_nitride(0.0))
+  expect strict.thickness_nm["nitride"].is_near(304.56, 0.02) and strict.n_shift is none
+  expect strict.uncertainty_nm["nitride"].is_near(0.31, 0.02)
+
+  answer = measured_alone(dense_nitride(0.05))
+  expect answer.thickness_nm["nitride"].is_near(303.83, 0.02) and answer.gain is none
+  expect 8.3 <= answer.uncertainty_nm["nitride"] <= 8.9
+  expect shifts_only(answer.n_shift, "nitride", 0.0047)
+}
+
+test "a fit that its shift makes too loose is ambiguous, and lists the shift" {
+  expect answer_alone(dense_nitride(0.05), Criteria { max_uncertainty_nm: 5.0 })
+      is :ambiguous(answer)
+    and answer.reason is :loose_fit
+    and answer.fits is [fit]
+    and shifts_only(fit.n_shift, "nitride", 0.0047)
+}
+
+test "a layer of known thickness has its shift fitted, along with the gain" {
+  answer = measured_alone(capped_oxide())
+  expect answer.thickness_nm.size == 1 and answer.thickness_nm["oxide"].is_near(265.01, 0.02)
+  expect is_about(answer.gain, 0.9904) and shifts_only(answer.n_shift, "nitride", -0.0403)
+}
+
+fn shifted_oxide(shift: F64, n_tolerance: F64, noise: F64) -> Sample {
+  exact = sample_of([shifted(oxide(600.0), shift)], [250.0], visible(20))
+  Sample { ..exact, layers: [Layer { ..oxide(600.0), n_tolerance }], noise }
+}
+
+test "a shift that rounds to nothing is written as 0, however small its tolerance" {
+  sample = shifted_oxide(-0.00001, each(0.05, 1e-9, 1e-15, 1e-200, 5e-324), 0.001)
+  expect answer_alone(sample).line().count(`"n_shift":{"oxide":0}`) == 2
+  expect measured_alone(sample).thickness_nm["oxide"].is_near(250.0, 0.01)
+}
+
+test "a shift stops at its limit, and keeps its digits if rounding would pass that" {
+  (limit, sign) = (each(0.018, 0.01796), each(1.0, -1.0))
+  answer = measured_alone(shifted_oxide(0.019 * sign, limit, 0.0002))
+  expect answer.n_shift?.get("oxide") == limit * sign
+  expect answer.fits[0].n_shift?.get("oxide") == 0.018 * sign
+}
+
+test "a measured spot keeps its digits if the readings rule its rounded shift out" {
+  answer = measured_alone(shifted_oxide(0.01234, 0.05, 0.000_001))
+  expect answer.n_shift?.get("oxide") is some(shift) and shift.is_near(0.01234, 1e-8)
 }
 
 fn measure_line(sample: Str) -> Text {

@@ -9,43 +9,61 @@ import ./sample { Layer, Sample }
 import ./units { ByLayer, Estimate, Position }
 
 pub spec fn is_sought(layer: Layer) -> Bool { layer.min_nm < layer.max_nm }
+pub spec fn is_shifted(layer: Layer) -> Bool { layer.n_tolerance > 0.0 }
 
 // The optics are only tested. To a proof, these two are none if they panic.
 pub fn optics_of(sample: Sample) -> Optics? { Optics(sample) }
-fn spectrum_of(optics: Optics, thickness: [F64]) -> List<F64>? { optics.spectrum(thickness) }
 
-// How far the light is from each reading, and the gain from 1, in standard deviations.
-pub spec fn errors_of(sample: Sample, spectrum: [F64], gain: F64) -> [F64] {
+fn spectrum_of(optics: Optics, thickness: [F64], n_shift: [F64]) -> List<F64>? {
+  optics.spectrum(thickness, n_shift)
+}
+
+// How far the light is from each reading, the gain from 1 and each shift from 0, in standard
+// deviations.
+pub spec fn errors_of(sample: Sample, spectrum: [F64], gain: F64, n_shift: [F64]) -> [F64] {
   of_readings = range_list(0, min(spectrum.size, sample.reflectance.size))
     .map(at => (gain * spectrum[at] - sample.reflectance[at]) / sample.noise)
-  if sample.gain_tolerance > 0.0 {
-    of_readings + [3.0 * (gain - 1.0) / sample.gain_tolerance]
+  of_gain: [F64] = if sample.gain_tolerance > 0.0 {
+    [3.0 * (gain - 1.0) / sample.gain_tolerance]
   } else {
-    of_readings
+    []
   }
+
+  of_shifts = range_list(0, min(n_shift.size, sample.layers.size)).map(at => {
+    if is_shifted(sample.layers[at]) {
+      3.0 * n_shift[at] / sample.layers[at].n_tolerance
+    } else {
+      0.0
+    }
+  })
+
+  of_readings + of_gain + of_shifts
 }
 
 pub fn sum_of_squares(values: [F64]) -> F64 { math.dot(values, values) }
 
-pub spec fn chi_square_of(sample: Sample, thickness: [F64], gain: F64) -> F64 {
+pub spec fn chi_square_of(sample: Sample, thickness: [F64], gain: F64, n_shift: [F64]) -> F64 {
   opaque
   optics = optics_of(sample) else return F64.nan()
-  spectrum = spectrum_of(optics, thickness) else return F64.nan()
-  sum_of_squares(errors_of(sample, spectrum, gain))
+  spectrum = spectrum_of(optics, thickness, n_shift) else return F64.nan()
+  sum_of_squares(errors_of(sample, spectrum, gain, n_shift))
 }
 
-pub spec fn is_supported(sample: Sample, thickness: [F64], gain: F64) -> Bool {
+pub spec fn is_supported(sample: Sample, thickness: [F64], gain: F64, n_shift: [F64]) -> Bool {
   opaque
-  is_within_noise(chi_square_of(sample, thickness, gain), F64(sample.reflectance.size))
+  is_within_noise(chi_square_of(sample, thickness, gain, n_shift), F64(sample.reflectance.size))
 }
 
 pub spec fn is_good(fit: Fit, sample: Sample) -> Bool {
-  is_supported(sample, fit.thickness, fit.gain)
+  is_supported(sample, fit.thickness, fit.gain, fit.n_shift)
 }
 
-// The gain is within its tolerance of 1, but for the last binary digits.
-pub spec fn is_tolerated(sample: Sample, gain: F64) -> Bool {
-  (gain - 1.0).abs() <= sample.gain_tolerance + 1e-15
+// The gain is within its tolerance of 1, but for the last binary digits, and each shift is within
+// its own of 0.
+pub spec fn is_tolerated(sample: Sample, gain: F64, n_shift: [F64]) -> Bool {
+  (gain - 1.0).abs() <= sample.gain_tolerance + 1e-15 and every at, shift in n_shift {
+    sample.layers.get(at) is some(layer) and shift.abs() <= layer.n_tolerance
+  }
 }
 
 spec fn is_within_noise(chi_square: F64, count: F64) -> Bool {
@@ -95,19 +113,51 @@ pub spec fn names_gain(told: F64?, sample: Sample, gain: F64) -> Bool {
   }
 }
 
-pub spec fn is_in_full(told: Estimate, fit: Fit, sample: Sample) -> Bool {
-  names_layers(told.thickness_nm, sample, fit.thickness) and names_gain(told.gain, sample, fit.gain)
+// There's a shift under the name of each layer that had a tolerance, and nothing else.
+pub spec fn names_shifts(told: ByLayer?, sample: Sample, n_shift: [F64]) -> Bool {
+  named = told else return every layer in sample.layers { not is_shifted(layer) }
+  (any layer in sample.layers { is_shifted(layer) })
+    and (every at, layer in sample.layers {
+      if is_shifted(layer) {
+        named.get(layer.name) is some(value)
+          and n_shift.get(at) is some(shift)
+          and identical(value, shift)
+      }
+    })
+    and every name, _ in named {
+      any layer in sample.layers { is_shifted(layer) and layer.name == name }
+    }
 }
 
+// The shifts that an instrument takes a reply to mean.
+pub spec fn shifts_of(sample: Sample, told: ByLayer?) -> [F64] {
+  named = told else return []
+  sample.layers.map(layer => if is_shifted(layer) {
+    named.get(layer.name) else F64.nan()
+  } else {
+    0.0
+  })
+}
+
+pub spec fn is_in_full(told: Estimate, fit: Fit, sample: Sample) -> Bool {
+  names_layers(told.thickness_nm, sample, fit.thickness)
+    and names_gain(told.gain, sample, fit.gain)
+    and names_shifts(told.n_shift, sample, fit.n_shift)
+}
+
+// Adding 0 takes the sign off a shift that rounds to nothing.
 pub spec fn is_rounded(told: Estimate, fit: Fit, sample: Sample) -> Bool {
   names_layers(told.thickness_nm, sample, to_four_places(fit.thickness))
     and names_gain(told.gain, sample, fit.gain.round_to(4))
+    and names_shifts(told.n_shift, sample, fit.n_shift.map(shift => shift.round_to(4) + 0.0))
 }
 
 // What's told is inside the tolerances, and the readings support all of it together.
 pub spec fn is_borne_out(told: Estimate, sample: Sample) -> Bool {
   gain = told.gain else 1.0
-  is_tolerated(sample, gain) and is_supported(sample, stack_of(sample, told.thickness_nm), gain)
+  n_shift = shifts_of(sample, told.n_shift)
+  is_tolerated(sample, gain, n_shift)
+    and is_supported(sample, stack_of(sample, told.thickness_nm), gain, n_shift)
 }
 
 // The readings support both the fit and the numbers that are told, which are the fit's.
@@ -165,9 +215,10 @@ pub spec fn are_within(rivals: [Fit], best: Fit, margins: [F64], sample: Sample)
   }
 }
 
-// The fit's scores are those of its own thicknesses and gain, against this sample's readings.
+// The fit's scores are those of its own thicknesses, gain and shifts, against this sample's
+// readings.
 pub spec fn is_scored(fit: Fit, sample: Sample) -> Bool {
-  identical(fit.chi_square, chi_square_of(sample, fit.thickness, fit.gain))
+  identical(fit.chi_square, chi_square_of(sample, fit.thickness, fit.gain, fit.n_shift))
     and identical(fit.misfit, (fit.chi_square / F64(sample.reflectance.size)).sqrt())
 }
 

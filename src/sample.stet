@@ -1,6 +1,6 @@
 // What an instrument supplies for one spot: its readings, and the stack of layers under them.
 import json { Json }
-import ./rules { is_tolerated, names_layers, stack_of }
+import ./rules { is_tolerated, names_layers, names_shifts, shifts_of, stack_of }
 import ./units { ByLayer, Name, Nanometers }
 
 pub const max_readings = 4096
@@ -23,8 +23,15 @@ fn Material.covers(self, wavelength_count: Int) -> Bool {
   (@n.size == 1 or @n.size == wavelength_count) and (@k.size == 1 or @k.size == wavelength_count)
 }
 
-pub data Layer { name: Name, material: Material, min_nm: Nanometers, max_nm: Nanometers }
-  where min_nm <= max_nm, "has min_nm above max_nm"
+pub data Layer {
+  name: Name,
+  material: Material,
+  min_nm: Nanometers,
+  max_nm: Nanometers,
+  n_tolerance: Tolerance = 0.0,
+}
+  where min_nm <= max_nm, "has min_nm above max_nm",
+    material.n.all(n => n_tolerance <= n / 2.0), "has n_tolerance above half of its lowest n"
 
 // A layer whose limits are equal has a known thickness, and isn't searched or reported.
 pub fn Layer.is_unknown(self) -> Bool { @min_nm < @max_nm }
@@ -77,9 +84,34 @@ pub fn Sample.fitted_gain(self, gain: F64) -> F64? {
   if @gain_tolerance > 0.0 { gain } else { none }
 }
 
-// The slack is for binary numbers, in which 1.018 - 1 is a little over 0.018.
-pub fn Sample.allows(self, gain: F64) -> Bool {
-  claim result == is_tolerated(self, gain)
+pub fn Sample.has_shifts(self) -> Bool { @layers.any(layer => layer.n_tolerance > 0.0) }
+
+// Picks the shifts to report from a fit's. Returns none if no layer has a tolerance.
+pub fn Sample.fitted_shifts(self, n_shift: [F64]) -> ByLayer? {
+  claim names_shifts(result, self, n_shift)
+
+  if not @has_shifts() { return none }
+  var named = ByLayer()
+  for at, layer in @layers {
+    if layer.n_tolerance > 0.0 { named[layer.name] = n_shift[at] }
+  }
+
+  named
+}
+
+// Returns a shift for every layer, given those that are reported, or no shifts if none are.
+pub fn Sample.shifts(self, told: ByLayer?) -> List<F64> {
+  claim identical(result, shifts_of(self, told))
+
+  named = told else return []
+  @layers.map(layer => if layer.n_tolerance > 0.0 { named[layer.name] } else { 0.0 })
+}
+
+// The gain's slack is for binary numbers, in which 1.018 - 1 is a little over 0.018.
+pub fn Sample.allows(self, gain: F64, n_shift: [F64]) -> Bool {
+  require n_shift.size <= @layers.size
+  claim result == is_tolerated(self, gain, n_shift)
 
   (gain - 1.0).abs() <= @gain_tolerance + 1e-15
+    and every at, shift in n_shift { shift.abs() <= @layers[at].n_tolerance }
 }

@@ -45,3 +45,14 @@ test "a gain tolerance is from 0 to 0.2" {
   expect with_gain_tolerance(each("0", "0.2")) == "accepted"
   expect with_gain_tolerance(each("0.21", "-0.01", "null", `"NaN"`)).contains("gain_tolerance")
 }
+
+fn with_n_tolerance(value: Str, n: Str = "[1.47,1.46]") -> Text {
+  complaint("[1.47,1.46]}", "{n}},\"n_tolerance\":{value}")
+}
+
+test "an index tolerance is from 0 to 0.2, and at most half of the layer's lowest n" {
+  expect with_n_tolerance(each("0", "0.2")) == "accepted"
+  expect with_n_tolerance("0.075", "[1.47,0.15]") == "accepted"
+  expect with_n_tolerance(each("0.21", "-0.01", "null")).contains("n_tolerance")
+  expect with_n_tolerance("0.0751", "[1.47,0.15]").contains("n_tolerance")
+}

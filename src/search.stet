@@ -1,4 +1,4 @@
-// Looks for every set of thicknesses that fits a spot's readings. It combs the layers' ranges if
+// Looks for every point that fits a spot's readings. It combs the layers' ranges and tolerances if
 // its budget allows, and otherwise surveys a grid over them.
 import ./cells { Cell }
 import ./descent { descend, descend_while }
@@ -19,7 +19,7 @@ const spectra_per_split = 4
 const trial_splits_per_axis = 2
 
 // `fits` has where the descents ended, so it has repeats and poor fits too. A search is partial if
-// the budget didn't cover the layers' limits, and then there may be fits that it missed.
+// the budget didn't cover the limits and tolerances, and then there may be fits that it missed.
 pub data Found { fits: List<Fit>, is_partial: Bool } where fits.size > 0
 
 // Each suggestion is one more place to start from, and has to be within the layers' limits.
@@ -27,18 +27,18 @@ pub fn search(model: Model, suggestions: [List<F64>], budget: Int = full_budget)
   claim every fit in result.fits { is_scored(fit, model.sample) }
 
   max_spectra = budget / model.spectrum_cost()
-  wanted = model.axes.map(points_wanted)
-  counts = thinned(wanted, max_spectra / 2)
-  combed = if counts == wanted { comb(model, max_spectra) } else { Combed {} }
+  grid = Grid(model.origin, one_for_each_layer(model.axes), max_spectra / 2)
+  combed = if grid.is_fine { comb(model, max_spectra) } else { Combed {} }
 
   // After a whole search, a survey only finds the least misfit to report, so it descends just once.
   surveyed = if combed.fits.any(fit => fit.chi_square <= model.max_chi_square()) {
     List<Fit>()
   } else {
-    survey(model, counts, if combed.is_whole { 0 } else { max_spectra })
+    survey(model, grid, if combed.is_whole { 0 } else { max_spectra })
   }
 
-  suggested = suggestions.map(start => descend(model, model.axes, start).fit)
+  suggested =
+    suggestions.map(thickness => descend(model, model.axes, model.point_at(thickness)).fit)
   Found { fits: suggested + combed.fits + surveyed, is_partial: not combed.is_whole }
 }
 
@@ -65,7 +65,7 @@ fn comb(model: Model, max_spectra: Int) -> Combed {
 
     axes = cell.axes(model)
     for start in cell.corners(model) {
-      if not tried.add((cell.zoom, start.map(nm => nm.bits()))) { continue }
+      if not tried.add((cell.zoom, start.map(value => value.bits()))) { continue }
       if fits.size >= max_fits or spectra_left < 0 { return Combed { fits } }
 
       // A descent that wanders off is heading for a fit that has a nearer corner.
@@ -105,25 +105,23 @@ fn may_reach(
 }
 
 fn is_near(axes: [Axis], fit: Fit, start: [F64]) -> Bool {
-  axes.all(axis => (fit.thickness[axis.layer] - start[axis.layer]).abs() <= 1.5 * axis.stride)
+  axes.all(axis => (fit.along(axis) - start[axis.slot]).abs() <= 1.5 * axis.stride_at(start))
 }
 
-// Descends from the lowest points of a grid, with `counts` points along the axes, for as long as
-// the budget lasts. The grid can step over a fit.
-fn survey(model: Model, counts: [Int], max_spectra: Int) -> List<Fit> {
+// Descends from the lowest points of a grid, for as long as the budget lasts. The grid can step
+// over a fit.
+fn survey(model: Model, grid: Grid, max_spectra: Int) -> List<Fit> {
   claim every fit in result { is_scored(fit, model.sample) }
 
   var point_count = 1
-  for count in counts { point_count *= count }
-  heights = List.filled_by(point_count, point => {
-    model.fit_at(thickness_at(model, counts, point)).chi_square
-  })
+  for count in grid.counts { point_count *= count }
+  heights = List.filled_by(point_count, number => model.fit_at(grid.point(number)).chi_square)
 
-  var points = List.filled_by(point_count, point => Int(point))
-  points.sort_by(point => heights[point])
+  var numbers = List.filled_by(point_count, number => Int(number))
+  numbers.sort_by(number => heights[number])
   var fits = List<Fit>(), spectra = point_count
-  for point in points {
-    descent = descend(model, model.axes, thickness_at(model, counts, point))
+  for number in numbers {
+    descent = descend(model, model.axes, grid.point(number))
     fits.push(descent.fit)
     spectra += descent.spectra
     if fits.size >= max_fits or spectra > max_spectra { break }
@@ -132,10 +130,26 @@ fn survey(model: Model, counts: [Int], max_spectra: Int) -> List<Fit> {
   fits
 }
 
+// A layer's thickness and its shift mostly make up for each other, so a grid only needs one of
+// them.
+fn one_for_each_layer(axes: [Axis]) -> List<Axis> {
+  axes.filter(axis => not axis.is_shift() or axes.count(other => other.layer == axis.layer) == 1)
+}
+
+// Has `counts` points along the axes, which are otherwise at `base`. Those of a fine grid are under
+// a stride apart.
+data Grid { base: List<F64>, axes: List<Axis>, counts: List<Int>, is_fine: Bool }
+
+fn Grid.new(base: [F64], take axes: List<Axis>, max_points: Int) -> Grid {
+  wanted = axes.map(axis => points_wanted(axis, base))
+  counts = thinned(wanted, max_points)
+  Grid { base, axes, is_fine: counts == wanted, counts }
+}
+
 // Returns enough points to be under a stride apart, with one at each limit.
-fn points_wanted(axis: Axis) -> Int {
-  strides = ((axis.high - axis.low) / axis.stride).ceil().to_int()
-  2 + (strides else panic("a sample's ranges keep a stride above 0.001 nm"))
+fn points_wanted(axis: Axis, base: [F64]) -> Int {
+  strides = ((axis.high - axis.low) / axis.stride_at(base)).ceil().to_int()
+  2 + (strides else panic("a sample's ranges keep a stride from vanishing"))
 }
 
 // Takes points from the longest axes until the grid is small enough, or has only its corners.
@@ -151,13 +165,13 @@ fn thinned(take counts: List<Int>, max_points: Int) -> List<Int> {
 }
 
 // Points are numbered with the first axis changing fastest.
-fn thickness_at(model: Model, counts: [Int], point: Int) -> List<F64> {
-  var thickness = model.thinnest, rest = point
-  for at, axis in model.axes {
-    fraction = F64(rest % counts[at]) / F64(counts[at] - 1)
-    thickness[axis.layer] = min(axis.low + (axis.high - axis.low) * fraction, axis.high)
-    rest /= counts[at]
+fn Grid.point(self, number: Int) -> List<F64> {
+  var point = @base, rest = number
+  for at, axis in @axes {
+    fraction = F64(rest % @counts[at]) / F64(@counts[at] - 1)
+    point[axis.slot] = min(axis.low + (axis.high - axis.low) * fraction, axis.high)
+    rest /= @counts[at]
   }
 
-  thickness
+  point
 }

@@ -133,7 +133,9 @@ test "a search that's over its budget says so, and a suggestion finds what it mi
 
 test "a search that runs out during its descents is partial too" {
   model = Model(sample_of([oxide(1000.0)], [30.0], laser))
-  expect model.axes.map(points_wanted).sum() <= 100  // So it does begin to comb.
+
+  // So it does begin to comb.
+  expect model.axes.map(axis => points_wanted(axis, model.origin)).sum() <= 100
   expect search(model, [], budget: 200 * model.spectrum_cost()).is_partial
 }
 

@@ -9,16 +9,17 @@ const finest_nm = 0.0001  // Replies have four places.
 // One way to move away from a fit. `direction` is 1 or -1.
 data Way { axis: Axis, direction: F64 }
 
-// Where a walk stopped, and the last thicknesses on its way that tied with the fit.
+// Where a walk stopped, and the last point on its way that tied with the fit.
 data Edge { way: Way, offset: F64, tied: List<F64> }
 
-// Returns how far each layer can move, while the others make up for it, before the fit is
-// measurably worse. Returns none if some layer can move by `limit_nm`.
+// Returns how far each layer can move, while the others, the gain and the shifts make up for it,
+// before the fit is measurably worse. Returns none if some layer can move by `limit_nm`.
 pub fn uncertainty(model: Model, fit: Fit, limit_nm: F64) -> List<F64>? {
   var edges = List<Edge>()
   for axis in model.axes {
+    if axis.is_shift() { continue }
     for direction in [-1.0, 1.0] {
-      start = Edge { way: Way { axis, direction }, offset: 0.0, tied: copy fit.thickness }
+      start = Edge { way: Way { axis, direction }, offset: 0.0, tied: fit.point() }
       edges.push(try walk(model, fit, start, limit_nm))
     }
   }
@@ -33,7 +34,7 @@ pub fn uncertainty(model: Model, fit: Fit, limit_nm: F64) -> List<F64>? {
       if other.way.axis.layer == layer { continue }
       branch = way.best_at(model, fit, farthest, other.tied)
       if not is_tied(branch, fit) { continue }
-      start = Edge { way, offset: farthest, tied: branch.thickness }
+      start = Edge { way, offset: farthest, tied: branch.point() }
       farthest = (try walk(model, fit, start, limit_nm)).offset
     }
 
@@ -57,7 +58,7 @@ fn walk(model: Model, fit: Fit, start: Edge, limit_nm: F64) -> Edge? {
     if is_tied(moved, fit) {
       if offset >= limit_nm { return none }
       inside = offset
-      tied = copy moved.thickness
+      tied = moved.point()
       if offset >= room { return Edge { way, offset, tied } }
     } else {
       if rise <= 1.1 * tie_margin { return Edge { way, offset, tied } }
@@ -84,5 +85,5 @@ fn Way.room(self, fit: Fit) -> F64 {
 fn Way.best_at(self, model: Model, fit: Fit, offset: F64, take guess: List<F64>) -> Fit {
   layer = @axis.layer
   guess[layer] = (fit.thickness[layer] + @direction * offset).clamp(@axis.low, @axis.high)
-  descend(model, model.axes.filter(other => other.layer != layer), guess).fit
+  descend(model, model.axes.filter(other => other.slot != @axis.slot), guess).fit
 }
