@@ -4,7 +4,9 @@ import random
 import sim
 import tasks
 import server/scenarios { checkpoint, send_sigterm, wait, write_bytes }
-import ./lab { laser, layer, nitride, oxide, sample_of, twin_fits, visible }
+import ./lab {
+  bright_oxide, capped_oxide, laser, layer, nitride, oxide, sample_of, twin_fits, visible,
+}
 import ./protocol { ListedFit, Reply }
 import ./sample { Sample }
 import ./units { ByLayer }
@@ -512,6 +514,77 @@ test "the map's uniformity covers clear and guided spots, and no others" with sc
   })
 }
 
+test "a wafer's gains and shifts are mapped, over its clear and guided spots" with scenarios {
+  with_server(() => {
+    dim = Sample {
+      ..bright_oxide(0.03),
+      wavelengths_nm: [633.0],
+      reflectance: [0.2697],
+      layers: [oxide(350.0)],
+    }
+
+    var spots: List<Text> = [
+      measure("a", 0, bright_oxide(0.03)),
+      measure("b", 10, dim),
+      measure("c", 200, capped_oxide()),
+      measure("d", -200, bright_oxide(0.0)),
+    ]
+    spots.swap(1, each(0..2))
+    spots.swap(2, each(0..3))
+    spots.swap(3, each(0..4))
+
+    :doubtful(notice) = answer_to("b", send("a", [open, spots.join("\n")])) else panic("no notice")
+    expect oxide_in(notice.fits).sorted() == [45.22, 171.25, 262.0]
+    expect notice.fits.all(fit => fit.gain == 1.0 and fit.n_shift is none)
+
+    late = send("a", [close])
+    :measured(guided) = answer_to("b", late) else panic("not measured")
+    expect guided.thickness_nm["oxide"].is_near(262.0, 0.02) and guided.guided_by == ["a"]
+    expect 2.75 <= guided.uncertainty_nm["oxide"] <= 2.95 and guided.gain == 1.0
+
+    map = by_name(map_in(late))
+    expect map.counts == Counts { submitted: 4, measured: 3, ambiguous: 0, failed: 1, canceled: 0 }
+    expect map.spots.map(site => site.gain) == [1.0196, 1.0, 0.9904, none]
+    expect map.spots.map(site => site.n_shift?.get("nitride")) == [none, none, -0.0403, none]
+    expect late[1].contains(
+      `"gain":{"spots":3,"mean":1.0033,"min":0.9904,"max":1.0196},`
+        + `"n_shift":{"nitride":{"spots":1,"mean":-0.0403,"min":-0.0403,"max":-0.0403}},`
+    )
+  })
+}
+
+test "a tolerance that's outside its limits fails its spot, and is named" with scenarios {
+  with_server(() => {
+    (lamp, film) = (`"gain_tolerance":0`, `"n_tolerance":0`)
+    changes = [
+      (lamp, `"gain_tolerance":0.21`),
+      (lamp, `"gain_tolerance":-0.01`),
+      (lamp, `"gain_tolerance":NaN`),
+      (film, `"n_tolerance":0.21`),
+      (
+        `[1.46],"k":[0]},"min_nm":0,"max_nm":600,` + film,
+        `[0.15]},"min_nm":0,"max_nm":600,"n_tolerance":0.1`,
+      ),
+      (`"k":[0.02]`, `"k":[0.02],"n_tolerance":0.01`),
+    ]
+
+    replies = run_wafer(open, List.filled_by(6, at => {
+      measure("{at}", 0, bright_oxide(0.0)).replace(changes[at].0, changes[at].1)
+    }))
+
+    for at in 0..6 {
+      expect answer_to("{at}", replies) is :failed(failed)
+        and failed.reason is :bad_sample
+        and failed.detail is some(detail)
+        and detail.contains(if at < 3 { "gain_tolerance" } else { "n_tolerance" })
+    }
+
+    map = map_in(replies)
+    expect map.counts == Counts { submitted: 6, measured: 0, ambiguous: 0, failed: 6, canceled: 0 }
+    expect map.gain is none and map.n_shift is none
+  })
+}
+
 test "an instrument may pause for half an hour, and a stranger for a minute" with scenarios {
   with_server(() => {
     _ = send("stranger", [])
@@ -573,5 +646,6 @@ test "the demo wafer has every kind of answer" with scenarios {
     replies = send("a", [demo.utf8_lossy().trim()])
     expect statuses(replies) == "measured measured measured measured ambiguous failed canceled"
     expect map_in(replies).layers[0].nonuniformity_percent == 1.1379
+    expect replies.all(line => not line.contains("gain") and not line.contains("n_shift"))
   })
 }

@@ -93,10 +93,16 @@ pub fn Call.spot(self) -> Text? {
 
 pub fn Measure.parse_sample(self) -> Sample {
   json.decode_strict<Sample>(@sample.text()) catch e {
-    // The error names a value by its path inside the sample, and the whole sample has none.
-    detail = if @sample.text() == "null" { "\"sample\": {e}" } else { "{e}" }
-    fail Failed { spot: @spot, reason: :bad_sample, detail }
+    fail Failed { spot: @spot, reason: :bad_sample, detail: @explain(e) }
   }
+}
+
+// An error names a value by its path inside the sample. The whole sample has no path, and the name
+// of a field that doesn't belong is left out.
+fn Measure.explain(self, error: json.Error) -> Text {
+  if @sample.text() == "null" { return "\"sample\": {error}" }
+  if error.path == "substrate.n_tolerance" { return "\"{error.path}\": only a layer may have one" }
+  "{error}"
 }
 
 pub fn Measured.estimate(self) -> Estimate {

@@ -27,3 +27,18 @@ test "a bare wafer has no percentage" {
 }
 
 expect of_layers([]).is_empty()
+
+expect of_gains([]) is none and of_shifts([]) is none
+expect of_gains([1.02, 0.99, 1.0]) == Drift { spots: 3, mean: 1.0033, min: 0.99, max: 1.02 }
+
+test "each layer's shift is summarized over the spots that have it" {
+  shifts = of_shifts([
+    spot([("oxide", -0.0001)]),
+    spot([("oxide", 0.0), ("cap", -0.04)]),
+    spot([("oxide", 0.0)]),
+  ]) else panic("no shifts")
+  expect shifts.keys() == ["cap", "oxide"]
+  expect shifts["cap"] == Drift { spots: 1, mean: -0.04, min: -0.04, max: -0.04 }
+  expect shifts["oxide"] == Drift { spots: 3, mean: 0.0, min: -0.0001, max: 0.0 }
+  expect shifts["oxide"].mean.bits() == 0  // It isn't written as -0.0.
+}

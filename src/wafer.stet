@@ -2,7 +2,7 @@
 import ./neighbors { ClearSpot }
 import ./rules { has_no_repeats }
 import ./sample { Sample }
-import ./units { ByLayer, Position }
+import ./units { Estimate, Position }
 
 pub type Wafer { pub readonly spots: Map<Text, Spot> = Map() }
   // No spot is ever dropped or moved, and no answer ever changes.
@@ -10,7 +10,7 @@ pub type Wafer { pub readonly spots: Map<Text, Spot> = Map() }
 
 pub data Spot { position: Position, stage: Stage }
 pub type Stage = searching(Request) | doubtful(Request) | answered(Outcome)
-pub type Outcome = clear(ByLayer) | guided(ByLayer) | ambiguous | failed | canceled
+pub type Outcome = clear(Estimate) | guided(Estimate) | ambiguous | failed | canceled
 
 // What's kept of a spot's call until it's answered.
 pub data Request { sample: Frozen<Sample>, bytes: Size }
@@ -67,8 +67,8 @@ pub fn Wafer.resume(edit self, name: Str) -> Request? {
 pub spec fn are_clear_spots_of(clear: [ClearSpot], wafer: Wafer) -> Bool {
   (every found in clear {
     wafer.spots.get(found.name) is some(spot)
-      and spot.stage is :answered(:clear(thickness))
-      and identical(found.thickness, thickness)
+      and spot.stage is :answered(:clear(estimate))
+      and identical(found.thickness, estimate.thickness_nm)
       and identical(found.position, spot.position)
   })
     and every name, spot in wafer.spots {
@@ -80,8 +80,8 @@ pub fn Wafer.clear_spots(self) -> List<ClearSpot> {
   claim are_clear_spots_of(result, self) and has_no_repeats(result)
 
   @spots.filter_map((name, spot) => {
-    :answered(:clear(thickness)) = spot.stage else return none
-    some(ClearSpot { name, position: spot.position, thickness })
+    :answered(:clear(estimate)) = spot.stage else return none
+    some(ClearSpot { name, position: spot.position, thickness: estimate.thickness_nm })
   })
 }
 

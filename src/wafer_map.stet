@@ -1,9 +1,17 @@
 // The map that closing a wafer produces.
-import ./uniformity { Uniformity }
-import ./units { ByLayer }
+import ./uniformity { Drift, Uniformity }
+import ./units { ByLayer, Estimate }
 import ./wafer { Outcome, Spot, Wafer }
 
-pub data WaferMap { wafer: Text, counts: Counts, layers: List<Uniformity>, spots: List<Site> }
+pub data WaferMap {
+  wafer: Text,
+  counts: Counts,
+  layers: List<Uniformity>,
+  gain: Drift?,
+  n_shift: Map<Text, Drift>?,
+  spots: List<Site>,
+}
+
 pub data Counts { submitted: Int, measured: Int, ambiguous: Int, failed: Int, canceled: Int }
 
 pub data Site {
@@ -12,6 +20,8 @@ pub data Site {
   y_mm: F64,
   status: Status,
   thickness_nm: ByLayer?,
+  gain: F64?,
+  n_shift: ByLayer?,
   guided: Bool,
 }
 
@@ -34,7 +44,9 @@ pub fn draw(title: Str, wafer: Wafer) -> WaferMap? {
   }
 
   layers = uniformity.of_layers(spots.filter_map(site => site.thickness_nm))
-  WaferMap { wafer: title, counts: count(spots), layers, spots }
+  gain = uniformity.of_gains(spots.filter_map(site => site.gain))
+  n_shift = uniformity.of_shifts(spots.filter_map(site => site.n_shift))
+  WaferMap { wafer: title, counts: count(spots), layers, gain, n_shift, spots }
 }
 
 // The map lists each spot once, in the order of submission, with the answer that it was given.
@@ -53,12 +65,18 @@ spec fn shows(site: Site, spot: Spot) -> Bool {
     and spot.stage is :answered(outcome)
     and site.guided == (outcome is :guided(_))
     and match outcome {
-      :clear(thickness) | :guided(thickness) =>
-        site.status is :measured and identical(site.thickness_nm, some(thickness))
-      :ambiguous => site.status is :ambiguous and site.thickness_nm is none
-      :failed => site.status is :failed and site.thickness_nm is none
-      :canceled => site.status is :canceled and site.thickness_nm is none
+      :clear(told) | :guided(told) => site.status is :measured
+        and identical(site.thickness_nm, some(told.thickness_nm))
+        and identical(site.gain, told.gain)
+        and identical(site.n_shift, told.n_shift)
+      :ambiguous => site.status is :ambiguous and is_blank(site)
+      :failed => site.status is :failed and is_blank(site)
+      :canceled => site.status is :canceled and is_blank(site)
     }
+}
+
+spec fn is_blank(site: Site) -> Bool {
+  site.thickness_nm is none and site.gain is none and site.n_shift is none
 }
 
 spec fn counts_each_once(counts: Counts, sites: [Site]) -> Bool {
@@ -72,12 +90,15 @@ spec fn counts_each_once(counts: Counts, sites: [Site]) -> Bool {
 
 fn site_of(name: Str, spot: Spot) -> Site? {
   :answered(outcome) = spot.stage else return none
+  estimate: Estimate? = if outcome is :clear(told) | :guided(told) { told } else { none }
   Site {
     spot: name,
     x_mm: spot.position.x_mm,
     y_mm: spot.position.y_mm,
     status: status_of(outcome),
-    thickness_nm: if outcome is :clear(thickness) | :guided(thickness) { thickness } else { none },
+    thickness_nm: estimate?.thickness_nm,
+    gain: estimate?.gain,
+    n_shift: estimate?.n_shift,
     guided: outcome is :guided(_),
   }
 }
