@@ -11,6 +11,16 @@ const nudge_nm = 0.1
 const first_damping = 1e-3
 const least_damping = 1e-12
 
+// The rest are only for a sample with tolerances, so that one without gets the same replies as
+// ever.
+const settled_chi_square = 1e-7
+const max_corrections = 3
+const correcting_damping = 1e-6
+const max_rounds_of_slides = 20
+
+// The first is under the 0.1 nm that makes fits distinct, so slides to one dip end as one fit.
+const slides_nm = [0.05, 0.1, 0.2, 0.4, 0.8, 1.6, 3.2, 6.4]
+
 // `spectra` counts how many were calculated on the way, for the search's budget.
 pub data Descent { fit: Fit, spectra: Int }
 
@@ -28,13 +38,14 @@ pub fn descend_while(
 ) -> Descent {
   claim is_scored(result.fit, model.sample)
 
+  var descent = follow_slope(model, axes, start, is_wanted)
+  if model.has_tolerances() { return slide(model, axes, descent, is_wanted) }
+
   // The slope can vanish at a limit that's no dip. It does at 0 nm, where a trace of one layer
   // looks like a trace more of the next. So each layer that ends at a limit is also tried just
   // inside it.
-  var descent = follow_slope(model, axes, start, is_wanted)
   for axis in axes {
     if not is_wanted(descent.fit) { break }
-    if axis.is_shift() { continue }
     var nudged = descent.fit.point()
     nudged[axis.slot] = just_inside(axis, nudged[axis.slot]) else continue
     others = axes.filter(other => other.slot != axis.slot)
@@ -56,20 +67,61 @@ fn just_inside(axis: Axis, nm: F64) -> F64? {
   if nm > axis.high - nudge_nm { axis.high - nudge_nm } else { none }
 }
 
+// A gain or a shift can make up for a thickness so well that the slope misleads, or stalls at a
+// limit. So each thickness is also moved outright, and the rest follow, until that's no better.
+fn slide(model: Model, axes: [Axis], take descent: Descent, is_wanted: fn(Fit) -> Bool) -> Descent {
+  proved require is_scored(descent.fit, model.sample)
+  claim is_scored(result.fit, model.sample)
+
+  for _ in 0..max_rounds_of_slides {
+    before = descent.fit.chi_square
+    for axis in axes {
+      if axis.is_shift() { continue }
+      others = axes.filter(other => other.slot != axis.slot)
+      for direction in [-1.0, 1.0] {
+        for nm in slides_nm {
+          if not is_wanted(descent.fit) { return descent }
+          var moved = descent.fit.point()
+          moved[axis.slot] = (moved[axis.slot] + direction * nm).clamp(axis.low, axis.high)
+          if moved[axis.slot] == descent.fit.along(axis) { break }
+          beside = follow_slope(model, others, moved, is_wanted)
+          descent.spectra += beside.spectra
+          if not (beside.fit.chi_square < descent.fit.chi_square) { break }
+          descent.fit = beside.fit
+        }
+      }
+    }
+
+    if descent.fit.chi_square == before { break }
+    onward = follow_slope(model, axes, descent.fit.point(), is_wanted)
+    descent = Descent { fit: onward.fit, spectra: descent.spectra + onward.spectra }
+  }
+
+  descent
+}
+
 fn follow_slope(model: Model, axes: [Axis], start: [F64], is_wanted: fn(Fit) -> Bool) -> Descent {
   claim is_scored(result.fit, model.sample)
 
   var fit = model.fit_at(start), spectra = 1, damping = first_damping
   for _ in 0..max_steps {
     if not is_wanted(fit) { break }
-    slope = slope_at(model, axes, fit.point())
+    slope = slope_at(model, axes, fit)
     spectra += 1 + axes.size
+
+    // A tolerance makes a valley that's narrow and curved, with a floor so nearly level that
+    // damping alone can stop a descent on it.
+    if model.has_tolerances() and slope.step(damping) is none { damping = least_damping }
     loop {
       moved = slope.step(damping) else return Descent { fit, spectra }
-      trial = model.fit_at(moved)
+      var trial = model.fit_at(moved)
       spectra += 1
+      if model.has_tolerances() { trial = corrected(model, axes, trial, fit, edit spectra) }
       if trial.chi_square < fit.chi_square {
+        is_settled =
+          model.has_tolerances() and fit.chi_square - trial.chi_square < settled_chi_square
         fit = trial
+        if is_settled { return Descent { fit, spectra } }
         break
       }
 
@@ -82,16 +134,34 @@ fn follow_slope(model: Model, axes: [Axis], start: [F64], is_wanted: fn(Fit) -> 
   Descent { fit, spectra }
 }
 
+// A straight step along a curved valley ends up its side. This steps back down to the floor, where
+// the trial may yet beat the fit that it left.
+fn corrected(model: Model, axes: [Axis], take trial: Fit, left: Fit, edit spectra: Int) -> Fit {
+  proved require is_scored(trial, model.sample)
+  claim is_scored(result, model.sample)
+
+  for _ in 0..max_corrections {
+    if trial.chi_square < left.chi_square { break }
+    spectra += 2 + axes.size
+    lower = model.fit_at(slope_at(model, axes, trial).step(correcting_damping) else break)
+    if not (lower.chi_square < trial.chi_square) { break }
+    trial = lower
+  }
+
+  trial
+}
+
 // The linear least-squares problem at one point, over the axes that are free to move there.
 data Slope { point: List<F64>, axes: List<Axis>, downhill: List<F64>, curvature: List<List<F64>> }
 
-fn slope_at(model: Model, axes: [Axis], take point: List<F64>) -> Slope {
-  residuals = model.residuals(point)
+fn slope_at(model: Model, axes: [Axis], fit: Fit) -> Slope {
+  point = fit.point()
+  residuals = model.residuals(point, fit)
   var free = List<Axis>(), downhill = List<F64>(), columns = List<List<F64>>()
   for axis in axes {
     var probe = copy point
     probe[axis.slot] += probe_strides * step_unit(axis, point)
-    var column = model.residuals(probe)
+    var column = model.residuals(probe, fit)
     for at, edit rate in column { rate = (rate - residuals[at]) / probe_strides }
 
     pull = -math.dot(column, residuals)

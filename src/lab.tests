@@ -2,6 +2,7 @@
 // which share no code or formula with the server's optics.
 import math { tau }
 import random
+import ./model { Axis, Fit, Model }
 import ./sample { Layer, Material, Sample, Wavelength }
 
 pub const silicon = Material { n: [3.88], k: [0.02] }
@@ -156,6 +157,70 @@ pub fn random_stack(edit rng: random.Rng, stack: Stack) -> (Sample, List<F64>) {
   exact =
     sample_of(layers, truth, wavelengths, if stack is :metal_cavity { silver } else { silicon })
   (Sample { ..exact, noise: [0.002, 0.0005, 0.0001][rng.below(3)] }, truth)
+}
+
+// Stacks with one unknown layer and one shifted layer, so that a scan can cover them.
+pub type Shifting = own_layer | thick_layer | thin_cap | thick_base | cavity
+
+// Returns noisy readings of a stack whose gain and shift may each be a little past its tolerance.
+pub fn random_shifting(edit rng: random.Rng, shifting: Shifting) -> Sample {
+  var wavelengths = List<Wavelength>()
+  for _ in 0..[1, 2, 3, 6][rng.below(4)] { wavelengths.push(between(edit rng, 400.0, 800.0)) }
+  n_tolerance = [0.01, 0.05, 0.2][rng.below(3)]
+  min_nm = if shifting is :thick_layer { between(edit rng, 500.0, 2000.0) } else { 0.0 }
+  sought =
+    layer("sought", between(edit rng, 1.3, 2.6), min_nm, min_nm + [50.0, 250.0][rng.below(2)])
+  other = Material { n: [between(edit rng, 1.3, 2.6)] }
+  layers: List<Layer> = match shifting {
+    :own_layer | :thick_layer => [Layer { ..sought, n_tolerance }]
+    :thin_cap => [
+      Layer { ..known("cap", other, between(edit rng, 5.0, 100.0)), n_tolerance },
+      sought,
+    ]
+    :thick_base => [
+      sought,
+      Layer { ..known("base", other, between(edit rng, 500.0, 3000.0)), n_tolerance },
+    ]
+    :cavity => [known("mirror", silver, 25.0), Layer { ..sought, n_tolerance }]
+  }
+
+  films = layers.map(film => shifted(film, film.n_tolerance * between(edit rng, -1.1, 1.1)))
+  truth = layers.map(film => between(edit rng, film.min_nm, film.max_nm))
+  exact = sample_of(films, truth, wavelengths, if shifting is :cavity { silver } else { silicon })
+  gain_tolerance = [0.0, 0.01, 0.05][rng.below(3)]
+  lit = with_gain(exact, 1.0 + gain_tolerance * between(edit rng, -1.1, 1.1), gain_tolerance)
+  with_noise(
+    Sample { ..lit, layers, noise: [0.003, 0.001, 0.0001, 0.000_001][rng.below(4)] },
+    edit rng,
+  )
+}
+
+// Returns the best point at this thickness of the one unknown layer, over a range of shifts. It
+// scans them, and closes in on each dip by thirds, so it shares no step with a descent.
+pub fn best_over_shifts(model: Model, nm: F64, shifts: Axis) -> Fit {
+  scan = List.filled_by(81, step => fit_on_scan(model, nm, shifts, F64(step)))
+  var dips = List<Fit>()
+  for step, fit in scan {
+    (before, after) = (max(step - 1, 0), min(step + 1, 80))
+    if fit.chi_square > min(scan[before].chi_square, scan[after].chi_square) { continue }
+    var low = F64(before), high = F64(after)
+    for _ in 0..40 {
+      thirds = [1.0, 2.0].map(part => low + part * (high - low) / 3.0)
+      heights = thirds.map(third => fit_on_scan(model, nm, shifts, third).chi_square)
+      if heights[0] < heights[1] { high = thirds[1] } else { low = thirds[0] }
+    }
+
+    dips.extend([fit, fit_on_scan(model, nm, shifts, low)])
+  }
+
+  dips.min_by(fit => fit.chi_square) else panic("a scan has a dip")
+}
+
+fn fit_on_scan(model: Model, nm: F64, shifts: Axis, step: F64) -> Fit {
+  var point = model.origin
+  point[model.axes[0].slot] = nm
+  point[shifts.slot] = shifts.low + (shifts.high - shifts.low) * step / 80.0
+  model.fit_at(point)
 }
 
 fn narrow_layer(edit rng: random.Rng, name: Str) -> Layer {

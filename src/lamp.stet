@@ -8,14 +8,18 @@ const max_floor_steps = 8
 // Returns the gain that gives this spectrum its least chi-square.
 pub fn best_gain(spectrum: [F64], readings: [Reflectance], noise: F64, tolerance: F64) -> F64 {
   if tolerance == 0.0 { return 1.0 }
+  1.0 + best_drift(spectrum, readings, noise, tolerance).clamp(-tolerance, tolerance)
+}
 
+// Returns how far from 1 the best gain would be, if the tolerance weren't a hard limit.
+pub fn best_drift(spectrum: [F64], readings: [Reflectance], noise: F64, tolerance: F64) -> F64 {
   var pull = 0.0, stiffness = (deviations_per_tolerance * noise / tolerance).powi(2)
   for at, reflectance in spectrum {
     pull += reflectance * (readings[at] - reflectance)
     stiffness += reflectance * reflectance
   }
 
-  1.0 + (pull / stiffness).clamp(-tolerance, tolerance)
+  pull / stiffness
 }
 
 // No spectrum within the bands has a lower chi-square than this, at any gain that's allowed.

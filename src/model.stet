@@ -110,14 +110,23 @@ fn shift_axis(sample: Sample, layer: Size) -> Axis? {
 
 fn Model.layer_count(self) -> Int { @n_tolerances.size }
 
+pub fn Model.has_shifts(self) -> Bool { @origin.size > @layer_count() }
+pub fn Model.has_tolerances(self) -> Bool { @gain_tolerance > 0.0 or @has_shifts() }
+
 // Returns the point that has these thicknesses, and no shift.
 pub fn Model.point_at(self, thickness: [F64]) -> List<F64> { thickness + @origin[@layer_count()..] }
 
-// Returns the residuals at the gain that suits this point best.
-pub fn Model.residuals(self, point: [F64]) -> List<F64> {
+// Returns the residuals at a point that's at or beside the fit's. Their slope breaks where the best
+// gain meets its limit, so the gain is held there or left free, as it is at the fit.
+pub fn Model.residuals(self, point: [F64], beside: Fit) -> List<F64> {
   n_shift = point[@layer_count()..]
   spectrum = @optics.spectrum(point[..@layer_count()], n_shift)
-  gain = @best_gain(spectrum)
+  gain = if 1.0 - @gain_tolerance < beside.gain < 1.0 + @gain_tolerance {
+    1.0 + lamp.best_drift(spectrum, @readings, @noise, @gain_tolerance)
+  } else {
+    beside.gain
+  }
+
   @errors(spectrum, gain, n_shift)
 }
 
@@ -126,14 +135,10 @@ pub fn Model.fit_at(self, take point: List<F64>) -> Fit {
 
   n_shift = point.split_off(@layer_count())
   spectrum = @optics.spectrum(point, n_shift)
-  gain = @best_gain(spectrum)
+  gain = lamp.best_gain(spectrum, @readings, @noise, @gain_tolerance)
   chi_square = squared_length(@errors(spectrum, gain, n_shift))
   misfit = (chi_square / F64(@readings.size)).sqrt()
   Fit { thickness: point, gain, n_shift, chi_square, misfit }
-}
-
-fn Model.best_gain(self, spectrum: [F64]) -> F64 {
-  lamp.best_gain(spectrum, @readings, @noise, @gain_tolerance)
 }
 
 // Returns how far the spectrum is from each reading, the gain from 1 and each shift from 0, in
@@ -185,5 +190,8 @@ pub fn Model.supports(self, thickness: [F64], gain: F64 = 1.0, n_shift: [F64] = 
 }
 
 // Returns the time that one spectrum takes, in units of one layer at one wavelength. With shifts,
-// each interface is worked out again too.
-pub fn Model.spectrum_cost(self) -> Int { @readings.size * @origin.size + spectrum_overhead }
+// each interface is worked out again too, which adds about a quarter.
+pub fn Model.spectrum_cost(self) -> Int {
+  plain = @readings.size * @layer_count()
+  plain + spectrum_overhead + if @has_shifts() { plain / 4 } else { 0 }
+}

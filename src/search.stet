@@ -11,6 +11,7 @@ import ./ties { tie_margin }
 pub const full_budget = 120_000_000
 
 const max_fits = 4096
+const least_shift_points = 16.0
 
 // Splitting a cell takes about as long as this many spectra.
 const spectra_per_split = 4
@@ -34,7 +35,7 @@ pub fn search(model: Model, suggestions: [List<F64>], budget: Int = full_budget)
   surveyed = if combed.fits.any(fit => fit.chi_square <= model.max_chi_square()) {
     List<Fit>()
   } else {
-    survey(model, grid, if combed.is_whole { 0 } else { max_spectra })
+    survey(model, model.axes, grid, if combed.is_whole { 0 } else { max_spectra })
   }
 
   suggested =
@@ -108,9 +109,9 @@ fn is_near(axes: [Axis], fit: Fit, start: [F64]) -> Bool {
   axes.all(axis => (fit.along(axis) - start[axis.slot]).abs() <= 1.5 * axis.stride_at(start))
 }
 
-// Descends from the lowest points of a grid, for as long as the budget lasts. The grid can step
-// over a fit.
-fn survey(model: Model, grid: Grid, max_spectra: Int) -> List<Fit> {
+// Descends along `axes` from the lowest points of a grid, for as long as the budget lasts. The grid
+// can step over a fit.
+fn survey(model: Model, axes: [Axis], grid: Grid, max_spectra: Int) -> List<Fit> {
   claim every fit in result { is_scored(fit, model.sample) }
 
   var point_count = 1
@@ -121,13 +122,33 @@ fn survey(model: Model, grid: Grid, max_spectra: Int) -> List<Fit> {
   numbers.sort_by(number => heights[number])
   var fits = List<Fit>(), spectra = point_count
   for number in numbers {
-    descent = descend(model, model.axes, grid.point(number))
+    descent = descend(model, axes, grid.point(number))
     fits.push(descent.fit)
     spectra += descent.spectra
     if fits.size >= max_fits or spectra > max_spectra { break }
   }
 
   fits
+}
+
+// Descends along `axes` from these thicknesses, with shifts from all over their tolerances. In a
+// thick layer, those span many fringes.
+pub fn survey_shifts(model: Model, axes: [Axis], base: [F64], budget: Int) -> List<Fit> {
+  claim every fit in result { is_scored(fit, model.sample) }
+
+  shifts = model.axes.filter(axis => axis.is_shift())
+  if shifts.is_empty() { return [] }
+
+  // A resonance can be far narrower than a stride, so even a narrow tolerance gets several points.
+  parts = least_shift_points.pow(1.0 / F64(shifts.size))
+  finer = shifts.map(axis => Axis {
+    ..axis,
+    stride: min(axis.stride_at(base), (axis.high - axis.low) / parts),
+    shrinking_per_nm: 0.0,
+  })
+
+  max_spectra = budget / model.spectrum_cost()
+  survey(model, axes, Grid(base, finer, max_spectra / 2), max_spectra)
 }
 
 // A layer's thickness and its shift mostly make up for each other, so a grid only needs one of

@@ -1,6 +1,7 @@
 import random
 import ./lab {
-  between, laser, laser_period, layer, nitride, oxide, random_pair, sample_of, visible, with_noise,
+  best_over_shifts, between, laser, laser_period, layer, nitride, oxide, random_pair,
+  random_shifting, sample_of, visible, with_noise,
 }
 import ./sample { Layer, Material, Sample, Wavelength }
 import ./ties { best_fits }
@@ -106,6 +107,82 @@ test "it lists no more fits than a fine scan of a thin layer has dips" {
 
     expect best_fits(search(model, []).fits).size <= dips
   }
+}
+
+test "with a gain and a shift, it finds every tie that a scan does" {
+  set_time_limit(120s)
+  shifting = each(lab.Shifting.all)
+  var rng = random.new(19), rounds_with_ties = 0
+  for _ in 0..80 {
+    model = Model(random_shifting(edit rng, shifting))
+    [sought, shifts] = model.axes else panic("not two axes")
+    found = search(model, [])
+    listed = best_fits(found.fits)
+    expect not found.is_partial
+    if listed.size > 1 { rounds_with_ties += 1 }
+
+    scan = List.filled_by(251, step => {
+      best_over_shifts(model, sought.low + (sought.high - sought.low) * F64(step) / 250.0, shifts)
+    })
+
+    for step, dip in scan {
+      if dip.chi_square > model.max_chi_square() { continue }
+      expect listed[0].chi_square <= dip.chi_square + 1e-3
+      if scan[max(step - 1, 0)..min(step + 2, 251)].any(fit => fit.chi_square < dip.chi_square) {
+        continue
+      }
+
+      // The scan can step over the better of two shifts, which makes a false dip beside it.
+      bottom = descend(model, model.axes, dip.point()).fit
+      if bottom.chi_square <= listed[0].chi_square + 9.0 {
+        expect listed.any(fit => fit.along(sought).is_near(bottom.along(sought), 0.2))
+      }
+    }
+  }
+
+  expect rounds_with_ties >= 5
+}
+
+// A cavity isn't drawn, since its valleys are too close together to scan one alone.
+test "each fit that's listed is inside the limits, and at a dip in its valley" {
+  set_time_limit(120s)
+  shifting = each(lab.Shifting.own_layer, :thick_layer, :thin_cap, :thick_base)
+  var rng = random.new(19)
+  for _ in 0..300 {
+    sample = random_shifting(edit rng, shifting)
+    model = Model(sample)
+    [sought, shifts] = model.axes else panic("not two axes")
+    for fit in best_fits(search(model, []).fits) {
+      expect sought.low <= fit.along(sought) <= sought.high and sample.allows(fit.gain, fit.n_shift)
+      if fit.chi_square > model.max_chi_square() + 9.0 { continue }
+      (shift, reach) = (fit.along(shifts), shifts.stride_at(fit.point()) / 10.0)
+      valley = Axis {
+        ..shifts,
+        low: max(shifts.low, shift - reach),
+        high: min(shifts.high, shift + reach),
+      }
+
+      for aside in [-0.05, 0.05] {
+        nm = (fit.along(sought) + aside).clamp(sought.low, sought.high)
+        expect best_over_shifts(model, nm, valley).chi_square >= fit.chi_square - 0.0005
+      }
+    }
+  }
+}
+
+test "one film of up to 2,000 nm gets a whole search at 401 colors, however noisy they are" {
+  set_time_limit(120s)
+  film = Layer { ..each(oxide(2000.0), nitride(2000.0)), n_tolerance: 0.05 }
+  noise = each(0.000_001, 0.001, 0.2, 1.0)
+  exact = sample_of([film], [1500.0], visible(401))
+  expect not search(Model(Sample { ..exact, noise, gain_tolerance: 0.03 }), []).is_partial
+}
+
+test "a search that can't cover the tolerances is partial, though it could cover the thicknesses" {
+  (n_tolerance, is_partial) = each((0.0, false), (0.2, true))
+  base = Layer { ..layer("base", 2.0, 100_000.0, 100_000.0), n_tolerance }
+  model = Model(sample_of([oxide(100.0), base], [50.0, 100_000.0], visible(6)))
+  expect search(model, [], budget: 100_000).is_partial == is_partial
 }
 
 test "with several layers, it does as well as starting from the truth" {

@@ -1,10 +1,12 @@
 // Finds how tightly the readings pin a fit down.
 import ./descent { descend }
 import ./model { Axis, Fit, Model }
+import ./search { full_budget, survey_shifts }
 import ./ties { is_tied, tie_margin }
 
 const first_offset_nm = 0.01
 const finest_nm = 0.0001  // Replies have four places.
+const budget_per_edge = full_budget / 64
 
 // One way to move away from a fit. `direction` is 1 or -1.
 data Way { axis: Axis, direction: F64 }
@@ -44,9 +46,26 @@ pub fn uncertainty(model: Model, fit: Fit, limit_nm: F64) -> List<F64>? {
   margins
 }
 
+// Where one branch of the ties ends, quite other shifts may still tie, so the walk goes on with
+// them.
+fn walk(model: Model, fit: Fit, start: Edge, limit_nm: F64) -> Edge? {
+  way = start.way
+  var edge = try walk_branch(model, fit, start, limit_nm)
+  while model.has_shifts() and edge.offset < way.room(fit) {
+    base = way.moved(fit, edge.offset, copy edge.tied)
+    others = survey_shifts(model, way.other_axes(model), base, budget_per_edge)
+    branch = others.min_by(other => other.chi_square) else break
+    if not is_tied(branch, fit) { break }
+    edge =
+      try walk_branch(model, fit, Edge { way, offset: edge.offset, tied: branch.point() }, limit_nm)
+  }
+
+  edge
+}
+
 // This walks outward and doesn't trust the slope, which is zero at the top of a fringe. If a step
 // lands well past the margin, it closes in again by halves.
-fn walk(model: Model, fit: Fit, start: Edge, limit_nm: F64) -> Edge? {
+fn walk_branch(model: Model, fit: Fit, start: Edge, limit_nm: F64) -> Edge? {
   way = start.way
   room = way.room(fit)
   var tied = start.tied, inside = start.offset, offset = inside + first_offset_nm
@@ -83,7 +102,14 @@ fn Way.room(self, fit: Fit) -> F64 {
 
 // Holds this layer `offset` away from the fit, and lets the others make up for it, from `guess`.
 fn Way.best_at(self, model: Model, fit: Fit, offset: F64, take guess: List<F64>) -> Fit {
-  layer = @axis.layer
-  guess[layer] = (fit.thickness[layer] + @direction * offset).clamp(@axis.low, @axis.high)
-  descend(model, model.axes.filter(other => other.slot != @axis.slot), guess).fit
+  descend(model, @other_axes(model), @moved(fit, offset, guess)).fit
+}
+
+fn Way.moved(self, fit: Fit, offset: F64, take point: List<F64>) -> List<F64> {
+  point[@axis.slot] = (fit.along(@axis) + @direction * offset).clamp(@axis.low, @axis.high)
+  point
+}
+
+fn Way.other_axes(self, model: Model) -> List<Axis> {
+  model.axes.filter(other => other.slot != @axis.slot)
 }

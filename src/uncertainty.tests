@@ -1,6 +1,10 @@
 import random
-import ./lab { between, layer, nitride, oxide, sample_of, visible, with_noise }
+import ./lab {
+  best_over_shifts, between, layer, nitride, oxide, random_shifting, sample_of, visible, with_noise,
+}
 import ./sample { Sample }
+import ./search { search }
+import ./ties { best_fits }
 
 test "it's three standard deviations of what repeated measurements give" {
   truth = [60.0, 340.0]
@@ -66,4 +70,40 @@ test "it covers the longer horn, where the thicknesses that tie form a crescent"
   fit = descend(model, model.axes, [124.0, 78.0]).fit
   expect is_tied(model.fit_at([132.0, 69.7]), fit)
   expect uncertainty(model, fit, 10.0) is some(margins) and fit.thickness[0] + margins[0] >= 132.0
+}
+
+test "it reaches just past where no gain or shift can make up for the thickness" {
+  set_time_limit(120s)
+  shifting = each(lab.Shifting.all)
+  var rng = random.new(19), tried = 0
+  for _ in 0..200 {
+    model = Model(random_shifting(edit rng, shifting))
+    [sought, shifts] = model.axes else panic("not two axes")
+    best = best_fits(search(model, []).fits)[0]
+    if best.chi_square > model.max_chi_square() { continue }
+    margin = (uncertainty(model, best, 1000.0) else panic("too loose"))[sought.layer]
+    tried += 1
+
+    // It covers the ties that adjoin the fit. A long step may also pass a resonance to others.
+    var adjoining = 0.0, farthest = 0.0
+    for direction in [-1.0, 1.0] {
+      var is_adjoining = true
+      for step in 1..=55 {
+        aside = direction * margin * F64(step) / 50.0
+        nm = (best.along(sought) + aside).clamp(sought.low, sought.high)
+        if not is_tied(best_over_shifts(model, nm, shifts), best) {
+          is_adjoining = false
+          continue
+        }
+
+        farthest = max(farthest, (nm - best.along(sought)).abs())
+        if is_adjoining { adjoining = max(adjoining, (nm - best.along(sought)).abs()) }
+      }
+    }
+
+    // Replies have four places.
+    expect adjoining - 1e-9 <= margin <= 1.1 * farthest + 0.0001
+  }
+
+  expect tried >= 150
 }
