@@ -1,9 +1,9 @@
 import random
 import ./lab {
-  between, glass, known, laser, layer, nitride, oxide, random_pair, random_stack, sample_of, silver,
-  twin_fits, visible, with_noise,
+  between, glass, known, laser, layer, nitride, oxide, random_pair, random_stack, sample_of,
+  shifted, silver, twin_fits, visible, with_gain, with_noise,
 }
-import ./sample { Material, Wavelength }
+import ./sample { Layer, Material, Wavelength }
 import ./units { Position }
 
 fn alone(sample: Sample) -> Verdict { judge(sample, [], Criteria {}) }
@@ -260,4 +260,22 @@ test "a neighbor leads a partial search to the fit that it missed" {
   second = judge(thick, [neighbor(3220.0, 1230.0)], Criteria {}, budget: 100_000)
   expect second.conclusion is :measured(found) and found.fit.thickness[1].is_near(3210.0, 0.01)
   expect judge(thick, [neighbor(2000.0, 700.0)], Criteria {}, budget: 100_000).conclusion is :no_fit
+}
+
+test "a neighbor leads a partial search to a fit whose shifts are fringes away from 0" {
+  (nitride_shift, oxide_shift) = each((0.04, -0.045), (-0.045, 0.03))
+  films = [shifted(nitride(5000.0), nitride_shift), shifted(oxide(5000.0), oxide_shift)]
+  lit = with_gain(sample_of(films, [4234.0, 3210.0], visible(100)), 0.99, 0.03)
+  layers = [nitride(90_000.0), oxide(90_000.0)].map(film => Layer { ..film, n_tolerance: 0.05 })
+  thick = Sample { ..lit, layers, noise: 0.0005 }
+  first = judge(thick, [], Criteria {}, budget: 8_000_000)
+  expect first.conclusion is :no_fit and first.is_doubtful()
+
+  second = judge(thick, [neighbor(3215.0, 4230.0)], Criteria {}, budget: 8_000_000)
+  expect second.conclusion is :measured(found)
+    and found.guides == ["next"]
+    and found.fit.thickness[0].is_near(4234.0, 0.2)
+    and found.fit.gain.is_near(0.99, 0.0002)
+    and found.fit.n_shift[0].is_near(nitride_shift, 0.0002)
+    and found.fit.n_shift[1].is_near(oxide_shift, 0.0002)
 }

@@ -13,6 +13,9 @@ pub const full_budget = 120_000_000
 const max_fits = 4096
 const least_shift_points = 16.0
 
+// A spot has up to this many neighbors, so all their suggestions take one more budget at most.
+const shares_for_suggestions = 8
+
 // Splitting a cell takes about as long as this many spectra.
 const spectra_per_split = 4
 
@@ -23,7 +26,7 @@ const trial_splits_per_axis = 2
 // the budget didn't cover the limits and tolerances, and then there may be fits that it missed.
 pub data Found { fits: List<Fit>, is_partial: Bool } where fits.size > 0
 
-// Each suggestion is one more place to start from, and has to be within the layers' limits.
+// Each suggestion is one more set of thicknesses to start from, within the layers' limits.
 pub fn search(model: Model, suggestions: [List<F64>], budget: Int = full_budget) -> Found {
   claim every fit in result.fits { is_scored(fit, model.sample) }
 
@@ -38,8 +41,17 @@ pub fn search(model: Model, suggestions: [List<F64>], budget: Int = full_budget)
     survey(model, model.axes, grid, if combed.is_whole { 0 } else { max_spectra })
   }
 
-  suggested =
-    suggestions.map(thickness => descend(model, model.axes, model.point_at(thickness)).fit)
+  var suggested = List<Fit>()
+  for thickness in suggestions {
+    start = model.point_at(thickness)
+    suggested.push(descend(model, model.axes, start).fit)
+
+    // A suggestion says nothing of the shifts, which only a whole search has covered.
+    if not combed.is_whole {
+      suggested.append(survey_shifts(model, model.axes, start, budget / shares_for_suggestions))
+    }
+  }
+
   Found { fits: suggested + combed.fits + surveyed, is_partial: not combed.is_whole }
 }
 
