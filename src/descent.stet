@@ -11,8 +11,10 @@ const nudge_nm = 0.1
 const first_damping = 1e-3
 const least_damping = 1e-12
 
-// The rest are only for a sample with tolerances, so that one without gets the same replies as
-// ever.
+// The rest are only for a sample with tolerances. Its slides and corrections multiply the steps,
+// and the largest samples can't afford them all. Work is in the units of `spectrum_cost`.
+const max_slope_work = 15_000_000
+const max_work_for_slides = 4_000_000
 const settled_chi_square = 1e-7
 const max_corrections = 3
 const correcting_damping = 1e-6
@@ -80,7 +82,8 @@ fn slide(model: Model, axes: [Axis], take descent: Descent, is_wanted: fn(Fit) -
       others = axes.filter(other => other.slot != axis.slot)
       for direction in [-1.0, 1.0] {
         for nm in slides_nm {
-          if not is_wanted(descent.fit) { return descent }
+          is_spent = descent.spectra * model.spectrum_cost() > max_work_for_slides
+          if is_spent or not is_wanted(descent.fit) { return descent }
           var moved = descent.fit.point()
           moved[axis.slot] = (moved[axis.slot] + direction * nm).clamp(axis.low, axis.high)
           if moved[axis.slot] == descent.fit.along(axis) { break }
@@ -106,6 +109,7 @@ fn follow_slope(model: Model, axes: [Axis], start: [F64], is_wanted: fn(Fit) -> 
   var fit = model.fit_at(start), spectra = 1, damping = first_damping
   for _ in 0..max_steps {
     if not is_wanted(fit) { break }
+    if model.has_tolerances() and spectra * model.spectrum_cost() > max_slope_work { break }
     slope = slope_at(model, axes, fit)
     spectra += 1 + axes.size
 

@@ -6,6 +6,7 @@ import net
 import settings
 import /src/protocol { Call, Cancel, Measure, Open, Reply }
 import /src/sample { Layer, Material, Reflectance, Sample, Wavelength }
+import /src/uniformity { Drift }
 import /src/wafer_map { Counts, WaferMap }
 
 fn main() {
@@ -18,6 +19,8 @@ fn main() {
 
   try_largest_wafer(port)
   try_largest_samples(port)
+  try_drifting_wafer(port)
+  try_largest_sample_with_tolerances(port)
   try_full_backlog(port)
   try_long_line(port)
   try_longest_line_of_nans(port)
@@ -55,27 +58,79 @@ fn try_largest_wafer(port: net.Port) {
   }
 }
 
-// These would take minutes to search, so all but the first are canceled.
-fn try_largest_samples(port: net.Port) {
+fn largest_sample(tolerance: F64) -> Sample {
   material = Material { n: List.filled(4096, 2.0), k: List.filled(4096, 0.0) }
-  largest = Sample {
+  Sample {
     wavelengths_nm: List.filled(4096, 500.0),
     reflectance: List.filled(4096, 0.9),
     noise: 0.002,
+    gain_tolerance: tolerance,
     layers: List.filled_by(8, at => Layer {
       name: "{at}",
       material,
       min_nm: 0.0,
       max_nm: 1_000_000.0,
+      n_tolerance: tolerance,
     }),
     substrate: material,
   }
+}
 
+// These would take minutes to search, so all but the first are canceled.
+fn try_largest_samples(port: net.Port) {
+  largest = largest_sample(0.0)
   measures = List.filled_by(300, number => measure(number, largest))
   cancels = List.filled_by(299, number => json.encode(Call.cancel(Cancel { spot: "{number + 1}" })))
   counts = map_in(run_wafer(port, measures + cancels)).counts
   if counts != Counts { submitted: 300, measured: 0, ambiguous: 0, failed: 1, canceled: 299 } {
     panic("the largest samples were counted wrongly")
+  }
+}
+
+fn try_largest_sample_with_tolerances(port: net.Port) {
+  replies = run_wafer(port, [measure(0, largest_sample(0.2))])
+  if not replies.any(reply => reply is :failed(failed) and failed.reason is :partial_search) {
+    panic("the largest sample's search didn't keep to its budget")
+  }
+}
+
+// The lamp drifts from 2% low to 2% high over 49 spots, and the oxide's n is 0.01 high.
+fn try_drifting_wafer(port: net.Port) {
+  var colors = List<Wavelength>()
+  for nm in 400..=800 { colors.push(F64(nm)) }
+  gains = List.filled_by(49, number => 0.98 + F64(number) / 1200.0)
+  layer = Layer {
+    name: "oxide",
+    material: Material { n: [1.46] },
+    min_nm: 0.0,
+    max_nm: 2000.0,
+    n_tolerance: 0.05,
+  }
+
+  calls = List.filled_by(49, number => measure(number, Sample {
+    wavelengths_nm: colors,
+    reflectance: airy(1.47, 476.0 + F64(number), 0.02, gains[number], colors),
+    noise: 0.001,
+    gain_tolerance: 0.03,
+    layers: [layer],
+    substrate: Material { n: [3.88], k: [0.02] },
+  }))
+
+  started = Clock.monotonic()
+  map = map_in(run_wafer(port, calls))
+  if Clock.monotonic() - started > 10s { panic("the drifting wafer took too long") }
+  for number, site in map.spots {
+    is_right = not site.guided
+      and site.thickness_nm is some(found)
+      and found["oxide"].is_near(476.0 + F64(number), 0.02)
+      and site.gain is some(gain)
+      and gain.is_near(gains[number], 0.0002)
+      and site.n_shift?.get("oxide") == 0.01
+    if not is_right { panic("a drifting spot is mapped wrongly") }
+  }
+
+  if map.gain != Drift { spots: 49, mean: 1.0, min: 0.98, max: 1.02 } {
+    panic("the gains are summed up wrongly")
   }
 }
 
@@ -109,19 +164,27 @@ fn try_longest_line_of_nans(port: net.Port) {
 
 fn true_thickness(number: Int) -> F64 { 240.0 + F64(number) / 500.0 }
 
-// The readings come from Airy's formula for one transparent layer.
-fn oxide(nm: F64, wavelengths_nm: [Wavelength]) -> Sample {
-  (top, bottom) = ((1.0 - 1.46) / (1.0 + 1.46), (1.46 - 3.88) / (1.46 + 3.88))
+// This is Airy's formula for one transparent layer, on a substrate whose n is 3.88.
+fn airy(n: F64, nm: F64, substrate_k: F64, gain: F64, colors: [Wavelength]) -> List<Reflectance> {
+  top = (1.0 - n) / (1.0 + n)
+  bottom = -F64(3.88 - n).hypot(substrate_k) / F64(3.88 + n).hypot(substrate_k)
+  lag = (substrate_k / (3.88 - n)).atan() - (substrate_k / (3.88 + n)).atan()
   var reflectance = List<Reflectance>()
-  for wavelength in wavelengths_nm {
-    beat = 2.0 * top * bottom * (4.0 * pi * 1.46 * nm / wavelength).cos()
-    reflectance.push((top * top + bottom * bottom + beat) / (1.0 + (top * bottom).powi(2) + beat))
+  for wavelength in colors {
+    beat = 2.0 * top * bottom * (4.0 * pi * n * nm / wavelength + lag).cos()
+    reflectance.push(
+      gain * (top * top + bottom * bottom + beat) / (1.0 + (top * bottom).powi(2) + beat)
+    )
   }
 
+  reflectance
+}
+
+fn oxide(nm: F64, wavelengths_nm: [Wavelength]) -> Sample {
   layer = Layer { name: "oxide", material: Material { n: [1.46] }, min_nm: 0.0, max_nm: 600.0 }
   Sample {
     wavelengths_nm,
-    reflectance,
+    reflectance: airy(1.46, nm, 0.0, 1.0, wavelengths_nm),
     noise: 0.002,
     layers: [layer],
     substrate: Material { n: [3.88] },
