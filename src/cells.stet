@@ -54,7 +54,7 @@ fn Cell.strides_along(self, axis: Axis) -> F64 {
 }
 
 fn Cell.zoomed(self, axis: Axis) -> Axis {
-  Axis { ..axis, stride: axis.stride * F64(0.5).pow(F64(@zoom)) }
+  Axis { ..axis, stride: axis.stride * F64(0.5).powi(@zoom) }
 }
 
 // Returns the model's axes, with the strides that suit this cell.

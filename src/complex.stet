@@ -20,4 +20,8 @@ pub fn Complex.abs_squared(self) -> F64 { @re * @re + @im * @im }
 
 pub fn Complex.abs(self) -> F64 { @abs_squared().sqrt() }
 
-pub fn Complex.exp(self) -> Complex { Complex { re: @im.cos(), im: @im.sin() } * @re.exp() }
+// Most films absorb nothing, and then this only turns.
+pub fn Complex.exp(self) -> Complex {
+  turn = Complex { re: @im.cos(), im: @im.sin() }
+  if @re == 0.0 { turn } else { turn * @re.exp() }
+}

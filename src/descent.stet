@@ -1,7 +1,7 @@
 // Improves a guess until it's the best fit nearby, by the method of Levenberg and Marquardt.
 // Distances here are in strides, which puts all the axes on one scale.
 import math
-import ./model { Axis, Fit, Model }
+import ./model { Axis, Fit, Model, Trial }
 import ./rules { is_scored }
 
 const max_steps = 200
@@ -23,7 +23,8 @@ const max_rounds_of_slides = 20
 // The first is under the 0.1 nm that makes fits distinct, so slides to one dip end as one fit.
 const slides_nm = [0.05, 0.1, 0.2, 0.4, 0.8, 1.6, 3.2, 6.4]
 
-// `spectra` counts how many were calculated on the way, for the search's budget.
+// `spectra` is the work done on the way, for the search's budget. Each slope counts as one more
+// than it calculates. Counting otherwise would change which searches are whole.
 pub data Descent { fit: Fit, spectra: Int }
 
 // Moves along `axes`, within their limits, and leaves the rest of the point as it is in `start`.
@@ -106,26 +107,31 @@ fn slide(model: Model, axes: [Axis], take descent: Descent, is_wanted: fn(Fit) -
 fn follow_slope(model: Model, axes: [Axis], start: [F64], is_wanted: fn(Fit) -> Bool) -> Descent {
   claim is_scored(result.fit, model.sample)
 
-  var fit = model.fit_at(start), spectra = 1, damping = first_damping
+  var best = model.trial_at(start), spectra = 1, damping = first_damping
   for _ in 0..max_steps {
-    if not is_wanted(fit) { break }
+    if not is_wanted(best.fit) { break }
     if model.has_tolerances() and spectra * model.spectrum_cost() > max_slope_work { break }
-    slope = slope_at(model, axes, fit)
+    slope = slope_at(model, axes, best)
     spectra += 1 + axes.size
 
     // A tolerance makes a valley that's narrow and curved, with a floor so nearly level that
     // damping alone can stop a descent on it.
     if model.has_tolerances() and slope.step(damping) is none { damping = least_damping }
     loop {
-      moved = slope.step(damping) else return Descent { fit, spectra }
-      var trial = model.fit_at(moved)
+      moved = slope.step(damping) else return Descent { fit: best.fit, spectra }
+      var trial = model.trial_at(moved)
       spectra += 1
-      if model.has_tolerances() { trial = corrected(model, axes, trial, fit, edit spectra) }
-      if trial.chi_square < fit.chi_square {
-        is_settled =
-          model.has_tolerances() and fit.chi_square - trial.chi_square < settled_chi_square
-        fit = trial
-        if is_settled { return Descent { fit, spectra } }
+      if model.has_tolerances() {
+        trial = corrected(model, axes, trial, best.fit, edit spectra)
+      }
+
+      if trial.fit.chi_square < best.fit.chi_square {
+        fall = best.fit.chi_square - trial.fit.chi_square
+        best = trial
+        if model.has_tolerances() and fall < settled_chi_square {
+          return Descent { fit: best.fit, spectra }
+        }
+
         break
       }
 
@@ -135,20 +141,20 @@ fn follow_slope(model: Model, axes: [Axis], start: [F64], is_wanted: fn(Fit) -> 
     damping = max(damping / 5.0, least_damping)
   }
 
-  Descent { fit, spectra }
+  Descent { fit: best.fit, spectra }
 }
 
 // A straight step along a curved valley ends up its side. This steps back down to the floor, where
 // the trial may yet beat the fit that it left.
-fn corrected(model: Model, axes: [Axis], take trial: Fit, left: Fit, edit spectra: Int) -> Fit {
-  proved require is_scored(trial, model.sample)
-  claim is_scored(result, model.sample)
+fn corrected(model: Model, axes: [Axis], take trial: Trial, left: Fit, edit spectra: Int) -> Trial {
+  proved require is_scored(trial.fit, model.sample)
+  claim is_scored(result.fit, model.sample)
 
   for _ in 0..max_corrections {
-    if trial.chi_square < left.chi_square { break }
+    if trial.fit.chi_square < left.chi_square { break }
     spectra += 2 + axes.size
-    lower = model.fit_at(slope_at(model, axes, trial).step(correcting_damping) else break)
-    if not (lower.chi_square < trial.chi_square) { break }
+    lower = model.trial_at(slope_at(model, axes, trial).step(correcting_damping) else break)
+    if not (lower.fit.chi_square < trial.fit.chi_square) { break }
     trial = lower
   }
 
@@ -158,9 +164,9 @@ fn corrected(model: Model, axes: [Axis], take trial: Fit, left: Fit, edit spectr
 // The linear least-squares problem at one point, over the axes that are free to move there.
 data Slope { point: List<F64>, axes: List<Axis>, downhill: List<F64>, curvature: List<List<F64>> }
 
-fn slope_at(model: Model, axes: [Axis], fit: Fit) -> Slope {
+fn slope_at(model: Model, axes: [Axis], trial: Trial) -> Slope {
+  Trial { fit, residuals } = trial
   point = fit.point()
-  residuals = model.residuals(point, fit)
   var free = List<Axis>(), downhill = List<F64>(), columns = List<List<F64>>()
   for axis in axes {
     var probe = copy point

@@ -116,7 +116,7 @@ pub fn Model.has_tolerances(self) -> Bool { @gain_tolerance > 0.0 or @has_shifts
 // Returns the point that has these thicknesses, and no shift.
 pub fn Model.point_at(self, thickness: [F64]) -> List<F64> { thickness + @origin[@layer_count()..] }
 
-// Returns the residuals at a point that's at or beside the fit's. Their slope breaks where the best
+// Returns the residuals at a point that's just beside the fit's. Their slope breaks where the best
 // gain meets its limit, so the gain is held there or left free, as it is at the fit.
 pub fn Model.residuals(self, point: [F64], beside: Fit) -> List<F64> {
   n_shift = point[@layer_count()..]
@@ -133,12 +133,24 @@ pub fn Model.residuals(self, point: [F64], beside: Fit) -> List<F64> {
 pub fn Model.fit_at(self, take point: List<F64>) -> Fit {
   claim identical(result.thickness + result.n_shift, old point) and is_scored(result, @sample)
 
+  Trial { fit, .. } = @trial_at(point)
+  fit
+}
+
+// A descent needs a fit's residuals for its next step, but they're too large to keep with each fit.
+pub data Trial { fit: Fit, residuals: List<F64> }
+
+pub fn Model.trial_at(self, take point: List<F64>) -> Trial {
+  claim identical(result.fit.thickness + result.fit.n_shift, old point)
+  claim is_scored(result.fit, @sample)
+
   n_shift = point.split_off(@layer_count())
   spectrum = @optics.spectrum(point, n_shift)
   gain = lamp.best_gain(spectrum, @readings, @noise, @gain_tolerance)
-  chi_square = squared_length(@errors(spectrum, gain, n_shift))
+  residuals = @errors(spectrum, gain, n_shift)
+  chi_square = squared_length(residuals)
   misfit = (chi_square / F64(@readings.size)).sqrt()
-  Fit { thickness: point, gain, n_shift, chi_square, misfit }
+  Trial { fit: Fit { thickness: point, gain, n_shift, chi_square, misfit }, residuals }
 }
 
 // Returns how far the spectrum is from each reading, the gain from 1 and each shift from 0, in

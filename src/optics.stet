@@ -150,7 +150,7 @@ fn Color.band(self, thinnest: [F64], thickest: [F64]) -> Band {
 }
 
 // Returns what can come back up through the film, if `below` holds what its bottom reflects.
-fn Film.echo(self, below: Disc, thinnest: F64, thickest: F64) -> Disc {
+inline fn Film.echo(self, below: Disc, thinnest: F64, thickest: F64) -> Disc {
   most_kept = (@round_trip.re * thinnest).exp()
   leeway = (thickest - thinnest) / 2.0
   turn = @round_trip.abs() * (leeway + @spread * thickest)  // in radians, either way

@@ -231,8 +231,8 @@ fn Session.receive(edit self, report: Report) -> Reply? {
 // The record is made from the reply itself, so the map can't disagree with it.
 fn outcome_of(reply: Reply) -> Outcome? {
   match reply {
-    :measured(measured) if measured.guided_by.is_empty() => :clear(measured.estimate())
-    :measured(measured) => :guided(measured.estimate())
+    :measured(measured) if measured.guided_by.is_empty() => :clear(Frozen.of(measured.estimate()))
+    :measured(measured) => :guided(Frozen.of(measured.estimate()))
     :ambiguous(_) => :ambiguous
     :failed(_) => :failed
     :canceled(_) => :canceled

@@ -6,9 +6,9 @@ spec fn answers_once(reply: Reply, before: Wafer, after: Wafer) -> Bool {
   match reply {
     :measured(answer) => match new_outcome(answer.spot, before, after) {
       some(:clear(estimate)) =>
-        identical(estimate, answer.estimate()) and answer.guided_by.size == 0
+        identical(estimate.value, answer.estimate()) and answer.guided_by.size == 0
       some(:guided(estimate)) =>
-        identical(estimate, answer.estimate()) and answer.guided_by.size > 0
+        identical(estimate.value, answer.estimate()) and answer.guided_by.size > 0
       else => false
     }
     :ambiguous(answer) => new_outcome(answer.spot, before, after) is some(:ambiguous)

@@ -10,7 +10,14 @@ pub type Wafer { pub readonly spots: Map<Text, Spot> = Map() }
 
 pub data Spot { position: Position, stage: Stage }
 pub type Stage = searching(Request) | doubtful(Request) | answered(Outcome)
-pub type Outcome = clear(Estimate) | guided(Estimate) | ambiguous | failed | canceled
+
+// An estimate is held by a pointer to keep spots small, since each call looks through them all.
+pub type Outcome =
+  | clear(Frozen<Estimate>)
+  | guided(Frozen<Estimate>)
+  | ambiguous
+  | failed
+  | canceled
 
 // What's kept of a spot's call until it's answered.
 pub data Request { sample: Frozen<Sample>, bytes: Size }

@@ -90,7 +90,7 @@ spec fn counts_each_once(counts: Counts, sites: [Site]) -> Bool {
 
 fn site_of(name: Str, spot: Spot) -> Site? {
   :answered(outcome) = spot.stage else return none
-  estimate: Estimate? = if outcome is :clear(told) | :guided(told) { told } else { none }
+  estimate: Estimate? = if outcome is :clear(told) | :guided(told) { told.value } else { none }
   Site {
     spot: name,
     x_mm: spot.position.x_mm,

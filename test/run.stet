@@ -108,11 +108,11 @@ fn try_drifting_wafer(port: net.Port) {
   }
 
   calls = List.filled_by(49, number => measure(number, Sample {
-    wavelengths_nm: colors,
+    wavelengths_nm: copy colors,
     reflectance: airy(1.47, 476.0 + F64(number), 0.02, gains[number], colors),
     noise: 0.001,
     gain_tolerance: 0.03,
-    layers: [layer],
+    layers: [copy layer],
     substrate: Material { n: [3.88], k: [0.02] },
   }))
 
