@@ -8,7 +8,7 @@ import ./lab {
   bright_oxide, capped_oxide, laser, layer, nitride, oxide, sample_of, twin_fits, visible,
 }
 import ./protocol { ListedFit, Reply }
-import ./sample { Sample }
+import ./sample { Layer, Sample }
 import ./units { ByLayer }
 import ./wafer_map { Counts, WaferMap }
 
@@ -393,6 +393,16 @@ fn drawn_wafer(edit rng: random.Rng) -> List<Drawn> {
   spots
 }
 
+// Gives about half of the spots tolerances that are too small to make a fit loose.
+fn with_some_tolerances(spots: [Drawn], edit rng: random.Rng) -> List<Drawn> {
+  spots.map(spot => {
+    n_tolerance = if spot.sample.layers.size == 1 and rng.chance(0.3) { 0.005 } else { 0.0 }
+    gain_tolerance = if rng.chance(0.3) { 0.005 } else { 0.0 }
+    layers = spot.sample.layers.map(film => Layer { ..film, n_tolerance })
+    Drawn { ..spot, sample: Sample { ..spot.sample, layers, gain_tolerance } }
+  })
+}
+
 fn calls_for(spots: [Drawn]) -> List<Text> {
   spots.map(spot => measure(spot.name, spot.x_mm, spot.sample, spot.y_mm))
 }
@@ -432,7 +442,17 @@ fn expected_choice(
 
 test "a wafer's doubtful spots are guided as a plain model says" (seed: u64) with scenarios {
   var rng = random.new(seed)
-  spots = drawn_wafer(edit rng)
+  expect_model_choices(drawn_wafer(edit rng))
+}
+
+test "neighbors guide by thickness alone, whichever spots have tolerances" (seed: u64)
+    with scenarios {
+  set_time_limit(120s)
+  var rng = random.new(seed)
+  expect_model_choices(with_some_tolerances(drawn_wafer(edit rng), edit rng))
+}
+
+fn expect_model_choices(spots: [Drawn]) {
   with_server(() => {
     early = send("a", [open, calls_for(spots).join("\n")])
     late = send("a", [close])

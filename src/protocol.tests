@@ -1,8 +1,8 @@
 import random
 import ./judge { judge }
 import ./lab {
-  bright_oxide, capped_oxide, cauchy, layer, nitride, oxide, random_stack, sample_of, shifted,
-  six_colors, twin_fits, visible, with_gain, with_noise,
+  between, bright_oxide, capped_oxide, cauchy, layer, nitride, oxide, random_shifting, random_stack,
+  sample_of, shifted, six_colors, twin_fits, visible, with_gain, with_noise,
 }
 import ./sample { Layer }
 
@@ -195,6 +195,63 @@ test "a shift stops at its limit, and keeps its digits if rounding would pass th
 test "a measured spot keeps its digits if the readings rule its rounded shift out" {
   answer = measured_alone(shifted_oxide(0.01234, 0.05, 0.000_001))
   expect answer.n_shift?.get("oxide") is some(shift) and shift.is_near(0.01234, 1e-8)
+}
+
+test "what a drawn spot is told is inside its tolerances, and gives back its readings" {
+  set_time_limit(120s)
+  shifting = each(lab.Shifting.all)
+  var rng = random.new(22), measured = 0
+  for _ in 0..200 {
+    sample = random_shifting(edit rng, shifting)
+    :measured(answer) = json.decode<Reply>(answer_alone(sample).line()) else continue
+    measured += 1
+    gain = answer.gain else 1.0
+    expect (gain - 1.0).abs() <= sample.gain_tolerance + 1e-15 and covers_its_fits(answer)
+    var chi_square = if gain == 1.0 {
+      0.0
+    } else {
+      9.0 * ((gain - 1.0) / sample.gain_tolerance).powi(2)
+    }
+
+    var films = List<Layer>(), thickness = List<F64>()
+    for film in sample.layers {
+      shift = answer.n_shift?.get(film.name) else 0.0
+      expect shift.abs() <= film.n_tolerance
+      if shift != 0.0 { chi_square += 9.0 * (shift / film.n_tolerance).powi(2) }
+      films.push(shifted(film, shift))
+      thickness.push(answer.thickness_nm.get(film.name) else film.min_nm)
+    }
+
+    light = sample_of(films, thickness, sample.wavelengths_nm, sample.substrate).reflectance
+    for at, reading in sample.reflectance {
+      chi_square += ((gain * light[at] - reading) / sample.noise).powi(2)
+    }
+
+    count = F64(light.size)
+    expect (chi_square / count).sqrt() <= 1.0 + 3.0 / count.sqrt()
+  }
+
+  expect measured >= 30
+}
+
+test "two layers that have both drifted are measured to within their uncertainties" {
+  set_time_limit(120s)
+  layers = [nitride(200.0), oxide(400.0)].map(film => Layer { ..film, n_tolerance: 0.02 })
+  var rng = random.new(23), measured = 0
+  for _ in 0..40 {
+    truth = layers.map(film => between(edit rng, 0.0, film.max_nm))
+    films = layers.map(film => shifted(film, between(edit rng, -0.01, 0.01)))
+    lit = with_gain(sample_of(films, truth, visible(20)), between(edit rng, 0.985, 1.015), 0.03)
+    reply = answer_alone(Sample { ..lit, layers, noise: 0.0005 })
+    expect reply is not :failed(_)
+    :measured(answer) = reply else continue
+    measured += 1
+    for at, film in layers {
+      expect answer.thickness_nm[film.name].is_near(truth[at], answer.uncertainty_nm[film.name])
+    }
+  }
+
+  expect measured >= 35
 }
 
 fn measure_line(sample: Str) -> Text {
