@@ -1,7 +1,7 @@
 # Notes
 
 ## Open questions
-None.
+- Must the whole search for one film hold at every wavelength and noise? It does from 400 to 800 nm, at each noise tried from 0.000001 to 1. With colors down to 190 nm it did up to a noise of 0.05, but from 0.1, which is about the size of the fringes, some searches ran out of budget and said `partial_search`.
 
 ## Rules that must always hold
 1. The map counts every spot that I submitted exactly once, as measured, ambiguous, failed or canceled.
@@ -31,6 +31,7 @@ None.
 - An uncertainty is how far a thickness can move while the gain, the shifts and the other layers make up for it. It errs on the wide side, by a few percent or by 0.0001 nm. It's never wider than the layer's limits allow.
 - A spot that's sent as valid JSON, with a good name and position but a bad `sample`, counts as failed. A `measure` with no `sample` is refused. An unknown field is an error, so that a misspelled `k` isn't taken for 0.
 - A bare `NaN`, `Infinity` or `-Infinity` is read as `null` in place of a `sample`, or of any value in one, so the spot fails as `bad_sample` and the `detail` names the value. Anywhere else outside a string it's a `bad_call`, as is any other broken JSON or a repeated key. Such a line submits no spot.
+- An `n_tolerance` on the substrate is a `bad_sample` even if it's 0.
 - A spot's name can't be used again on its wafer, even after a failure or a cancel.
 - After `close`, cancels still work, up to the first other call. That call and all behind it wait for the map.
 - The map's statistics cover clear and guided spots alike. A layer that was measured at one spot has no standard deviation or nonuniformity, and one whose mean is 0 has no nonuniformity.

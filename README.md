@@ -29,6 +29,9 @@ Each call and each reply is one JSON object and a newline. A connection has one 
 - `reflectance` is a fraction for each wavelength, and `noise` is the standard deviation of one reading.
 - `layers` go from the air down. Each is searched from `min_nm` to `max_nm`. If those are equal, the layer is known, and replies leave it out.
 - `n` and `k` are the refractive index and the extinction coefficient. Each has one value, or one for each wavelength. `k` is 0 if it's left out.
+- If the lamp drifts, give the sample a `gain_tolerance`, from 0 to 0.2. Its readings are then taken as one gain times the calculated reflectance, within that much of 1.
+- If a film's index varies, give its layer an `n_tolerance`, from 0 to 0.2 and at most half of its lowest `n`. One shift, within that much of 0, is then added to its `n` at every wavelength. A known layer may have one, but the substrate may not.
+- Use those two, and not a larger `noise`, for errors of calibration. Each is a hard limit and also counts as three standard deviations, and the uncertainties allow for them.
 - A bare `NaN`, `Infinity` or `-Infinity` in a `sample` is read as `null`, so its spot fails with `bad_sample`.
 - `open` may change any of these defaults: `"criteria":{"max_uncertainty_nm":10,"neighbor_radius_mm":50,"neighbor_tolerance_nm":20}`.
 
@@ -46,9 +49,11 @@ Each spot gets one of the first four replies as its answer. Answers come in any 
 | `refused` | The call changed nothing, and submitted no spot. The `reason` is `bad_call`, `line_too_long`, `no_open_wafer`, `wafer_already_open`, `duplicate_spot`, `too_many_spots`, `backlog_full`, `no_such_spot` or `already_answered`. |
 | `goodbye` | The connection is ending. The `reason` is `server_full`, `shutting_down`, `idle` or `line_too_long`. |
 
+A `measured` reply, each listed fit and each measured spot in the map have `gain`, and `n_shift` by layer, for whatever had a tolerance: `"gain":0.9904,"n_shift":{"nitride":-0.0403}`. To show when to recalibrate, the map sums them up over the measured spots that have them: `"gain":{"spots":3,"mean":1.0033,"min":0.9904,"max":1.0196},"n_shift":{"nitride":{"spots":1,"mean":-0.0403,"min":-0.0403,"max":-0.0403}}`. Each is left out where there's none.
+
 A spot with several fits is still clear if the best one's uncertainty is small enough, and covers all the others. Two dips under 0.1 nm apart count as one fit, so the other can then lie up to 0.1 nm outside the uncertainty.
 
-`measured`, `ambiguous` and `doubtful` list all the equally good `fits` that were found, best first. A fit's `misfit` is its root-mean-square error over the noise. If `partial_search` is true, the layers' ranges were too wide, or held too many fits, to search in a few seconds, and there may be other fits.
+`measured`, `ambiguous` and `doubtful` list all the equally good `fits` that were found, best first. A fit's `misfit` is its root-mean-square error over the noise, with a term added for its gain and each shift (see NOTES.md). If `partial_search` is true, the layers' ranges and tolerances were too wide, or held too many fits, to search in a few seconds, and there may be other fits. Each `n_tolerance` multiplies the work, so three sought layers that all have one usually get a partial search.
 
 A sample may have 4,096 wavelengths and 8 layers of up to 1 mm, on a line of up to 1 MiB. A wafer may have 10,000 spots, with 64 MiB of samples unanswered at a time.
 
@@ -60,23 +65,26 @@ Proved:
 - **Calls.** On an open wafer, a call that's been parsed is refused only for a reason that's true, and then it changes nothing. A spot that's accepted is recorded at its position. It's queued for a search of its own readings, or failed at once if those can't be parsed. A cancel answers its spot, and takes no other's search off the queue.
 - **One answer.** A spot is only given an answer if it had none. That answer is the one recorded, it never changes, and none is recorded without a reply.
 - **The map.** It's drawn from this wafer, once, when the last search after the close has been answered. It lists each spot once, with its position and its recorded answer, and the four counts match that list and add up to it.
-- **Ties.** The fits that are kept are the best that the search found, every distinct one that ties with it, and no others. Each has the misfit of its own thicknesses.
-- **Measured spots.** A measured thickness is that of a kept fit. If it has no guides, the search wasn't partial, it's the best fit, and every other kept fit lies within its uncertainty before rounding.
+- **Ties.** The fits that are kept are the best that the search found, every distinct one that ties with it, and no others. Each has the misfit of its own thicknesses, gain and shifts.
+- **Measured spots.** A measured spot's thicknesses, gain and shifts are those of one kept fit, all rounded or all in full. If it has no guides, the search wasn't partial, it's the best fit, and every other kept fit lies within its uncertainty before rounding.
 - **Guides.** A spot's neighbors are the nearest eight that were clear by themselves, inside the radius and with its layers, each counted once. Its guides are just those that back the chosen fit. They're over half of the neighbors, and no neighbor backs another fit.
 - **Waiting.** A spot is held for its neighbors just when its verdict is `several_fits` or `partial_search`. The first always has several fits. That the second always comes from a partial search is only tested. Every held spot that isn't canceled is queued again with all of the clear spots, and only after every first search has ended.
-- **Replies.** A reply has the thickness that was checked, the guides, and the uncertainty and all of the kept fits to four places, under the right layers' names. One for a spot that nothing fits lists no fits. Each answer, notice and map is handed to the connection unchanged.
+- **Replies.** A reply has the thicknesses, gain and shifts that were checked, the guides, and the uncertainty and all of the kept fits to four places, under the right layers' names. It has a gain or a shift just where there was a tolerance. One for a spot that nothing fits lists no fits. Each answer, notice and map is handed to the connection unchanged.
 
-Checked on every call: before a spot is called measured, the very thicknesses that will be sent are compared with its own readings. It's proved that the check can't be skipped, and that it's the one in NOTES.md.
+Checked on every call: before a spot is called measured, the very thicknesses, gain and shifts that will be sent are compared, together, with its own readings and its tolerances. A gain may pass its limit by 10⁻¹⁵, since 1.018 − 1 isn't quite 0.018 in binary. It's proved that the check can't be skipped, and that it's the one in NOTES.md.
 
 The proofs stop at the queues between a wafer and its searches. What goes into each is proved, and so is what's done with what comes out. That every job is run, and that its report comes back unchanged, is only tested. The proofs also suppose that calls return, so they don't rule out a panic or a hang. A search that panics fails its spot with `server_error`.
 
 Only tested:
-- The optics, against textbook cases and a separate matrix method.
-- That the search finds the fits. A whole search only drops a range of thicknesses when a bound on its reflectance rules out a tie, and that bound is tested on drawn stacks. The fits are compared with scans of one and two unknown layers, and with known thicknesses for three, for narrow limits and for coatings between mirrors. Where two layers can make up for each other almost exactly, the list may have a few points along that valley that aren't its lowest, or lack a shallow dip in it.
+- The optics, with and without shifts, against textbook cases and a separate matrix method.
+- That the search finds the fits. A whole search only drops a range of thicknesses and shifts when a bound on its reflectance rules out a tie, and that bound is tested on drawn stacks. The fits are compared with scans of one and two unknown layers, and with known thicknesses for three, for narrow limits and for coatings between mirrors. With tolerances, they're compared with scans of one unknown layer and one shift, and with known thicknesses for two of each. Where two layers can make up for each other almost exactly, the list may have a few points along that valley that aren't its lowest, or lack a shallow dip in it.
 - That a good spot is measured, and isn't left ambiguous. Drawn spots with several fits are compared with a plain model of which are clear, and drawn wafers with one of the vote.
 - That rounding leaves a clear spot's fits no more than 0.0001 nm outside its uncertainty.
-- That fits stay within their layers' limits.
-- The uncertainties, against scans of one and two unknown layers, and the map's statistics.
+- That a fit has its best gain, and that listed fits stay within their layers' limits and their tolerances.
+- That one film of up to 2,000 nm gets a whole search with tolerances, at 401 colors from 400 to 800 nm.
+- The uncertainties, against scans of one and two unknown layers, or of one with a gain and a shift.
+- The map's statistics, including those of gains and shifts.
+- That a wafer with no tolerances is answered as it was before there were any. The older tests still hold, and the two builds' replies and times were compared once, by hand.
 - That every spot is answered in the end, and that cancels race safely.
 - That order and timing change no answer, on drawn wafers of up to 40 spots with one or two layers.
 - That a cancel or a reset stops running searches, by the built server's CPU time. A client that just hangs up looks like one that has closed its sending side, so its searches go on until a reply can't be delivered.
