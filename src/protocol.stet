@@ -163,7 +163,7 @@ pub spec fn tells(reply: Reply, spot: Str, sample: Sample, verdict: Verdict) -> 
   match reply {
     :measured(told) => verdict.conclusion is :measured(measurement)
       and told.spot == spot
-      and identical(told.estimate(), measurement.estimate)
+      and states(told, measurement.estimate)
       and names_layers(told.uncertainty_nm, sample, to_four_places(measurement.uncertainty_nm))
       and told.guided_by == measurement.guides
       and lists_fits(told.fits, sample, verdict.fits)
@@ -185,6 +185,12 @@ pub spec fn tells(reply: Reply, spot: Str, sample: Sample, verdict: Verdict) -> 
       and if verdict.is_partial { told.reason is :partial_search } else { told.reason is :no_fit }
     :opened(_) | :canceled(_) | :map(_) | :refused(_) | :goodbye(_) => false
   }
+}
+
+pub spec fn states(told: Measured, estimate: Estimate) -> Bool {
+  identical(told.thickness_nm, estimate.thickness_nm)
+    and identical(told.gain, estimate.gain)
+    and identical(told.n_shift, estimate.n_shift)
 }
 
 pub spec fn lists_fits(listed: [ListedFit], sample: Sample, fits: [Fit]) -> Bool {

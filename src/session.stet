@@ -4,7 +4,7 @@ part session_terms
 import ./bench { Bench, Job, Report }
 import ./judge { Verdict }
 import ./neighbors { ClearSpot }
-import ./protocol { Call, Cancel, Failed, Measure, Refusal, Refused, Reply, tells }
+import ./protocol { Call, Cancel, Failed, Measure, Refusal, Refused, Reply, states, tells }
 import ./rules { has_no_repeats }
 import ./sample { Sample }
 import ./units { Position }

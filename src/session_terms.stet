@@ -5,10 +5,8 @@ part of session
 spec fn answers_once(reply: Reply, before: Wafer, after: Wafer) -> Bool {
   match reply {
     :measured(answer) => match new_outcome(answer.spot, before, after) {
-      some(:clear(estimate)) =>
-        identical(estimate.value, answer.estimate()) and answer.guided_by.size == 0
-      some(:guided(estimate)) =>
-        identical(estimate.value, answer.estimate()) and answer.guided_by.size > 0
+      some(:clear(estimate)) => states(answer, estimate.value) and answer.guided_by.size == 0
+      some(:guided(estimate)) => states(answer, estimate.value) and answer.guided_by.size > 0
       else => false
     }
     :ambiguous(answer) => new_outcome(answer.spot, before, after) is some(:ambiguous)
