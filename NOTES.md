@@ -1,7 +1,7 @@
 # Notes
 
 ## Open questions
-- Must the whole search for one film hold at every wavelength and noise? It does from 400 to 800 nm, at each noise tried from 0.000001 to 1. With colors down to 190 nm it did up to a noise of 0.05, but from 0.1, which is about the size of the fringes, some searches ran out of budget and said `partial_search`.
+- Should a bare `NaN` or infinity among the readings be skipped, as `null` now is? Rule 8 says that its spot is never measured, so it still fails as `bad_sample`. An instrument whose JSON writer sends `NaN` for a dead pixel has to send `null` instead.
 
 ## Rules that must always hold
 1. The map counts every spot that I submitted exactly once, as measured, ambiguous, failed or canceled.
@@ -14,12 +14,16 @@
 8. A spot with a NaN or an infinity in its sample is never measured, and the map counts it exactly once.
 9. A measured spot's gain and shifts are inside its tolerances, and its own readings support the very thicknesses, gain and shifts that I'm told, taken together.
 10. A wafer with no tolerances gets the replies that it got before there were any, and no slower.
+11. A valid spot with skipped readings gets just the replies that it would get if I had cut those wavelengths out myself, and guides or is guided in the same way.
+12. A wafer that has all of its readings gets just the replies that it got before any could be skipped, and no slower.
 
 ## Other rules
 - Light comes straight down through air. Layers are flat and coherent, and nothing returns from the back of the substrate.
+- A `null` entry of `reflectance` skips its wavelength, which then plays no part in the search, chi-square, gain or uncertainty. N is the number of readings that are left, and a sample with none is a `bad_sample`. So is one with a `null` anywhere else.
+- A sample's limits apply to it as it's sent. A skipped wavelength and its `n` and `k` must be valid, and count toward the 4,096, the line's size and the backlog. An `n_tolerance` may be at most half of a skipped `n` too.
 - A tolerance is a hard limit, and also counts as three standard deviations. So chi-square includes 9 × ((gain − 1) / tolerance)², and 9 × (shift / tolerance)² for each shifted layer. That total decides the best fit, ties, support and `misfit`.
 - N readings support a fit if its misfit, √(chi-square / N), is at most 1 + 3/√N. So errors of calibration need a `gain_tolerance` or an `n_tolerance`, or good spots fail with `no_fit`.
-- A search is whole only if it covered the tolerances as well as the thicknesses. Oxide or nitride alone on silicon gets one from 0 to 2,000 nm at 401 colors, with a gain tolerance of 0.03 and an index tolerance of 0.05.
+- A search is whole only if it covered the tolerances as well as the thicknesses. Oxide or nitride alone on silicon gets one from 0 to 2,000 nm at 401 colors from 400 to 800 nm, with a gain tolerance of 0.03 and an index tolerance of 0.05. With other colors, `partial_search` is a fair answer.
 - Fits are equally good if their chi-squares are within 9 of the best, and distinct if some layer's thickness differs by over 0.1 nm. Of two that aren't distinct, the better is kept, with its own gain and shifts. One that ties is listed even if it just misses being supported, but it's never measured.
 - A spot is clear if its search was whole, its readings support the best fit, that fit's uncertainty is small enough, and every other fit lies within that uncertainty in every sought layer. The edge counts as within, and rounding may move it by 0.0001 nm. It's measured at the best fit.
 - Any other spot is doubtful if it has several fits, or its search was partial. One with a single loose fit is ambiguous at once, since neighbors can't make it more precise.
@@ -30,7 +34,7 @@
 - Calculated numbers are reported to four places. A measured spot's thicknesses, gain and shifts all keep their digits if rounding would break rule 9. Its listed fits are rounded even then.
 - An uncertainty is how far a thickness can move while the gain, the shifts and the other layers make up for it. It errs on the wide side, by a few percent or by 0.0001 nm. It's never wider than the layer's limits allow.
 - A spot that's sent as valid JSON, with a good name and position but a bad `sample`, counts as failed. A `measure` with no `sample` is refused. An unknown field is an error, so that a misspelled `k` isn't taken for 0.
-- A bare `NaN`, `Infinity` or `-Infinity` is read as `null` in place of a `sample`, or of any value in one, so the spot fails as `bad_sample` and the `detail` names the value. Anywhere else outside a string it's a `bad_call`, as is any other broken JSON or a repeated key. Such a line submits no spot.
+- A bare `NaN`, `Infinity` or `-Infinity` in place of a `sample`, or of any value in one, fails the spot as `bad_sample`. The `detail` names the value and says that it `is null`, even for a reading, where a real `null` would be skipped. Anywhere else outside a string it's a `bad_call`, as is any other broken JSON or a repeated key. Such a line submits no spot.
 - An `n_tolerance` on the substrate is a `bad_sample` even if it's 0.
 - A spot's name can't be used again on its wafer, even after a failure or a cancel.
 - After `close`, cancels still work, up to the first other call. That call and all behind it wait for the map.
