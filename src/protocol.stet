@@ -72,14 +72,14 @@ pub type Farewell = server_full | shutting_down | idle | line_too_long
 
 pub fn parse_call(line: [u8]) -> Call {
   json.decode_strict<Call>(line) catch e {
-    measure_with_nulls(line) else fail Refused { reason: :bad_call, detail: "{e}" }
+    measure_with_stand_ins(line) else fail Refused { reason: :bad_call, detail: "{e}" }
   }
 }
 
 // Reads a measure whose only fault is a bare NaN or infinity in its sample. None of a measure's
-// other fields may be null, so such a word anywhere else still spoils the call.
-fn measure_with_nulls(line: [u8]) -> Call? {
-  call = json.decode_strict<Call>(try non_finite.as_nulls(line)) catch _ { return none }
+// other fields accepts the stand-in, so such a word anywhere else still spoils the call.
+fn measure_with_stand_ins(line: [u8]) -> Call? {
+  call = json.decode_strict<Call>(try non_finite.with_stand_ins(line)) catch _ { return none }
   if call is :measure(_) { call } else { none }
 }
 
@@ -98,11 +98,14 @@ pub fn Measure.parse_sample(self) -> Sample {
 }
 
 // An error names a value by its path inside the sample. The whole sample has no path, and the name
-// of a field that doesn't belong is left out.
+// of a field that doesn't belong is left out. A bare word is reported as a null.
 fn Measure.explain(self, error: json.Error) -> Text {
-  if @sample.text() == "null" { return "\"sample\": {error}" }
+  text = @sample.text()
+  if text == "null" or text == non_finite.stand_in { return `"sample": is null` }
   if error.path == "substrate.n_tolerance" { return "\"{error.path}\": only a layer may have one" }
-  "{error}"
+  is_known_field = error.logged_path() == error.path
+  is_bare_word = error.offset is some(at) and text.bytes[at..].starts_with(non_finite.stand_in)
+  if is_known_field and is_bare_word { "\"{error.path}\": is null" } else { "{error}" }
 }
 
 pub fn Measured.estimate(self) -> Estimate {

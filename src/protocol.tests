@@ -285,6 +285,11 @@ test "a bare word in place of any value of a sample fails as null does, and the 
   expect failed == sample_failure(measure_line(sample.replace(value, "null")))
 }
 
+test "a misspelled field that holds a bare word is reported as misspelled" {
+  line = measure_line(json.encode(twin_fits()).replace(`"k":[0.02]`, `"K":WORD`))
+  expect sample_failure(line.replace("WORD", "NaN")) == sample_failure(line.replace("WORD", "0"))
+}
+
 test "a sample with a bare word may come first, under a name that has an escape" {
   line = `{ "s\u0061mple" : NaN , "spot":"\"NaN\\","x_mm":1,"y_mm":2,"call":"measure"}`
   failed = sample_failure(line)
