@@ -5,6 +5,7 @@ import ./model { Fit }
 import ./non_finite
 import ./rules { is_rounded, names_layers, to_four_places }
 import ./sample { Sample }
+import ./sent_sample { SentSample }
 import ./units { ByLayer, Estimate, Millimeters, Name, rounded }
 import ./wafer_map { WaferMap }
 
@@ -92,9 +93,11 @@ pub fn Call.spot(self) -> Text? {
 }
 
 pub fn Measure.parse_sample(self) -> Sample {
-  json.decode_strict<Sample>(@sample.text()) catch e {
+  sent = json.decode_strict<SentSample>(@sample.text()) catch e {
     fail Failed { spot: @spot, reason: :bad_sample, detail: @explain(e) }
   }
+
+  sent.without_skipped()
 }
 
 // An error names a value by its path inside the sample. The whole sample has no path, and the name

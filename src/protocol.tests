@@ -264,7 +264,7 @@ fn sample_failure(line: Str) -> Failed {
   panic("the sample was accepted")
 }
 
-test "a bare word in place of any value of a sample fails as null does, and the value is named" {
+test "a bare word in place of any value fails and is named, and so is a null but for a reading" {
   sample = json.encode(twin_fits())
   (value, path) = each(
     (sample[..], "sample"),
@@ -282,7 +282,22 @@ test "a bare word in place of any value of a sample fails as null does, and the 
 
   failed = sample_failure(measure_line(sample.replace(value, each("NaN", "Infinity", "-Infinity"))))
   expect failed == Failed { spot: "s", reason: :bad_sample, detail: "\"{path}\": is null" }
-  expect failed == sample_failure(measure_line(sample.replace(value, "null")))
+  if path != "reflectance[1]" {
+    expect failed == sample_failure(measure_line(sample.replace(value, "null")))
+  }
+}
+
+test "a bare word is named, and not a skipped reading beside it" {
+  (readings, noise, path) = each(
+    ("null,WORD", "0.0005", "reflectance[1]"),
+    ("WORD,null", "0.0005", "reflectance[0]"),
+    ("null,0.0858", "WORD", "noise"),
+  )
+
+  sample = json.encode(twin_fits()).replace("0.0853,0.0858", readings).replace("0.0005", noise)
+  failed =
+    sample_failure(measure_line(sample.replace("WORD", each("NaN", "Infinity", "-Infinity"))))
+  expect failed == Failed { spot: "s", reason: :bad_sample, detail: "\"{path}\": is null" }
 }
 
 test "a misspelled field that holds a bare word is reported as misspelled" {

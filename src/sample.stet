@@ -19,7 +19,7 @@ pub const deviations_per_tolerance = 3.0
 // Each list has a value for every wavelength, or one value for them all.
 pub data Material { n: List<RefractiveIndex>, k: List<Extinction> = [0.0] }
 
-fn Material.covers(self, wavelength_count: Int) -> Bool {
+pub fn Material.covers(self, wavelength_count: Int) -> Bool {
   (@n.size == 1 or @n.size == wavelength_count) and (@k.size == 1 or @k.size == wavelength_count)
 }
 
@@ -36,6 +36,7 @@ pub data Layer {
 // A layer whose limits are equal has a known thickness, and isn't searched or reported.
 pub fn Layer.is_unknown(self) -> Bool { @min_nm < @max_nm }
 
+// It has a reading at every wavelength. An instrument's sample is read as a SentSample.
 pub data Sample {
   wavelengths_nm: List<Wavelength>,
   reflectance: List<Reflectance>,
@@ -44,18 +45,17 @@ pub data Sample {
   layers: List<Layer>,  // from the air down
   substrate: Material,
 }
-  where 1 <= wavelengths_nm.size <= max_readings, "needs 1 to 4096 wavelengths",
-    reflectance.size == wavelengths_nm.size, "needs one reflectance for each wavelength",
-    1 <= layers.size <= max_layers, "needs 1 to 8 layers",
-    layers.any(layer => layer.is_unknown()), "needs a layer whose min_nm is below its max_nm",
-    has_distinct_names(layers), "needs a different name for each layer",
+  where 1 <= wavelengths_nm.size <= max_readings,
+    reflectance.size == wavelengths_nm.size,
+    1 <= layers.size <= max_layers,
+    layers.any(layer => layer.is_unknown()),
+    has_distinct_names(layers),
     substrate.covers(wavelengths_nm.size)
-      and layers.all(layer => layer.material.covers(wavelengths_nm.size)),
-    "needs each n and k to have one value, or one for each wavelength"
+      and layers.all(layer => layer.material.covers(wavelengths_nm.size))
 
 pub Sample is Json
 
-fn has_distinct_names(layers: [Layer]) -> Bool {
+pub fn has_distinct_names(layers: [Layer]) -> Bool {
   layers.all(layer => layers.count(other => other.name == layer.name) == 1)
 }
 

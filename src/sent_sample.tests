@@ -6,13 +6,13 @@ fn valid() -> Text {
 }
 
 // Returns why the valid sample is rejected once `before` is replaced by `after`.
-fn complaint(before: Str, after: Str) -> Text {
-  _ = json.decode_strict<Sample>(valid().replace(before, after)) catch e { return "{e}" }
+fn complaint(before: Str, after: Str, sample: Str = valid()) -> Text {
+  _ = json.decode_strict<SentSample>(sample.replace(before, after)) catch e { return "{e}" }
   "accepted"
 }
 
 test "a material is transparent unless it has a k" {
-  expect json.decode_strict<Sample>(valid()).layers[0].material.k == [0.0]
+  expect json.decode_strict<SentSample>(valid()).layers[0].material.k == [0.0]
 }
 
 test "lists have to match the wavelengths" {
@@ -55,4 +55,34 @@ test "an index tolerance is from 0 to 0.2, and at most half of the layer's lowes
   expect with_n_tolerance("0.075", "[1.47,0.15]") == "accepted"
   expect with_n_tolerance(each("0.21", "-0.01", "null")).contains("n_tolerance")
   expect with_n_tolerance("0.0751", "[1.47,0.15]").contains("n_tolerance")
+}
+
+// The reading at 600 nm is skipped.
+fn with_gap() -> Text { valid().replace("0.3]", "null]") }
+
+test "a skipped wavelength is cut out of every list that has a value for it" {
+  cut = valid().replace(",600]", "]").replace(",0.3]", "]").replace(",1.46]", "]")
+  sent = with_gap().replace("[0.02]", each("[0.02]", "[0.02,0.01]"))
+  expect json.decode_strict<SentSample>(sent).without_skipped() == json.decode_strict<Sample>(cut)
+}
+
+expect complaint("[0.2,0.3]", "[null,null]") == "needs a reflectance that isn't null"
+
+test "a skipped wavelength still needs its place in each list, and valid values there" {
+  (before, after, expected) = each(
+    (",600]", "]", "one reflectance for each"),
+    ("600]", "0]", "wavelengths_nm[1]"),
+    ("1.46]", "0]", "layers[0].material.n[1]"),
+    ("[0.02]", "[0.02,-1]", "substrate.k[1]"),
+    ("1.46]}", `0.15]},"n_tolerance":0.1`, "n_tolerance"),
+    (`600],"reflectance":[0.2,`, `600,700],"reflectance":[0.2,0.3,`, "each n and k"),
+  )
+
+  expect complaint(before, after, with_gap()).contains(expected)
+}
+
+test "skipped wavelengths count toward the 4,096" {
+  (count, expected) = each((4096, "accepted"), (4097, "needs 1 to 4096 wavelengths"))
+  long = valid().replace(",600]", ",600".repeat(count - 1) + "]").replace(",1.46]", "]")
+  expect complaint(",0.3]", ",null".repeat(count - 1) + "]", long) == expected
 }
