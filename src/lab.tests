@@ -4,6 +4,7 @@ import math { tau }
 import random
 import ./model { Axis, Fit, Model }
 import ./sample { Layer, Material, Sample, Wavelength }
+import ./sent_sample { SentSample }
 
 pub const silicon = Material { n: [3.88], k: [0.02] }
 pub const glass = Material { n: [1.5] }
@@ -79,6 +80,22 @@ pub fn twin_fits(min_nm: F64 = 50.0, max_nm: F64 = 150.0) -> Sample {
 // Returns readings at six colors, which is how the owner gives examples of tolerances.
 pub fn six_colors(layers: [Layer], reflectance: [sample.Reflectance]) -> Sample {
   Sample { wavelengths_nm: visible(6), reflectance, noise: 0.001, layers, substrate: silicon }
+}
+
+// Like `six_colors`, but a reading may be skipped.
+pub fn with_gaps(film: Layer, reflectance: [sample.Reflectance?]) -> SentSample {
+  SentSample {
+    wavelengths_nm: visible(6),
+    reflectance,
+    noise: 0.001,
+    layers: [film],
+    substrate: silicon,
+  }
+}
+
+// Returns readings of 265 nm of oxide, with one skipped.
+pub fn gapped_oxide() -> SentSample {
+  with_gaps(oxide(600.0), [0.3406, 0.1272, none, 0.2694, 0.3377, 0.3464])
 }
 
 // Returns readings of 265 nm of oxide, under a lamp that's 2% high.
