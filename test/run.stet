@@ -6,6 +6,7 @@ import net
 import settings
 import /src/protocol { Call, Cancel, Measure, Open, Reply }
 import /src/sample { Layer, Material, Reflectance, Sample, Wavelength }
+import /src/sent_sample { SentSample }
 import /src/uniformity { Drift }
 import /src/wafer_map { Counts, WaferMap }
 
@@ -21,6 +22,8 @@ fn main() {
   try_largest_samples(port)
   try_drifting_wafer(port)
   try_largest_sample_with_tolerances(port)
+  try_wafer_with_dead_pixels(port)
+  try_largest_sample_with_gaps(port)
   try_full_backlog(port)
   try_long_line(port)
   try_longest_line_of_nans(port)
@@ -134,6 +137,54 @@ fn try_drifting_wafer(port: net.Port) {
   }
 }
 
+// Every spot lacks 650 to 660 nm, and one color of its own.
+fn try_wafer_with_dead_pixels(port: net.Port) {
+  var colors = List<Wavelength>()
+  for nm in 400..=800 { colors.push(F64(nm)) }
+  layer = Layer { name: "oxide", material: Material { n: [1.46] }, min_nm: 0.0, max_nm: 2000.0 }
+  calls = List.filled_by(49, number => {
+    whole = Sample {
+      wavelengths_nm: copy colors,
+      reflectance: airy(1.46, 476.0 + F64(number), 0.02, 1.0, colors),
+      noise: 0.001,
+      layers: [copy layer],
+      substrate: Material { n: [3.88], k: [0.02] },
+    }
+
+    measure(number, skipping(whole, at => at == number or 650.0 <= colors[at] <= 660.0))
+  })
+
+  map = map_in(run_wafer(port, calls))
+  for number, site in map.spots {
+    is_right = not site.guided
+      and site.thickness_nm is some(found)
+      and found["oxide"].is_near(476.0 + F64(number), 0.02)
+    if not is_right { panic("a spot with dead pixels is mapped wrongly") }
+  }
+
+  is_summed_up = map.counts.measured == 49
+    and map.layers is [coating]
+    and coating.mean_nm.is_near(500.0, 0.02)
+    and coating.nonuniformity_percent == 4.8
+  if not is_summed_up { panic("the wafer with dead pixels is summed up wrongly") }
+}
+
+fn try_largest_sample_with_gaps(port: net.Port) {
+  replies = run_wafer(port, [measure(0, skipping(largest_sample(0.2), at => at % 100 == 0))])
+  if not replies.any(reply => reply is :failed(failed) and failed.reason is :partial_search) {
+    panic("the largest sample with gaps wasn't searched")
+  }
+}
+
+fn skipping(whole: Sample, is_skipped: fn(Int) -> Bool) -> SentSample {
+  Sample { wavelengths_nm, reflectance, noise, gain_tolerance, layers, substrate } = copy whole
+  left = List.filled_by(reflectance.size, at => {
+    if is_skipped(at) { none } else { some(reflectance[at]) }
+  })
+
+  SentSample { wavelengths_nm, reflectance: left, noise, gain_tolerance, layers, substrate }
+}
+
 // Doubtful spots stay in the backlog until the close, and 64 MiB holds 67 of a million bytes.
 fn try_full_backlog(port: net.Port) {
   padding = " ".repeat(1_000_000)
@@ -152,7 +203,7 @@ fn try_long_line(port: net.Port) {
   if not is_refused or map_in(replies).counts.ambiguous != 1 { panic("a long line wasn't skipped") }
 }
 
-// The line is just at the limit, and would be over it with null for each NaN.
+// The line is just at the limit, and would be over it with a stand-in for each NaN.
 fn try_longest_line_of_nans(port: net.Port) {
   call = measure(0, oxide(250.0, [584.0]))
     .replace(`"reflectance":[`, `"reflectance":[` + "NaN,".repeat(262_000))
@@ -192,7 +243,7 @@ fn oxide(nm: F64, wavelengths_nm: [Wavelength]) -> Sample {
 }
 
 // Spots are numbered along the rows of a square, a millimeter apart.
-fn measure(number: Int, sample: Sample) -> Text {
+fn measure<T: json.Json>(number: Int, sample: T) -> Text {
   json.encode(Call.measure(Measure {
     spot: "{number}",
     x_mm: F64(number % 100),
