@@ -5,7 +5,7 @@ import ./model { Fit }
 import ./non_finite
 import ./rules { is_rounded, names_layers, to_four_places }
 import ./sample { Sample }
-import ./sent_sample { SentSample }
+import ./sent_sample { SentSample, is_cut_from }
 import ./units { ByLayer, Estimate, Millimeters, Name, rounded }
 import ./wafer_map { WaferMap }
 
@@ -93,6 +93,12 @@ pub fn Call.spot(self) -> Text? {
 }
 
 pub fn Measure.parse_sample(self) -> Sample {
+  claim if succeeds {
+    last json.decode_strict<SentSample>(source, _, _) returned sent
+      and source == @sample.text().bytes
+      and is_cut_from(result, sent)
+  }
+
   sent = json.decode_strict<SentSample>(@sample.text()) catch e {
     fail Failed { spot: @spot, reason: :bad_sample, detail: @explain(e) }
   }

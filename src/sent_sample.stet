@@ -27,19 +27,30 @@ pub data SentSample {
 pub SentSample is Json
 
 pub fn SentSample.without_skipped(self) -> Sample {
+  claim is_cut_from(result, self)
+  claim never panics
+
   var taken = List<Size>(), reflectance = List<Reflectance>()
   for at, entry in @reflectance {
+    invariant taken == places_read(@reflectance, at) and reflectance.size == taken.size
+    invariant every i, place in taken { identical(@reflectance[place], some(reflectance[i])) }
+
     reading = entry else continue
     taken.push(at)
     reflectance.push(reading)
   }
 
+  layers = @layers.map(layer => Layer { ..layer, material: cut_material(layer.material, taken) })
+  prove 1 <= taken.size <= max_readings
+  prove layers.any(layer => layer.is_unknown())
+  prove layers.all(layer => layer.material.covers(taken.size))
+  prove has_distinct_names(layers)
   Sample {
     wavelengths_nm: taken.map(at => @wavelengths_nm[at]),
     reflectance,
     noise: @noise,
     gain_tolerance: @gain_tolerance,
-    layers: @layers.map(layer => Layer { ..layer, material: cut_material(layer.material, taken) }),
+    layers,
     substrate: cut_material(@substrate, taken),
   }
 }
@@ -49,4 +60,38 @@ fn cut_material(material: Material, taken: [Size]) -> Material {
     n: if material.n.size == 1 { material.n } else { taken.map(at => material.n[at]) },
     k: if material.k.size == 1 { material.k } else { taken.map(at => material.k[at]) },
   }
+}
+
+// The sample has just the wavelengths that were read, in order, and each keeps its own reading and
+// indexes. Nothing else about it has changed.
+pub spec fn is_cut_from(cut: Sample, sent: SentSample) -> Bool {
+  places = places_read(sent.reflectance, sent.reflectance.size)
+  keeps(cut.wavelengths_nm, sent.wavelengths_nm, places)
+    and cut.reflectance.size == places.size
+    and (every i, at in places { identical(sent.reflectance[at], some(cut.reflectance[i])) })
+    and identical(cut.noise, sent.noise)
+    and identical(cut.gain_tolerance, sent.gain_tolerance)
+    and keeps_indexes(cut.substrate, sent.substrate, places)
+    and cut.layers.size == sent.layers.size
+    and every depth, layer in sent.layers {
+      kept = cut.layers[depth]
+      kept.name == layer.name
+        and identical(kept.min_nm, layer.min_nm)
+        and identical(kept.max_nm, layer.max_nm)
+        and identical(kept.n_tolerance, layer.n_tolerance)
+        and keeps_indexes(kept.material, layer.material, places)
+    }
+}
+
+spec fn places_read(readings: [Reflectance?], end: Int) -> List<Int> {
+  range_list(0, end).filter(at => readings.get(at) is some(some(_)))
+}
+
+spec fn keeps_indexes(cut: Material, sent: Material, places: [Int]) -> Bool {
+  (if sent.n.size == 1 { identical(cut.n, sent.n) } else { keeps(cut.n, sent.n, places) })
+    and if sent.k.size == 1 { identical(cut.k, sent.k) } else { keeps(cut.k, sent.k, places) }
+}
+
+spec fn keeps<T: Exact>(cut: [T], sent: [T], places: [Int]) -> Bool {
+  cut.size == places.size and every i, at in places { identical(cut.get(i), sent.get(at)) }
 }
