@@ -26,9 +26,23 @@ pub data SentSample {
 
 pub SentSample is Json
 
-pub fn SentSample.without_skipped(self) -> Sample {
-  claim is_cut_from(result, self)
+pub fn SentSample.without_skipped(take self) -> Sample {
+  claim is_cut_from(result, old self)
   claim never panics
+
+  // Most samples have every reading, and their other lists needn't be copied.
+  if not @reflectance.any(entry => entry is none) {
+    SentSample { wavelengths_nm, reflectance, noise, gain_tolerance, layers, substrate } = take self
+    readings = reflectance.map(entry => entry else panic("no reading is skipped"))
+    return Sample {
+      wavelengths_nm,
+      reflectance: readings,
+      noise,
+      gain_tolerance,
+      layers,
+      substrate,
+    }
+  }
 
   var taken = List<Size>(), reflectance = List<Reflectance>()
   for at, entry in @reflectance {
