@@ -27,12 +27,13 @@ Each call and each reply is one JSON object and a newline. A connection has one 
     {"call":"close"}
 
 - `reflectance` is a fraction for each wavelength, and `noise` is the standard deviation of one reading.
+- To skip a dead or saturated pixel, put `null` for its reading: `"wavelengths_nm":[400,480,560,640],"reflectance":[0.3406,0.1272,null,0.2694]`. The spot is answered as if that wavelength had been cut out. Leave the wavelength and its `n` and `k` in their lists, where they must still be valid. A sample needs at least one reading, and a `null` anywhere else in it is a `bad_sample`.
 - `layers` go from the air down. Each is searched from `min_nm` to `max_nm`. If those are equal, the layer is known, and replies leave it out.
 - `n` and `k` are the refractive index and the extinction coefficient. Each has one value, or one for each wavelength. `k` is 0 if it's left out.
 - If the lamp drifts, give the sample a `gain_tolerance`, from 0 to 0.2. Its readings are then taken as one gain times the calculated reflectance, within that much of 1.
 - If a film's index varies, give its layer an `n_tolerance`, from 0 to 0.2 and at most half of its lowest `n`. One shift, within that much of 0, is then added to its `n` at every wavelength. A known layer may have one, but the substrate may not.
 - Use those two, and not a larger `noise`, for errors of calibration. Each is a hard limit and also counts as three standard deviations, and the uncertainties allow for them.
-- A bare `NaN`, `Infinity` or `-Infinity` in a `sample` is read as `null`, so its spot fails with `bad_sample`.
+- A bare `NaN`, `Infinity` or `-Infinity` in a `sample` fails its spot with `bad_sample`, and the `detail` says that the value `is null`. That goes for a reading too: only a real `null` is skipped.
 - `open` may change any of these defaults: `"criteria":{"max_uncertainty_nm":10,"neighbor_radius_mm":50,"neighbor_tolerance_nm":20}`.
 
 Each spot gets one of the first four replies as its answer. Answers come in any order, and name their `spot`.
@@ -53,9 +54,9 @@ A `measured` reply, each listed fit and each measured spot in the map have `gain
 
 A spot with several fits is still clear if the best one's uncertainty is small enough, and covers all the others. Two dips under 0.1 nm apart count as one fit, so the other can then lie up to 0.1 nm outside the uncertainty.
 
-`measured`, `ambiguous` and `doubtful` list all the equally good `fits` that were found, best first. A fit's `misfit` is its root-mean-square error over the noise, with a term added for its gain and each shift (see NOTES.md). If `partial_search` is true, the layers' ranges and tolerances were too wide, or held too many fits, to search in a few seconds, and there may be other fits. Each `n_tolerance` multiplies the work, so three sought layers that all have one usually get a partial search.
+`measured`, `ambiguous` and `doubtful` list all the equally good `fits` that were found, best first. A fit's `misfit` is its root-mean-square error over the noise, with a term added for its gain and each shift (see NOTES.md). If `partial_search` is true, the layers' ranges and tolerances were too wide, or held too many fits, to search in a few seconds, and there may be other fits. Each `n_tolerance` multiplies the work, so three sought layers that all have one usually get a partial search. A whole search for one film is promised from 400 to 800 nm only. With other colors, `partial_search` is a fair answer.
 
-A sample may have 4,096 wavelengths and 8 layers of up to 1 mm, on a line of up to 1 MiB. A wafer may have 10,000 spots, with 64 MiB of samples unanswered at a time.
+A sample may have 4,096 wavelengths, skipped or not, and 8 layers of up to 1 mm, on a line of up to 1 MiB. A wafer may have 10,000 spots, with 64 MiB of samples unanswered at a time.
 
 ## What's proved, and what's tested
 
@@ -63,6 +64,7 @@ The claims about support, ties and neighbors use their own formulas and limits, 
 
 Proved:
 - **Calls.** On an open wafer, a call that's been parsed is refused only for a reason that's true, and then it changes nothing. A spot that's accepted is recorded at its position. It's queued for a search of its own readings, or failed at once if those can't be parsed. A cancel answers its spot, and takes no other's search off the queue.
+- **Skipped readings.** The sample that's queued has just the wavelengths whose readings weren't `null`, in order, each with its own reading, `n` and `k`. All else in it is as it was sent. Cutting the others out of a valid sample can't panic.
 - **One answer.** A spot is only given an answer if it had none. That answer is the one recorded, it never changes, and none is recorded without a reply.
 - **The map.** It's drawn from this wafer, once, when the last search after the close has been answered. It lists each spot once, with its position and its recorded answer, and the four counts match that list and add up to it.
 - **Ties.** The fits that are kept are the best that the search found, every distinct one that ties with it, and no others. Each has the misfit of its own thicknesses, gain and shifts.
@@ -85,8 +87,9 @@ Only tested:
 - The uncertainties, against scans of one and two unknown layers, or of one with a gain and a shift.
 - The map's statistics, including those of gains and shifts.
 - That a wafer with no tolerances is answered as it was before there were any. The older tests still hold, and the two builds' replies and times were compared once, by hand.
+- That a wafer with skipped readings gets the very replies of one that was cut by hand, on drawn wafers. That one with all of its readings is answered as before: the two builds' replies and times were compared once, by hand.
 - That every spot is answered in the end, and that cancels race safely.
 - That order and timing change no answer, on drawn wafers of up to 40 spots with one or two layers.
 - That a cancel or a reset stops running searches, by the built server's CPU time. A client that just hangs up looks like one that has closed its sending side, so its searches go on until a reply can't be delivered.
-- That a spot with a NaN or an infinity in its sample is read, and fails.
+- That a spot with a NaN or an infinity in its sample is read, and fails, even beside a skipped reading.
 - Reading calls and handing them to the wafer, writing JSON, which samples count as bad, the criteria's way from `open` to the searches, the sizes of the quotas, the timeouts and shutting down.
