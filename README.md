@@ -60,26 +60,28 @@ A sample may have 4,096 wavelengths, skipped or not, and 8 layers of up to 1 mm,
 
 ## What's proved, and what's tested
 
-The claims about support, ties and neighbors use their own formulas and limits, in src/rules.stet. They share only the optics with the code.
+What's proved is how the server judges and reports the fits that its search finds. That the search finds them all, and that an uncertainty is right, are only tested. So a `no_fit`, or a `partial_search` of false, doesn't prove that there's no other fit. REVIEWS.md has a thin film whose best fit is missed.
 
 Proved:
-- **Calls.** On an open wafer, a call that's been parsed is refused only for a reason that's true, and then it changes nothing. A spot that's accepted is recorded at its position. It's queued for a search of its own readings, or failed at once if those can't be parsed. A cancel answers its spot, and takes no other's search off the queue.
+- **Calls.** On an open wafer, a well-formed call is refused only for a reason that's true, and then it changes nothing. A spot that's accepted is recorded at its position. It's queued for a search of its own readings, or failed at once as a `bad_sample`. A cancel answers its spot, and takes no other's search off the queue.
 - **Skipped readings.** The sample that's queued has just the wavelengths whose readings weren't `null`, in order, each with its own reading, `n` and `k`. All else in it is as it was sent. Cutting the others out of a valid sample can't panic.
-- **One answer.** A spot is only given an answer if it had none. That answer is the one recorded, it never changes, and none is recorded without a reply.
-- **The map.** It's drawn from this wafer, once, when the last search after the close has been answered. It lists each spot once, with its position and its recorded answer, and the four counts match that list and add up to it.
-- **Ties.** The fits that are kept are the best that the search found, every distinct one that ties with it, and no others. Each has the misfit of its own thicknesses, gain and shifts.
-- **Measured spots.** A measured spot's thicknesses, gain and shifts are those of one kept fit, all rounded or all in full. If it has no guides, the search wasn't partial, it's the best fit, and every other kept fit lies within its uncertainty before rounding.
-- **Guides.** A spot's neighbors are the nearest eight that were clear by themselves, inside the radius and with its layers, each counted once. Its guides are just those that back the chosen fit. They're over half of the neighbors, and no neighbor backs another fit.
-- **Waiting.** A spot is held for its neighbors just when its verdict is `several_fits` or `partial_search`. The first always has several fits. That the second always comes from a partial search is only tested. Every held spot that isn't canceled is queued again with all of the clear spots, and only after every first search has ended.
-- **Replies.** A reply has the thicknesses, gain and shifts that were checked, the guides, and the uncertainty and all of the kept fits to four places, under the right layers' names. It has a gain or a shift just where there was a tolerance. One for a spot that nothing fits lists no fits. Each answer, notice and map is handed to the connection unchanged.
+- **One answer.** A spot gets at most one answer, which never changes. The answer on record is the one in its reply.
+- **The map.** A wafer gets one map, after `close`, as soon as every spot has its answer. It lists each spot once, with its position and that answer. The four counts match that list and add up to it.
+- **Ties.** A spot's `fits` are the best one that was found, every distinct one found that ties with it, and no others. Each has the misfit of its own thicknesses, gain and shifts.
+- **Measured spots.** A spot is measured at one of its own `fits`. If no neighbor guided it, that's the first of them, the search wasn't partial, and the others lie within its uncertainty before rounding. That the uncertainty is within `max_uncertainty_nm` is only tested.
+- **Guides.** A spot's neighbors are the nearest eight spots inside the radius that were clear by themselves and measured its layers. A neighbor backs a fit if it's within `neighbor_tolerance_nm` of it in every sought layer. Neighbors choose a fit only if over half of them back it, and none backs another. `guided_by` names just its backers.
+- **Waiting.** A spot is `doubtful` just when it would otherwise be answered with `several_fits` or `partial_search`. Unless it's canceled, it's queued again with all of the clear spots to draw on, once the wafer is closed and every first search has ended. A `several_fits` always lists several. That a spot is otherwise given the right reason, and so waits when it should, is only tested.
+- **Replies.** A reply's numbers are those that were worked out for its spot, under the right layers' names. They're rounded to four places, except that a measured spot's thicknesses, gain and shifts may all keep their digits. There's a gain or a shift just where there was a tolerance. If the best fit found isn't supported, no fits are listed. Each answer, notice and map is handed to the connection unchanged.
 
 Checked on every call: before a spot is called measured, the very thicknesses, gain and shifts that will be sent are compared, together, with its own readings and its tolerances. A gain may pass its limit by 10⁻¹⁵, since 1.018 − 1 isn't quite 0.018 in binary. It's proved that the check can't be skipped, and that it's the one in NOTES.md.
 
-The proofs stop at the queues between a wafer and its searches. What goes into each is proved, and so is what's done with what comes out. That every job is run, and that its report comes back unchanged, is only tested. The proofs also suppose that calls return, so they don't rule out a panic or a hang. A search that panics fails its spot with `server_error`.
+The claims about support, ties and neighbors use their own formulas and limits, in src/rules.stet. They share only the optics with the code.
+
+The proofs stop at the queues between a wafer and its searches. What goes into each is proved, and so is what's done with what comes out. That every search is run, and that its result comes back unchanged, is only tested. Nor do the proofs rule out a panic or a hang. A search that panics fails its spot with `server_error`.
 
 Only tested:
 - The optics, with and without shifts, against textbook cases and a separate matrix method.
-- That the search finds the fits. A whole search only drops a range of thicknesses and shifts when a bound on its reflectance rules out a tie, and that bound is tested on drawn stacks. The fits are compared with scans of one and two unknown layers, and with known thicknesses for three, for narrow limits and for coatings between mirrors. With tolerances, they're compared with scans of one unknown layer and one shift, and with known thicknesses for two of each. Where two layers can make up for each other almost exactly, the list may have a few points along that valley that aren't its lowest, or lack a shallow dip in it.
+- That the search finds the fits. A whole search drops each range of thicknesses and shifts where a bound on its reflectance rules out a tie, and that bound is tested on drawn stacks. In the ranges that are left, it goes downhill from their corners, which can miss a fit. The fits are compared with scans of one and two unknown layers, and with known thicknesses for three, for narrow limits and for coatings between mirrors. With tolerances, they're compared with scans of one unknown layer and one shift, and with known thicknesses for two of each. Where two layers can make up for each other almost exactly, the list may have a few points along that valley that aren't its lowest, or lack a shallow dip in it.
 - That a good spot is measured, and isn't left ambiguous. Drawn spots with several fits are compared with a plain model of which are clear, and drawn wafers with one of the vote.
 - That rounding leaves a clear spot's fits no more than 0.0001 nm outside its uncertainty.
 - That a fit has its best gain, and that listed fits stay within their layers' limits and their tolerances.
