@@ -38,3 +38,40 @@ These follow README.md or NOTES.md, but could hurt a user.
 - **A wafer whose searches are all partial measures nothing,** since it has no clear spot to guide the rest. Three layers, each from 0 to 1,000 nm, at 401 colors are `ambiguous` with `partial_search`, though the one listed fit is right to 0.1 nm.
 - **A last `close` with no newline is dropped without a word.** An instrument that then closes its sending side gets no map, and no refusal.
 - **A bare `NaN` reading fails with `"reflectance[0]": is null`,** though a real `null` is allowed there. This goes with the open question in NOTES.md.
+
+## 2027-01-09, a second review, at 09e73f6
+
+The code is as it was for the review above, so I looked elsewhere, and didn't try its bugs again. I sent the built server about 600,000 drawn spots, with metals, absorbing films, films of up to 30 µm, narrow bands of color and values at the ends of their ranges. I compared about 119,000 of the measured ones' uncertainties with scans by separate optics. I compared 200 drawn wafers, each in two orders and with drawn criteria, with a separate vote and separate statistics. I also tried silences of just under and over 1 and 30 minutes in real time, calls and bad lines behind a `close`, deep or repeated JSON, 400 callers, a full backlog's memory (330 MB), and 920 MB of replies for one wafer. Nothing panicked, and no accepted spot was lost or counted twice.
+
+### Bugs
+
+Both use the default criteria.
+
+**1. A clear spot with several fits can be given too narrow an uncertainty, and be measured when it's too loose.** Thicknesses that tie with the best fit then lie outside the uncertainty, with no warning. NOTES.md says that an uncertainty errs on the wide side.
+
+    {"call":"open","wafer":"w"}
+    {"call":"measure","spot":"a","x_mm":0,"y_mm":0,"sample":{"wavelengths_nm":[400,800],"reflectance":[0.3407,0.6414],"noise":0.001,"layers":[{"name":"poly","material":{"n":[3.9],"k":[0.05]},"min_nm":40,"max_nm":60},{"name":"tio2","material":{"n":[2.5]},"min_nm":60,"max_nm":90}],"substrate":{"n":[3.88],"k":[0.02]}}}
+
+- Right: `doubtful`, and then `ambiguous` with `several_fits`. The best chi-square is 0, and 52.2 nm of `poly` on 72 nm of `tio2` has 7.7, so it ties. A scan finds ties down to 71.7 nm, which is 10.9 nm from the best fit, and `max_uncertainty_nm` is 10.
+- Got: `measured` and clear, with `tio2` at 82.6261 ± 7.3739. It lists three fits, whose `tio2` is 82.63, 85.80 and 77.27 nm. The ties that are left out surround the third, which fits as well as the first (misfit 0.01).
+
+For another, take `poly` from 0 to 10 nm, over a layer of n 1.4 and k 1.8 from 0 to 20 nm, on n 1.52. With noise 0.001, the readings at 600, 630 and 660 nm are 0.1205, 0.1222 and 0.1185.
+
+- Right: an uncertainty of at least 4.66 nm for `poly`, since its ties reach 10 nm. With 20 nm under it, that has chi-square 9.6, and the best is 4.5.
+- Got: `poly` at 5.336 ± 3.3137, with a second fit at 7.9779.
+
+It's rare. I saw it in 8 spots, of which 6 were among 9,970 clear spots that list several fits. All had several fits and two sought layers, at least one of them absorbing. The worst was 2.3992 ± 2.3992 nm, with ties out to 6.1 nm.
+
+**2. Moving a whole wafer changes its answers, where decimal positions are at equal distances or just at the radius.** This is minor, since each answer is still supported, but a regular grid has many such distances. Let `a` have the ticket's sample G, and `b` its one reading at 640 nm (TICKET.md, case 5). All of these have `y_mm` 0, unless it's given.
+
+- Put `a` at 14.1 mm and `b` at 64.1. Right: `b` is `ambiguous`, as it is at 0 and 50, since a neighbor must be closer than 50 mm. Got: `measured`, guided by `a`.
+- Put `b` at 38.1, seven more like `a` at (38.1, 1) to (38.1, 7), `a` at 25.4, and a clear spot `z` of 172 nm at 50.8. Right: `a` and `z` are both 12.7 mm away, and equal distances go by name, so `a` is the eighth neighbor and `b` is `measured`. It is if all are moved 12.7 mm to the left. Got: `ambiguous`.
+
+On the drawn grids, this changed whether the neighbors chose a fit for 3 of 5,672 doubtful spots, and `guided_by` for 74 more.
+
+### Gaps for the owner to decide
+
+- **An instrument that sends a whole wafer before it reads anything can hang.** Once its replies fill the socket, the server takes only 64 MiB more, and then each side waits for the other. README.md gives no such limit. Of 10,000 doubtful spots of 20 kB, sending stopped at 4,316, with the server idle. It went on when I read the replies. Sending also stopped once for 30 s in about 50 wafers of plain clear spots, and I couldn't make that happen again.
+- **A refused `close` merges two wafers that are sent back to back.** `{"call":"close","wafer":"w"}` is a `bad_call`, and the next `open` is refused too, but the next wafer's spots are accepted if their names are new. A doubtful spot of 172 nm on the second wafer was measured at 266.05, guided by the first, and counted in the first one's map.
+- **A saturated reading over 1.5 fails its whole spot,** and one written as `nan` or `-NaN` is a `bad_call`, so its spot isn't on the map. This goes with the open question in NOTES.md.
+- **A guided spot of the largest size takes about a minute.** With 8 sought layers that all have an `n_tolerance`, at 2,048 to 4,096 colors, the answer came up to 80 s after `close`, though the first search took 2 or 3 s. A search is stopped at 2 minutes of CPU time, so a slower machine could fail the same spot with `server_error`. I didn't see that happen.
