@@ -255,6 +255,45 @@ test "two layers that have both drifted are measured to within their uncertainti
   expect measured >= 35
 }
 
+// The film's n may be on either side of the substrate's.
+fn film_on_glass(max_nm: F64, reflectance: [sample.Reflectance]) -> Sample {
+  film = Layer { ..layer("film", 1.5, 0.0, max_nm), n_tolerance: 0.1 }
+  Sample { ..six_colors([film], reflectance), noise: 0.0001, substrate: Material { n: [1.52] } }
+}
+
+test "a thin film whose tolerance reaches past the substrate's n isn't taken for a bare spot" {
+  sample = film_on_glass(8.0, [0.042917, 0.042815, 0.042753, 0.042712, 0.042685, 0.042665])
+  answer = measured_alone(sample)
+  expect answer.thickness_nm["film"] == 8.0 and shifts_only(answer.n_shift, "film", 0.0512)
+  expect 4.0 <= answer.uncertainty_nm["film"] <= 4.4
+}
+
+test "a thin film whose tolerance reaches past the substrate's n doesn't fail" {
+  sample = film_on_glass(10.0, [0.043103, 0.042945, 0.042849, 0.042787, 0.042743, 0.042712])
+  answer = measured_alone(sample)
+  expect answer.thickness_nm["film"] == 10.0 and shifts_only(answer.n_shift, "film", 0.0523)
+  expect 4.6 <= answer.uncertainty_nm["film"] <= 5.0
+}
+
+test "a film lists the fits that tie on both sides of the substrate's n" {
+  sample = Sample {
+    wavelengths_nm: visible(3),
+    reflectance: [0.34976, 0.34283, 0.34778],
+    noise: 0.001,
+    gain_tolerance: 0.03,
+    layers: [Layer { ..layer("film", 3.9, 0.0, 100.0), n_tolerance: 0.1 }],
+    substrate: lab.silicon,
+  }
+
+  expect judge(sample, [], Criteria {}).is_doubtful()
+  :ambiguous(answer) = answer_alone(sample) else panic("not ambiguous")
+  [best, tie] = answer.fits else panic("not two fits")
+  expect answer.reason is :several_fits
+  expect best.thickness_nm["film"].is_near(81.84, 0.02) and tie.thickness_nm["film"] == 100.0
+  expect is_about(best.gain, 0.9874) and shifts_only(best.n_shift, "film", 0.0067)
+  expect is_about(tie.gain, 0.9994) and shifts_only(tie.n_shift, "film", -0.0439)
+}
+
 fn measure_line(sample: Str) -> Text {
   `{"call":"measure","spot":"s","x_mm":1,"y_mm":2,"sample":` + sample + "}"
 }
