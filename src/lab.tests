@@ -212,6 +212,36 @@ pub fn random_shifting(edit rng: random.Rng, shifting: Shifting) -> Sample {
   )
 }
 
+// What a faint film's n is close to.
+pub type Likeness = substrate | air | substrate_under_cap | substrate_past_trace | absorber
+
+// Returns noisy readings of a thin film that a shift of its n could hide, or nearly.
+pub fn random_faint(edit rng: random.Rng, likeness: Likeness) -> Sample {
+  (n, k) =
+    (between(edit rng, 1.3, 4.0), if likeness is :absorber { 2.0 * rng.float() } else { 0.0 })
+  n_tolerance = [0.02, 0.1, 0.2][rng.below(3)]
+  own_n = (if likeness is :air { 1.0 } else { n }) + n_tolerance * between(edit rng, -1.2, 1.2)
+  film = Layer {
+    name: "film",
+    material: Material { n: [own_n], k: [k] },
+    min_nm: 0.0,
+    max_nm: [3.0, 8.0, 20.0, 100.0][rng.below(4)],
+    n_tolerance,
+  }
+
+  layers: List<Layer> = match likeness {
+    :substrate | :air | :absorber => [film]
+    :substrate_under_cap => [known("cap", glass, between(edit rng, 2.0, 100.0)), film]
+    :substrate_past_trace => [film, known("trace", glass, 0.3)]
+  }
+
+  films = layers.map(real => shifted(real, real.n_tolerance * between(edit rng, -0.9, 0.9)))
+  truth = layers.map(real => between(edit rng, real.min_nm, real.max_nm))
+  exact = sample_of(films, truth, visible(2 + rng.below(5)), Material { n: [n], k: [k] })
+  lit = with_gain(exact, 1.0, [0.0, 0.03][rng.below(2)])
+  with_noise(Sample { ..lit, layers, noise: [0.001, 0.0003, 0.0001][rng.below(3)] }, edit rng)
+}
+
 // Returns the best point at this thickness of the one unknown layer, over a range of shifts. It
 // scans them, and closes in on each dip by thirds, so it shares no step with a descent.
 pub fn best_over_shifts(model: Model, nm: F64, shifts: Axis) -> Fit {

@@ -1,6 +1,6 @@
 import random
 import ./lab {
-  best_over_shifts, between, laser, laser_period, layer, nitride, oxide, random_pair,
+  best_over_shifts, between, laser, laser_period, layer, nitride, oxide, random_faint, random_pair,
   random_shifting, sample_of, visible, with_noise,
 }
 import ./sample { Layer, Material, Sample, Wavelength }
@@ -109,38 +109,57 @@ test "it lists no more fits than a fine scan of a thin layer has dips" {
   }
 }
 
+// Checks a search for one thickness and one shift against a scan, and returns how many fits it
+// lists.
+fn expect_ties_of_scan(model: Model, steps: Int) -> Int {
+  [sought, shifts] = model.axes else panic("not two axes")
+  found = search(model, [])
+  listed = best_fits(found.fits)
+  expect not found.is_partial
+
+  scan = List.filled_by(steps + 1, step => {
+    nm = sought.low + (sought.high - sought.low) * F64(step) / F64(steps)
+    best_over_shifts(model, nm, shifts)
+  })
+
+  for step, dip in scan {
+    if dip.chi_square > model.max_chi_square() { continue }
+    expect listed[0].chi_square <= dip.chi_square + 1e-3
+    beside = scan[max(step - 1, 0)..min(step + 2, steps + 1)]
+    if beside.any(fit => fit.chi_square < dip.chi_square) { continue }
+
+    // The scan can step over the better of two shifts, which makes a false dip beside it.
+    bottom = descend(model, model.axes, dip.point()).fit
+    if bottom.chi_square <= listed[0].chi_square + 9.0 {
+      expect listed.any(fit => fit.along(sought).is_near(bottom.along(sought), 0.2))
+    }
+  }
+
+  listed.size
+}
+
 test "with a gain and a shift, it finds every tie that a scan does" {
   set_time_limit(120s)
   shifting = each(lab.Shifting.all)
   var rng = random.new(19), rounds_with_ties = 0
   for _ in 0..80 {
     model = Model(random_shifting(edit rng, shifting))
-    [sought, shifts] = model.axes else panic("not two axes")
-    found = search(model, [])
-    listed = best_fits(found.fits)
-    expect not found.is_partial
-    if listed.size > 1 { rounds_with_ties += 1 }
-
-    scan = List.filled_by(251, step => {
-      best_over_shifts(model, sought.low + (sought.high - sought.low) * F64(step) / 250.0, shifts)
-    })
-
-    for step, dip in scan {
-      if dip.chi_square > model.max_chi_square() { continue }
-      expect listed[0].chi_square <= dip.chi_square + 1e-3
-      if scan[max(step - 1, 0)..min(step + 2, 251)].any(fit => fit.chi_square < dip.chi_square) {
-        continue
-      }
-
-      // The scan can step over the better of two shifts, which makes a false dip beside it.
-      bottom = descend(model, model.axes, dip.point()).fit
-      if bottom.chi_square <= listed[0].chi_square + 9.0 {
-        expect listed.any(fit => fit.along(sought).is_near(bottom.along(sought), 0.2))
-      }
-    }
+    if expect_ties_of_scan(model, 250) > 1 { rounds_with_ties += 1 }
   }
 
   expect rounds_with_ties >= 5
+}
+
+test "for a film that a shift could hide, it finds every tie that a scan does" {
+  set_time_limit(120s)
+  likeness = each(lab.Likeness.all)
+  var rng = random.new(26), rounds_with_ties = 0
+  for _ in 0..300 {
+    model = Model(random_faint(edit rng, likeness))
+    if expect_ties_of_scan(model, 40) > 1 { rounds_with_ties += 1 }
+  }
+
+  expect rounds_with_ties >= 20
 }
 
 // A cavity isn't drawn, since its valleys are too close together to scan one alone.
