@@ -60,7 +60,7 @@ A sample may have 4,096 wavelengths, skipped or not, and 8 layers of up to 1 mm,
 
 ## What's proved, and what's tested
 
-What's proved is how the server judges and reports the fits that its search finds. That the search finds them all, and that an uncertainty is right, are only tested. So a `no_fit`, or a `partial_search` of false, doesn't prove that there's no other fit. REVIEWS.md has a thin film whose best fit is missed.
+What's proved is how the server judges and reports the fits that its search finds. That the search finds them all, and that an uncertainty is right, are only tested. So a `no_fit`, or a `partial_search` of false, doesn't prove that there's no other fit.
 
 Proved:
 - **Calls.** On an open wafer, a well-formed call is refused only for a reason that's true, and then it changes nothing. A spot that's accepted is recorded at its position. It's queued for a search of its own readings, or failed at once as a `bad_sample`. A cancel answers its spot, and takes no other's search off the queue.
@@ -81,7 +81,7 @@ The proofs stop at the queues between a wafer and its searches. What goes into e
 
 Only tested:
 - The optics, with and without shifts, against textbook cases and a separate matrix method.
-- That the search finds the fits. A whole search drops each range of thicknesses and shifts where a bound on its reflectance rules out a tie, and that bound is tested on drawn stacks. In the ranges that are left, it goes downhill from their corners, which can miss a fit. The fits are compared with scans of one and two unknown layers, and with known thicknesses for three, for narrow limits and for coatings between mirrors. With tolerances, they're compared with scans of one unknown layer and one shift, and with known thicknesses for two of each. Where two layers can make up for each other almost exactly, the list may have a few points along that valley that aren't its lowest, or lack a shallow dip in it.
+- That the search finds the fits. A whole search drops each range of thicknesses and shifts where a bound on its reflectance rules out a tie, and that bound is tested on drawn stacks. In the ranges that are left, it goes downhill from their corners, which can miss a fit. The fits are compared with scans of one and two unknown layers, and with known thicknesses for three, for narrow limits and for coatings between mirrors. With tolerances, they're compared with scans of one unknown layer and one shift, and with known thicknesses for two of each. The scans include thin films whose `n_tolerance` reaches past the `n` of the substrate or the air. Where two layers, or a layer and its shift, can make up for each other almost exactly, the list may have a few points along that valley that aren't its lowest, or lack a shallow dip in it.
 - That a good spot is measured, and isn't left ambiguous. Drawn spots with several fits are compared with a plain model of which are clear, and drawn wafers with one of the vote.
 - That rounding leaves a clear spot's fits no more than 0.0001 nm outside its uncertainty.
 - That a fit has its best gain, and that listed fits stay within their layers' limits and their tolerances.

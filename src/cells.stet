@@ -60,11 +60,16 @@ fn Cell.zoomed(self, axis: Axis) -> Axis {
 // Returns the model's axes, with the strides that suit this cell.
 pub fn Cell.axes(self, model: Model) -> List<Axis> { model.axes.map(axis => @zoomed(axis)) }
 
-pub fn Cell.corners(self, model: Model) -> List<List<F64>> {
-  List.filled_by(1 << model.axes.size, corner => {
-    var point = copy @lowest
-    for at, axis in model.axes {
-      if (corner >> at) % 2 == 1 { point[axis.slot] = @highest[axis.slot] }
+// Returns the corners along `axes`. In all else, they're in the middle of the cell.
+pub fn Cell.corners(self, axes: [Axis]) -> List<List<F64>> {
+  List.filled_by(1 << axes.size, corner => {
+    var point = List.filled_by(@lowest.size, slot => (@lowest[slot] + @highest[slot]) / 2.0)
+    for at, axis in axes {
+      point[axis.slot] = if (corner >> at) % 2 == 1 {
+        @highest[axis.slot]
+      } else {
+        @lowest[axis.slot]
+      }
     }
 
     point

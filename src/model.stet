@@ -113,6 +113,11 @@ fn Model.layer_count(self) -> Int { @n_tolerances.size }
 pub fn Model.has_shifts(self) -> Bool { @origin.size > @layer_count() }
 pub fn Model.has_tolerances(self) -> Bool { @gain_tolerance > 0.0 or @has_shifts() }
 
+// A layer is faint if a shift can take away half or more of the contrast that makes it visible.
+pub fn Model.has_faint_layer(self) -> Bool {
+  @axes.any(axis => axis.is_shift() and @optics.least_contrast(axis.layer) <= 2.0 * axis.high)
+}
+
 // Returns the point that has these thicknesses, and no shift.
 pub fn Model.point_at(self, thickness: [F64]) -> List<F64> { thickness + @origin[@layer_count()..] }
 

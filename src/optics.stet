@@ -187,3 +187,20 @@ pub fn Optics.fringe_nm(self, layer: Int, n_shift: [F64] = []) -> F64 {
   rates = @map_colors(n_shift, n_shift, color => color.films[layer].round_trip.abs())
   tau / (rates.max() else panic("a sample has at least one wavelength"))
 }
+
+// Returns how near a layer's n comes, at any color, to that of the air, the substrate or another
+// layer. Those that don't touch it count too, since what's between may be very thin.
+pub fn Optics.least_contrast(self, layer: Int) -> F64 {
+  var least = F64.infinity()
+  for at in 0..@colors.size {
+    n = index_at(@sample.layers[layer].material, at).re
+    least = min(least, min((n - 1.0).abs(), (n - index_at(@sample.substrate, at).re).abs()))
+    for depth, other in @sample.layers {
+      if depth != layer {
+        least = min(least, (n - index_at(other.material, at).re).abs())
+      }
+    }
+  }
+
+  least
+}
