@@ -294,6 +294,47 @@ test "a film lists the fits that tie on both sides of the substrate's n" {
   expect is_about(tie.gain, 0.9994) and shifts_only(tie.n_shift, "film", -0.0439)
 }
 
+fn poly(min_nm: F64, max_nm: F64) -> Layer {
+  Layer { name: "poly", material: Material { n: [3.9], k: [0.05] }, min_nm, max_nm }
+}
+
+// It has three fits, and the ties around the third reach 10.9 nm from the first.
+fn poly_on_titania() -> Sample {
+  Sample {
+    wavelengths_nm: [400.0, 800.0],
+    reflectance: [0.3407, 0.6414],
+    noise: 0.001,
+    layers: [poly(40.0, 60.0), layer("tio2", 2.5, 60.0, 90.0)],
+    substrate: lab.silicon,
+  }
+}
+
+test "a spot is in doubt if the ties around another of its fits reach too far" {
+  expect judge(poly_on_titania(), [], Criteria {}).is_doubtful()
+  expect answer_alone(poly_on_titania()) is :ambiguous(answer) and answer.reason is :several_fits
+}
+
+test "an uncertainty covers the ties around another fit, if it may be that wide" {
+  expect answer_alone(poly_on_titania(), Criteria { max_uncertainty_nm: 20.0 }) is :measured(answer)
+    and answer.guided_by.is_empty()
+    and answer.thickness_nm["tio2"] - answer.uncertainty_nm["tio2"] <= 71.8
+    and answer.thickness_nm["tio2"] + answer.uncertainty_nm["tio2"] >= 90.0
+}
+
+test "an uncertainty covers the ties around another fit, up to the layer's limit" {
+  metal = Layer { ..layer("metal", 1.4, 0.0, 20.0), material: Material { n: [1.4], k: [1.8] } }
+  answer = measured_alone(Sample {
+    wavelengths_nm: [600.0, 630.0, 660.0],
+    reflectance: [0.1205, 0.1222, 0.1185],
+    noise: 0.001,
+    layers: [poly(0.0, 10.0), metal],
+    substrate: Material { n: [1.52] },
+  })
+
+  expect answer.thickness_nm["poly"].is_near(5.34, 0.02)
+  expect 4.66 <= answer.uncertainty_nm["poly"] <= 5.34
+}
+
 fn measure_line(sample: Str) -> Text {
   `{"call":"measure","spot":"s","x_mm":1,"y_mm":2,"sample":` + sample + "}"
 }
