@@ -1,7 +1,7 @@
 import random
 import ./lab {
-  between, glass, known, laser, layer, nitride, oxide, random_pair, random_stack, sample_of,
-  shifted, silver, twin_fits, visible, with_gain, with_noise,
+  between, glass, known, laser, layer, nitride, oxide, random_pair, random_patchy, random_stack,
+  sample_of, shifted, silver, twin_fits, visible, with_gain, with_noise,
 }
 import ./sample { Layer, Material, Wavelength }
 import ./units { Position }
@@ -103,6 +103,64 @@ test "an uncertainty covers every tie near it, even for pairs of layers that ref
   }
 
   expect measured >= 1000
+}
+
+// Returns how far from the best fit the ties around any of these reach, in each of two layers. It
+// spreads from each fit in steps of 0.1 nm, so it shares nothing with a walk.
+fn reach_of_ties(sample: Sample, fits: [Fit]) -> List<F64> {
+  model = Model(sample)
+  var waiting = fits.map(fit => fit.thickness.map(nm => (10.0 * nm).to_int_clamped(0, 10_000)))
+  var seen = Set<List<Int>>(), reach: List<F64> = [0.0, 0.0]
+  while waiting.pop() is some(tenths) {
+    if not seen.add(tenths) { continue }
+    point = List.filled_by(2, at => {
+      (F64(tenths[at]) / 10.0).clamp(sample.layers[at].min_nm, sample.layers[at].max_nm)
+    })
+
+    if model.fit_at(point).chi_square > fits[0].chi_square + 9.0 { continue }
+    for at, nm in point {
+      reach[at] = max(reach[at], (nm - fits[0].thickness[at]).abs())
+    }
+
+    if any at, nm in point { not nm.is_near(F64(tenths[at]) / 10.0, 0.1) } { continue }
+    for step in 0..9 {
+      waiting.push([tenths[0] + step / 3 - 1, tenths[1] + step % 3 - 1])
+    }
+  }
+
+  reach
+}
+
+test "a clear spot's uncertainty covers the ties around every fit that it lists" {
+  set_time_limit(120s)
+  patchy = each(lab.Patchy.all)
+  var rng = random.new(27), with_rivals = 0
+  for _ in 0..1500 {
+    sample = random_patchy(edit rng, patchy)
+    max_uncertainty_nm = between(edit rng, 8.0, 25.0)
+    verdict = judge(sample, [], Criteria { max_uncertainty_nm })
+    :measured(found) = verdict.conclusion else continue
+    if verdict.fits.size > 1 { with_rivals += 1 }
+    for at, nm in reach_of_ties(sample, verdict.fits) {
+      expect nm - 1e-9 <= found.uncertainty_nm[at] <= max_uncertainty_nm
+    }
+  }
+
+  expect with_rivals >= 100
+}
+
+test "an uncertainty follows its own valley to the end, though another runs beside it" {
+  layers = [
+    lab.absorbing("top", 3.58291, 0.02929, 79.83, 20.0),
+    lab.absorbing("under", 3.31194, 0.0, 1.83, 30.0),
+  ]
+
+  dark = sample_of(layers, [84.0, 30.0], visible(2), Material { n: [1.52] })
+  sample = Sample { ..dark, reflectance: [0.093124, 0.067498], noise: 0.001368 }
+  verdict = judge(sample, [], Criteria {})
+  expect verdict.conclusion is :measured(found)
+    and 7.7 <= found.uncertainty_nm[0] <= 8.0
+    and verdict.fits.size == 1
 }
 
 test "one color leaves a spot ambiguous, with all its fits" {

@@ -141,6 +141,41 @@ pub fn random_pair(edit rng: random.Rng, colors: Int) -> Sample {
   with_noise(sample_of(layers, truth, wavelengths), edit rng)
 }
 
+// Pairs of layers whose ties lie in several patches or valleys, close together.
+pub type Patchy = poly_on_glass | poly_on_silicon | film_on_metal
+
+pub fn random_patchy(edit rng: random.Rng, patchy: Patchy) -> Sample {
+  (top, under) = match patchy {
+    :poly_on_glass => (
+      absorbing("top", between(edit rng, 3.5, 4.0), 0.05, between(edit rng, 0.0, 100.0), 20.0),
+      absorbing("under", between(edit rng, 2.3, 3.9), 0.0, between(edit rng, 0.0, 80.0), 30.0),
+    )
+    :poly_on_silicon => (
+      absorbing("top", between(edit rng, 3.8, 4.0), 0.05, between(edit rng, 35.0, 45.0), 20.0),
+      absorbing("under", between(edit rng, 2.4, 2.6), 0.0, between(edit rng, 55.0, 65.0), 30.0),
+    )
+    :film_on_metal => (
+      absorbing("top", between(edit rng, 2.0, 4.0), 0.05, 0.0, between(edit rng, 10.0, 20.0)),
+      absorbing("under", between(edit rng, 1.2, 1.6), between(edit rng, 1.5, 2.0), 0.0, 20.0),
+    )
+  }
+
+  colors: List<Wavelength> = if patchy is :film_on_metal {
+    [600.0, 630.0, 660.0]
+  } else {
+    visible(2)
+  }
+
+  truth = [top, under].map(film => between(edit rng, film.min_nm, film.max_nm))
+  exact =
+    sample_of([top, under], truth, colors, if patchy is :poly_on_silicon { silicon } else { glass })
+  with_noise(Sample { ..exact, noise: between(edit rng, 0.0005, 0.002) }, edit rng)
+}
+
+pub fn absorbing(name: Str, n: F64, k: F64, min_nm: F64, range_nm: F64) -> Layer {
+  Layer { name, material: Material { n: [n], k: [k] }, min_nm, max_nm: min_nm + range_nm }
+}
+
 // The shapes that a search has to cope with: limits that are within a fringe, and resonances.
 pub type Stack = narrow | narrow_pair | metal_cavity | layered_cavity
 

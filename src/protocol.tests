@@ -295,7 +295,7 @@ test "a film lists the fits that tie on both sides of the substrate's n" {
 }
 
 fn poly(min_nm: F64, max_nm: F64) -> Layer {
-  Layer { name: "poly", material: Material { n: [3.9], k: [0.05] }, min_nm, max_nm }
+  lab.absorbing("poly", 3.9, 0.05, min_nm, max_nm - min_nm)
 }
 
 // It has three fits, and the ties around the third reach 10.9 nm from the first.
@@ -322,12 +322,11 @@ test "an uncertainty covers the ties around another fit, if it may be that wide"
 }
 
 test "an uncertainty covers the ties around another fit, up to the layer's limit" {
-  metal = Layer { ..layer("metal", 1.4, 0.0, 20.0), material: Material { n: [1.4], k: [1.8] } }
   answer = measured_alone(Sample {
     wavelengths_nm: [600.0, 630.0, 660.0],
     reflectance: [0.1205, 0.1222, 0.1185],
     noise: 0.001,
-    layers: [poly(0.0, 10.0), metal],
+    layers: [poly(0.0, 10.0), lab.absorbing("metal", 1.4, 1.8, 0.0, 20.0)],
     substrate: Material { n: [1.52] },
   })
 
