@@ -10,7 +10,7 @@
 4. If the search finds distinct fits that are equally good, I'm told of them all, whatever gain or shifts they need.
 5. Only nearby spots that were clear by themselves guide another, so a guess never spreads.
 6. A clear spot never waits for a doubtful one's neighbors, and the order in which I send spots changes no answer.
-7. A spot that's measured without guides had a whole search, and every fit that it lists lies within the uncertainty that I'm told, but for rounding.
+7. A spot that's measured without guides had a whole search, and every fit that it lists lies within the uncertainty that I'm told, but for rounding. So do the thicknesses that tie with its best fit, around every fit that it lists.
 8. A spot with a NaN or an infinity in its sample is never measured, and the map counts it exactly once.
 9. A measured spot's gain and shifts are inside its tolerances, and its own readings support the very thicknesses, gain and shifts that I'm told, taken together.
 10. A wafer with no tolerances gets the replies that it got before there were any, and no slower.
@@ -25,7 +25,7 @@
 - N readings support a fit if its misfit, √(chi-square / N), is at most 1 + 3/√N. So errors of calibration need a `gain_tolerance` or an `n_tolerance`, or good spots fail with `no_fit`.
 - A search is whole only if it covered the tolerances as well as the thicknesses. Oxide or nitride alone on silicon gets one from 0 to 2,000 nm at 401 colors from 400 to 800 nm, with a gain tolerance of 0.03 and an index tolerance of 0.05. With other colors, `partial_search` is a fair answer.
 - Fits are equally good if their chi-squares are within 9 of the best, and distinct if some layer's thickness differs by over 0.1 nm. Of two that aren't distinct, the better is kept, with its own gain and shifts. One that ties is listed even if it just misses being supported, but it's never measured.
-- A spot is clear if its search was whole, its readings support the best fit, that fit's uncertainty is small enough, and every other fit lies within that uncertainty in every sought layer. The edge counts as within, and rounding may move it by 0.0001 nm. It's measured at the best fit.
+- A spot is clear if its search was whole, its readings support the best fit, every other fit lies within that fit's own uncertainty in every sought layer, and the uncertainty is still small enough once it's widened to cover the ties around those fits. The edge counts as within, and rounding may move it by 0.0001 nm. It's measured at the best fit, with the widened uncertainty. A guided spot's uncertainty is just that of the fit that was chosen.
 - Any other spot is doubtful if it has several fits, or its search was partial. One with a single loose fit is ambiguous at once, since neighbors can't make it more precise.
 - If a partial search found nothing that the readings support, the `doubtful` notice lists no fits.
 - A doubtful spot's neighbors are the nearest eight clear spots that are closer than the radius and measured layers of the same names. Equal distances go by the spots' names.

@@ -52,7 +52,7 @@ Each spot gets one of the first four replies as its answer. Answers come in any 
 
 A `measured` reply, each listed fit and each measured spot in the map have `gain`, and `n_shift` by layer, for whatever had a tolerance: `"gain":0.9904,"n_shift":{"nitride":-0.0403}`. To show when to recalibrate, the map sums them up over the measured spots that have them: `"gain":{"spots":3,"mean":1.0033,"min":0.9904,"max":1.0196},"n_shift":{"nitride":{"spots":1,"mean":-0.0403,"min":-0.0403,"max":-0.0403}}`. Each is left out where there's none.
 
-A spot with several fits is still clear if the best one's uncertainty is small enough, and covers all the others. Two dips under 0.1 nm apart count as one fit, so the other can then lie up to 0.1 nm outside the uncertainty.
+A spot with several fits is still clear if the best one's own uncertainty covers all the others. It's then widened to cover the thicknesses that tie with the best fit around each of them, and if that takes it past `max_uncertainty_nm`, the spot is doubtful. Two dips under 0.1 nm apart count as one fit, so the other can then lie up to 0.1 nm outside the uncertainty.
 
 `measured`, `ambiguous` and `doubtful` list all the equally good `fits` that were found, best first. A fit's `misfit` is its root-mean-square error over the noise, with a term added for its gain and each shift (see NOTES.md). If `partial_search` is true, the layers' ranges and tolerances were too wide, or held too many fits, to search in a few seconds, and there may be other fits. Each `n_tolerance` multiplies the work, so three sought layers that all have one usually get a partial search. A whole search for one film is promised from 400 to 800 nm only. With other colors, `partial_search` is a fair answer.
 
@@ -86,7 +86,7 @@ Only tested:
 - That rounding leaves a clear spot's fits no more than 0.0001 nm outside its uncertainty.
 - That a fit has its best gain, and that listed fits stay within their layers' limits and their tolerances.
 - That one film of up to 2,000 nm gets a whole search with tolerances, at 401 colors from 400 to 800 nm.
-- The uncertainties, against scans of one and two unknown layers, or of one with a gain and a shift.
+- The uncertainties, against scans of one and two unknown layers, or of one with a gain and a shift. That a clear spot's covers the ties around all of its fits, on drawn pairs of layers.
 - The map's statistics, including those of gains and shifts.
 - That a wafer with no tolerances is answered as it was before there were any. The older tests still hold, and the two builds' replies and times were compared once, by hand.
 - That a wafer with skipped readings gets the very replies of one that was cut by hand, on drawn wafers. That one with all of its readings is answered as before: the two builds' replies and times were compared once, by hand.

@@ -128,9 +128,10 @@ fn conclude(
 
   if choice is some(Choice { fit, guides })
       and supported_estimate(sample, model, fit) is some(estimate) {
-    // Guides rule the other fits out. Without any, the uncertainty has to cover them.
+    // Guides rule the other fits out. Without any, the uncertainty has to cover them and their
+    // ties.
     rivals = if guides.is_empty() { fits[1..] } else { [] }
-    if uncertainty(model, fit, max_uncertainty_nm) is some(uncertainty_nm)
+    if uncertainty(model, fit, max_uncertainty_nm, rivals) is some(uncertainty_nm)
         and covers(uncertainty_nm, fit, rivals, sample) {
       return :measured(Measurement { fit, estimate, uncertainty_nm, guides })
     }

@@ -242,7 +242,7 @@ fn should_be_clear(sample: Sample, verdict: Verdict, max_uncertainty_nm: F64) ->
     }
   }
 
-  true
+  uncertainty(Model(sample), best, max_uncertainty_nm, verdict.fits[1..]) is not none
 }
 
 test "a drawn spot with several fits is clear just when a plain model says, and else doubtful" {
