@@ -4,6 +4,7 @@ import json
 import math { pi }
 import net
 import settings
+import tasks
 import /src/protocol { Call, Cancel, Measure, Open, Reply }
 import /src/sample { Layer, Material, Reflectance, Sample, Wavelength }
 import /src/sent_sample { SentSample }
@@ -25,6 +26,8 @@ fn main() {
   try_wafer_with_dead_pixels(port)
   try_largest_sample_with_gaps(port)
   try_full_backlog(port)
+  try_wafer_over_the_backlog(port)
+  try_doubtful_wafer_over_the_backlog(port)
   try_long_line(port)
   try_longest_line_of_nans(port)
 
@@ -197,6 +200,41 @@ fn try_full_backlog(port: net.Port) {
   if refusals != 3 or map_in(replies).counts.ambiguous != 67 { panic("the backlog wasn't capped") }
 }
 
+fn all_colors() -> List<Wavelength> {
+  var colors = List<Wavelength>()
+  for at in 0..4096 { colors.push(400.0 + 400.0 * F64(at) / 4095.0) }
+  colors
+}
+
+// Together these are nearly twice the backlog, and they're sent faster than they're searched.
+fn try_wafer_over_the_backlog(port: net.Port) {
+  sample = json.encode_raw(Sample { ..oxide(500.0, all_colors()), noise: 0.001 })
+  replies = stream_wafer(port, List.filled_by(800, number => measure(number, sample)))
+  measured = replies.count(reply => {
+    reply is :measured(answer) and answer.thickness_nm["oxide"].is_near(500.0, 0.02)
+  })
+
+  counts = Counts { submitted: 800, measured: 800, ambiguous: 0, failed: 0, canceled: 0 }
+  if measured != 800 or map_in(replies).counts != counts { panic("sending fast lost some spots") }
+}
+
+// Each has one reading, and is padded so that 711 of them fit.
+fn try_doubtful_wafer_over_the_backlog(port: net.Port) {
+  sent = json.encode(skipping(oxide(250.0, List.filled(4096, 584.0)), at => at > 0))
+  padded = sent.replace(`"noise":`, `"noise":` + " ".repeat(94_384 - sent.size))
+  sample = json.RawJson.read_json(padded) else panic("not JSON")
+  replies = stream_wafer(port, List.filled_by(800, number => measure(number, sample)))
+  refused = replies.filter_map(reply => {
+    if reply is :refused(refusal) and refusal.reason is :backlog_full { refusal.spot } else { none }
+  })
+
+  is_right = refused == List.filled_by(89, number => "{711 + number}")
+    and replies.count(reply => reply is :doubtful(_)) == 711
+    and map_in(replies).counts
+      == Counts { submitted: 711, measured: 0, ambiguous: 711, failed: 0, canceled: 0 }
+  if not is_right { panic("doubtful spots didn't fill the backlog in order") }
+}
+
 fn try_long_line(port: net.Port) {
   replies = run_wafer(port, ["x".repeat(2 << 20), measure(0, oxide(250.0, [584.0]))])
   is_refused = replies[1] is :refused(refused) and refused.reason is :line_too_long
@@ -255,11 +293,24 @@ fn measure<T: json.Json>(number: Int, sample: T) -> Text {
 // Sends a whole wafer and closes the sending side before it reads any reply.
 fn run_wafer(port: net.Port, calls: [Text]) -> List<Reply> {
   client = net.connect("127.0.0.1", port)
+  send_wafer(client, calls)
+  read_replies(client)
+}
+
+// Sends a wafer as fast as it can, and reads the replies meanwhile.
+fn stream_wafer(port: net.Port, calls: [Text]) -> List<Reply> {
+  client = net.connect("127.0.0.1", port)
+  tasks.all(() => read_replies(client), () => send_wafer(client, calls)).0
+}
+
+fn send_wafer(client: net.Conn, calls: [Text]) {
   client.add("{json.encode(Call.open(Open { wafer: "w" }))}\n".bytes)
   for call in calls { client.add("{call}\n".bytes) }
   client.add("{json.encode(Call.close)}\n".bytes)
   Net.shutdown(client)
+}
 
+fn read_replies(client: net.Conn) -> List<Reply> {
   var received = List<u8>()
   while client.next() is some(bytes) { received.extend(bytes) }
   received.utf8_lossy().lines().map(line => json.decode<Reply>(line))
