@@ -74,7 +74,7 @@ spec fn is_cause(reason: Refusal, call: Call, session: Session) -> Bool {
       :duplicate_spot => spots.has(measure.spot)
       :too_many_spots => spots.size >= session.quota.spots
       :backlog_full =>
-        session.wafer.backlog() + measure.sample.text().size > session.quota.backlog_bytes
+        session.wafer.doubtful_backlog() + measure.sample.text().size > session.quota.backlog_bytes
       else => false
     }
     :cancel(cancel) => match spots.get(cancel.spot) {

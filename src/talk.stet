@@ -4,7 +4,7 @@ import tasks
 import server/listener { Connection }
 import ./bench { Bench }
 import ./protocol { Farewell, Goodbye, Open, Opened, Refused, Reply, parse_call }
-import ./session { Session }
+import ./session { Quota, Session }
 
 const max_line_size = 1 << 20
 
@@ -44,15 +44,12 @@ pub fn handle_connection(edit connection: Connection) {
 // The bench ends with the wafer, so none of its work can turn up in the next.
 fn serve_wafer(edit connection: Connection, open: Open) -> Line? {
   send(edit connection, :opened(Opened { wafer: open.wafer }))
-  connection.idle_timeout = max_silence
-  connection.read_timeout = max_silence
-  connection.write_timeout = max_silence
   with Bench = bench.new() {
     tasks.cancel_when(() => converse(edit connection, open.wafer), () => bench.work(open.criteria))
   }
 }
 
-fn converse(edit connection: Connection, title: Str) -> Line? {
+fn converse(edit connection: Connection, title: Str, quota: Quota = Quota {}) -> Line? {
   claim before Session.new(named, _) { named == title and Session.new never called }
 
   // Apart from refusals, what's sent is just what the session said, and none of that is held back.
@@ -65,7 +62,10 @@ fn converse(edit connection: Connection, title: Str) -> Line? {
   claim after Session.handle(_, _) returned some(ready) { send(reply: ready) called }
   claim after Session.next_reply(_) returned some(due) { send(reply: due) called }
 
-  var session = Session(title)
+  connection.idle_timeout = max_silence
+  connection.read_timeout = max_silence
+  connection.write_timeout = max_silence
+  var session = Session(title, quota)
   loop {
     send_due_replies(edit connection, edit session)
     if session.phase is :closed { return none }

@@ -118,3 +118,8 @@ pub spec fn Wafer.backlog(self) -> Int {
   @spots.values()
     .sum(spot => if spot.stage.request() is some(request) { Int(request.bytes) } else { 0 })
 }
+
+pub spec fn Wafer.doubtful_backlog(self) -> Int {
+  @spots.values()
+    .sum(spot => if spot.stage is :doubtful(request) { Int(request.bytes) } else { 0 })
+}

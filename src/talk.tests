@@ -1,0 +1,90 @@
+// Searches take no time in a scene of the real main, so its backlog never fills with them. These
+// tests serve one wafer with a small backlog, and a worker that takes its time.
+import json
+import random
+import server/scenarios { write_bytes_until }
+import ./bench { Report }
+import ./judge { Criteria }
+import ./lab { laser, oxide, sample_of, visible }
+
+const backlog_bytes = 2000
+const close = `{"call":"close"}` + "\n"
+
+fn with_slow_server(search_time: Duration, scenario: fn()) {
+  scenarios.run(() => serve_slowly(search_time), scenario)
+}
+
+fn serve_slowly(search_time: Duration) -> u8 {
+  _ = listener.serve(
+    "127.0.0.1",
+    8090,
+    options,
+    _ => {},
+    connection => with Bench = bench.new() {
+      _ = tasks.cancel_when(
+        () => converse(edit connection, "w", Quota { backlog_bytes }),
+        () => search_slowly(search_time),
+      )
+    },
+    send_goodbye,
+  )
+  0
+}
+
+fn search_slowly(search_time: Duration) {
+  while tasks.sleep(search_time) is :woke {
+    job = Bench.next_job() else continue
+    Bench.add_report(Report { spot: job.spot, verdict: job.verdict(Criteria {}) })
+  }
+}
+
+type Kind = clear | doubtful | garbled
+
+// Returns a call whose sample has just this many bytes.
+fn measure(spot: Str, kind: Kind, bytes: Int) -> Text {
+  colors = if kind is :doubtful { copy laser } else { visible(4) }
+  whole = json.encode(sample_of([oxide(300.0)], [250.0], colors))
+  sample = if kind is :garbled { whole.replace("noise", "noose") } else { whole }
+  padded = sample.replace(`"layers":`, `"layers":` + " ".repeat(bytes - sample.size))
+  `{"call":"measure","spot":"` + spot + `","x_mm":0,"y_mm":0,"sample":` + padded + "}\n"
+}
+
+fn cancel(spot: Str) -> Text { `{"call":"cancel","spot":"` + spot + "\"}\n" }
+
+// Sends the calls all at once, and returns the replies up to the one that has `wanted`.
+fn send_until(calls: Str, wanted: Str) -> List<Reply> {
+  received = write_bytes_until("a", calls, 100h, reply => reply.bytes().contains(wanted))
+  received.bytes().utf8_lossy().lines().map(line => json.decode<Reply>(line))
+}
+
+test "however fast spots are sent, just the doubtful ones decide which are refused" (seed: u64)
+    with scenarios {
+  var rng = random.new(seed)
+  var calls = "", accepted = List<Text>(), refused = List<Text>()
+
+  // This plain model is an instrument that waits for each spot's reply before it goes on.
+  var kept = Map<Text, Int>()
+  for number in 0..rng.below(30) {
+    if rng.chance(0.1) and kept.keys().first() is some(spot) {
+      calls.add(cancel(spot))
+      kept.swap_remove(spot)
+    }
+
+    (spot, kind) = ("{number}", [Kind.clear, :clear, :doubtful, :garbled][rng.below(4)])
+    bytes = 400 + 200 * rng.below(4)
+    calls.add(measure(spot, kind, bytes))
+    if kind is not :garbled and kept.values().sum() + bytes > backlog_bytes {
+      refused.push(spot)
+    } else {
+      if kind is :doubtful { kept[spot] = bytes }
+      accepted.push(spot)
+    }
+  }
+
+  with_slow_server(1s, () => {
+    replies = send_until(calls + close, `"reply":"map"`)
+    expect replies.last() is some(:map(map)) and map.spots.map(site => site.spot) == accepted
+    expect replies.filter(reply => reply is :refused(_))
+      == refused.map(spot => Reply.refused(Refused { reason: :backlog_full, spot }))
+  })
+}
