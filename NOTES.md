@@ -9,13 +9,14 @@
 3. A spot is never measured at a thickness that its own readings don't support, whatever its neighbors say.
 4. If the search finds distinct fits that are equally good, I'm told of them all, whatever gain or shifts they need.
 5. Only nearby spots that were clear by themselves guide another, so a guess never spreads.
-6. A clear spot never waits for a doubtful one's neighbors, and the order in which I send spots changes no answer.
+6. A clear spot never waits for a doubtful one's neighbors, and the order in which I send spots changes no answer, unless doubtful ones fill the backlog.
 7. A spot that's measured without guides had a whole search, and every fit that it lists lies within the uncertainty that I'm told, but for rounding. So do the thicknesses that tie with its best fit, around every fit that it lists.
 8. A spot with a NaN or an infinity in its sample is never measured, and the map counts it exactly once.
 9. A measured spot's gain and shifts are inside its tolerances, and its own readings support the very thicknesses, gain and shifts that I'm told, taken together.
 10. A wafer with no tolerances gets the replies that it got before there were any, and no slower.
 11. A valid spot with skipped readings gets just the replies that it would get if I had cut those wavelengths out myself, and guides or is guided in the same way.
 12. A wafer that has all of its readings gets just the replies that it got before any could be skipped, and no slower.
+13. If I read my replies as they come, how fast I send never decides whether a spot is accepted.
 
 ## Other rules
 - Light comes straight down through air. Layers are flat and coherent, and nothing returns from the back of the substrate.
@@ -37,9 +38,10 @@
 - A bare `NaN`, `Infinity` or `-Infinity` in place of a `sample`, or of any value in one, fails the spot as `bad_sample`. The `detail` names the value and says that it `is null`, even for a reading, where a real `null` would be skipped. Anywhere else outside a string it's a `bad_call`, as is any other broken JSON or a repeated key. Such a line submits no spot.
 - An `n_tolerance` on the substrate is a `bad_sample` even if it's 0.
 - A spot's name can't be used again on its wafer, even after a failure or a cancel.
+- A `measure` that needs no room in the backlog doesn't wait for any. That's one with a bad sample, a repeated name or one spot too many.
 - After `close`, cancels still work, up to the first other call. That call and all behind it wait for the map.
 - The map's statistics cover clear and guided spots alike. A layer that was measured at one spot has no standard deviation or nonuniformity, and one whose mean is 0 has no nonuniformity.
 - A wafer belongs to the connection that opened it, so after a disconnect or a restart the instrument sends its spots again.
 - A bad or overlong line ends the connection only if no wafer is open.
-- A connection may be silent for a minute before its first wafer, and for 30 minutes after that, even partway through a line or with replies unread. Time spent between calls, waiting for a search, doesn't count.
+- A connection may be silent for a minute before its first wafer, and for 30 minutes after that, even partway through a line or with replies unread. Time spent between calls, waiting for a search or for room in the backlog, doesn't count.
 - An instrument that closes its sending side still gets the replies that are due. A shutdown abandons open wafers, with no map.

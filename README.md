@@ -56,14 +56,18 @@ A spot with several fits is still clear if the best one's own uncertainty covers
 
 `measured`, `ambiguous` and `doubtful` list all the equally good `fits` that were found, best first. A fit's `misfit` is its root-mean-square error over the noise, with a term added for its gain and each shift (see NOTES.md). If `partial_search` is true, the layers' ranges and tolerances were too wide, or held too many fits, to search in a few seconds, and there may be other fits. Each `n_tolerance` multiplies the work, so three sought layers that all have one usually get a partial search. A whole search for one film is promised from 400 to 800 nm only. With other colors, `partial_search` is a fair answer.
 
-A sample may have 4,096 wavelengths, skipped or not, and 8 layers of up to 1 mm, on a line of up to 1 MiB. A wafer may have 10,000 spots, with 64 MiB of samples unanswered at a time.
+A sample may have 4,096 wavelengths, skipped or not, and 8 layers of up to 1 mm, on a line of up to 1 MiB. A wafer may have 10,000 spots, with a backlog of 64 MiB of samples unanswered at a time.
+
+- A `measure` that doesn't fit in the backlog waits while searches may still make room. The calls behind it wait too, in order, even a `cancel`. Answers keep coming, and that time doesn't count as silence.
+- Doubtful spots stay in the backlog until `close`. A `measure` is refused with `backlog_full` only if they leave no room for it by themselves. From then on the order of sending can matter: a spot that comes too late is refused even if it would be clear, and so guides no other.
+- An instrument may send 64 MiB of calls before it has to read replies. If it sends more without reading, each side may wait for the other. One that reads its replies as they come may send a whole wafer at any speed.
 
 ## What's proved, and what's tested
 
 What's proved is how the server judges and reports the fits that its search finds. That the search finds them all, and that an uncertainty is right, are only tested. So a `no_fit`, or a `partial_search` of false, doesn't prove that there's no other fit.
 
 Proved:
-- **Calls.** On an open wafer, a well-formed call is refused only for a reason that's true, and then it changes nothing. A spot that's accepted is recorded at its position. It's queued for a search of its own readings, or failed at once as a `bad_sample`. A cancel answers its spot, and takes no other's search off the queue.
+- **Calls.** On an open wafer, a well-formed call is refused only for a reason that's true, and then it changes nothing. `backlog_full` means that the doubtful spots alone leave no room. A `measure` only waits if it doesn't fit and a search hasn't ended, and it's tried until it's accepted or refused, unless the connection ends. A spot is only queued if it fits in the backlog. A spot that's accepted is recorded at its position. It's queued for a search of its own readings, or failed at once as a `bad_sample`. A cancel answers its spot, and takes no other's search off the queue.
 - **Skipped readings.** The sample that's queued has just the wavelengths whose readings weren't `null`, in order, each with its own reading, `n` and `k`. All else in it is as it was sent. Cutting the others out of a valid sample can't panic.
 - **One answer.** A spot gets at most one answer, which never changes. The answer on record is the one in its reply.
 - **The map.** A wafer gets one map, after `close`, as soon as every spot has its answer. It lists each spot once, with its position and that answer. The four counts match that list and add up to it.
@@ -92,6 +96,7 @@ Only tested:
 - That a wafer with skipped readings gets the very replies of one that was cut by hand, on drawn wafers. That one with all of its readings is answered as before: the two builds' replies and times were compared once, by hand.
 - That every spot is answered in the end, and that cancels race safely.
 - That order and timing change no answer, on drawn wafers of up to 40 spots with one or two layers.
-- That a cancel or a reset stops running searches, by the built server's CPU time. A client that just hangs up looks like one that has closed its sending side, so its searches go on until a reply can't be delivered.
+- That how fast spots are sent doesn't change which are refused, on drawn wafers with a small backlog, and on two that overfill the real one.
+- That a cancel or a reset stops running searches, by the built server's CPU time. A client that just hangs up looks like one that has closed its sending side, so its searches go on until a reply can't be delivered. So may those of one that resets while a `measure` waits for room.
 - That a spot with a NaN or an infinity in its sample is read, and fails, even beside a skipped reading.
 - Reading calls and handing them to the wafer, writing JSON, which samples count as bad, the criteria's way from `open` to the searches, the sizes of the quotas, the timeouts and shutting down.

@@ -13,6 +13,9 @@ import ./wafer_map { is_map_of }
 
 pub data Quota { spots: Size = 10_000, backlog_bytes: Size = 64 << 20 }
 
+// A measure fails with this if it can't be accepted or refused until more searches have ended.
+pub data NoRoomYet {}
+
 pub type Session {
   title: Text,
   quota: Quota,
@@ -44,9 +47,16 @@ pub fn Session.handle(edit self, call: Call) -> Reply? {
 
   // A call is refused for a true reason or not at all, and then it changes nothing.
   claim if fails Refused { reason, .. } { is_cause(reason, call, old self) }
-  claim if must_refuse(call, old self) { fails }
+  claim if must_refuse(call, old self) { fails Refused }
   claim if fails {
     identical(self, old self) and Bench.add_job never called and Bench.cancel never called
+  }
+
+  // Only a measure that doesn't fit has to wait, and only while there's a search to wait for.
+  claim if fails NoRoomYet(_) {
+    call is :measure(measure)
+      and not has_room(measure, (old @wafer).backlog(), old @quota)
+      and has_search(old @wafer)
   }
 
   claim if succeeds and result is some(reply) { answers_once(reply, old @wafer, @wafer) }
@@ -60,6 +70,7 @@ pub fn Session.handle(edit self, call: Call) -> Reply? {
     is_placed(measure, @wafer)
       and if last Measure.parse_sample(parsed) returned sample {
         identical(parsed, measure)
+          and has_room(measure, (old @wafer).backlog(), old @quota)
           and is_searched(measure, sample, @wafer)
           and Bench.add_job.calls.size == 1
           and result is none
@@ -115,9 +126,7 @@ fn Session.start_search(self, spot: Str, request: Request, clear: Frozen<List<Cl
 fn Session.submit(edit self, call: Measure, take stage: Stage) {
   proved require @phase is :open
 
-  if @quota_refusal(stage) is some(reason) and not @wafer.spots.has(call.spot) {
-    fail Refused { reason, spot: call.spot }
-  }
+  if not @wafer.spots.has(call.spot) { @check_quota(call.spot, stage.bytes()) }
 
   position = Position { x_mm: call.x_mm, y_mm: call.y_mm }
   if not @wafer.submit(call.spot, Spot { position, stage }) {
@@ -125,10 +134,12 @@ fn Session.submit(edit self, call: Measure, take stage: Stage) {
   }
 }
 
-fn Session.quota_refusal(self, added: Stage) -> Refusal? {
-  if @wafer.spots.size >= @quota.spots { return :too_many_spots }
-  if @wafer.backlog_bytes() + added.bytes() > @quota.backlog_bytes { return :backlog_full }
-  none
+// Doubtful spots are kept until the close, but any other may make room when its search ends.
+fn Session.check_quota(self, spot: Str, bytes: Size) {
+  if @wafer.spots.size >= @quota.spots { fail Refused { reason: :too_many_spots, spot } }
+  if @wafer.backlog_bytes() + bytes <= @quota.backlog_bytes { return }
+  if @wafer.doubtful_bytes() + bytes <= @quota.backlog_bytes { fail NoRoomYet {} }
+  fail Refused { reason: :backlog_full, spot }
 }
 
 fn Session.cancel(edit self, call: Cancel) -> Reply {

@@ -105,7 +105,15 @@ test "a spot over the quota is refused, and isn't counted" with Bench = bench.ne
 test "an answer makes room in a full backlog" with Bench = bench.new() {
   var session = Session("w", Quota { backlog_bytes: 400 })
   _ = session.handle(measure_call("a", :clear))
-  expect session.handle(measure_call("b", :clear)) fails Refused { reason: :backlog_full, .. }
+  expect session.handle(measure_call("b", :clear)) fails NoRoomYet {}
   _ = session.handle(:cancel(Cancel { spot: "a" }))
   expect session.handle(measure_call("b", :clear)) is none
+}
+
+test "a call that needs no room doesn't wait for any" with Bench = bench.new() {
+  var session = Session("w", Quota { spots: 2, backlog_bytes: 400 })
+  _ = session.handle(measure_call("a", :clear))
+  expect session.handle(measure_call("a", :clear)) fails Refused { reason: :duplicate_spot, .. }
+  expect session.handle(measure_call("b", :garbled)) is some(:failed(_))
+  expect session.handle(measure_call("c", :clear)) fails Refused { reason: :too_many_spots, .. }
 }

@@ -73,8 +73,7 @@ spec fn is_cause(reason: Refusal, call: Call, session: Session) -> Bool {
     :measure(measure) => match reason {
       :duplicate_spot => spots.has(measure.spot)
       :too_many_spots => spots.size >= session.quota.spots
-      :backlog_full =>
-        session.wafer.doubtful_backlog() + measure.sample.text().size > session.quota.backlog_bytes
+      :backlog_full => not has_room(measure, session.wafer.doubtful_backlog(), session.quota)
       else => false
     }
     :cancel(cancel) => match spots.get(cancel.spot) {
@@ -83,6 +82,10 @@ spec fn is_cause(reason: Refusal, call: Call, session: Session) -> Bool {
     }
     :close => false
   }
+}
+
+spec fn has_room(measure: Measure, bytes_kept: Int, quota: Quota) -> Bool {
+  bytes_kept + measure.sample.text().size <= quota.backlog_bytes
 }
 
 // Whether the backlog has room also depends on whether the sample can be read.

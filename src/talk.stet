@@ -3,8 +3,8 @@ import net
 import tasks
 import server/listener { Connection }
 import ./bench { Bench }
-import ./protocol { Farewell, Goodbye, Open, Opened, Refused, Reply, parse_call }
-import ./session { Quota, Session }
+import ./protocol { Call, Farewell, Goodbye, Open, Opened, Refused, Reply, parse_call }
+import ./session { NoRoomYet, Quota, Session }
 
 const max_line_size = 1 << 20
 
@@ -98,8 +98,42 @@ fn converse(edit connection: Connection, title: Str, quota: Quota = Quota {}) ->
       return line
     }
 
-    reply = session.handle(call) catch refused { some(Reply.refused(refused)) }
+    serve_call(edit connection, edit session, call)
+  }
+}
+
+// While a measure waits for room in the backlog, answers go out, but no other call is read.
+fn serve_call(edit connection: Connection, edit session: Session, call: Call) {
+  proved require session.phase is :open or call is :cancel(_)
+  claim after Session.handle(_, _) returned some(ready) { send(reply: ready) called }
+  claim after Session.next_reply(_) returned some(due) { send(reply: due) called }
+
+  // The call isn't dropped while it waits.
+  claim if succeeds { Session.handle returned _ or Session.handle failed Refused }
+
+  loop {
+    reply = session.handle(call) catch failure {
+      match failure {
+        Refused(refused) => some(Reply.refused(refused))
+        NoRoomYet(_) => {
+          wait_for_report(edit connection)
+          send_due_replies(edit connection, edit session)
+          continue
+        }
+      }
+    }
+
     if reply is some(ready) { send(edit connection, ready) }
+    return
+  }
+}
+
+// A shutdown doesn't end this kind of wait, so it has to look for one.
+fn wait_for_report(edit connection: Connection) {
+  connection.mark_idle()
+  while not Bench.has_report() {
+    if listener.is_draining() { fail listener.EndReason.draining }
+    _ = connection.wait_for(bench.report_ready, 250ms, () => Bench.has_report())
   }
 }
 

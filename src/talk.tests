@@ -2,7 +2,7 @@
 // tests serve one wafer with a small backlog, and a worker that takes its time.
 import json
 import random
-import server/scenarios { write_bytes_until }
+import server/scenarios { checkpoint, send_sigterm, wait, write_bytes, write_bytes_until }
 import ./bench { Report }
 import ./judge { Criteria }
 import ./lab { laser, oxide, sample_of, visible }
@@ -86,5 +86,59 @@ test "however fast spots are sent, just the doubtful ones decide which are refus
     expect replies.last() is some(:map(map)) and map.spots.map(site => site.spot) == accepted
     expect replies.filter(reply => reply is :refused(_))
       == refused.map(spot => Reply.refused(Refused { reason: :backlog_full, spot }))
+  })
+}
+
+// The third has to wait for the first.
+fn three_spots() -> Text {
+  ["a", "b", "c"].map(spot => measure(spot, :clear, 1000)).join("")
+}
+
+test "the calls behind a measure that waits keep their order, and answers keep coming"
+    with scenarios {
+  with_slow_server(1m, () => {
+    replies = send_until(three_spots() + cancel("a") + cancel("c") + close, `"reply":"map"`)
+    expect replies is [:measured(first), :refused(late), :canceled(third), :measured(second), _]
+      and (first.spot, second.spot, third.spot) == ("a", "b", "c")
+      and late.reason is :already_answered
+  })
+}
+
+test "waiting for room isn't silence, even with part of the next call read" with scenarios {
+  with_slow_server(1h, () => {
+    cut = each(0, 5)
+    expect send_until(three_spots() + close[..cut], "\n") is [:measured(_)]
+    wait(29m)
+    expect send_until(close[cut..], `"reply":"map"`) is [:measured(_), :measured(_), :map(_)]
+  })
+}
+
+test "waiting for room isn't silence, even if it ends in a refusal" with scenarios {
+  with_slow_server(1h, () => {
+    calls = measure("a", :doubtful, 1000) + measure("b", :clear, 1001)
+    expect send_until(calls, "backlog_full") is [:doubtful(_), :refused(_)]
+    wait(29m)
+    expect send_until(close, `"reply":"map"`) is [:ambiguous(_), :map(_)]
+  })
+}
+
+test "a shutdown doesn't wait for room in the backlog" with scenarios {
+  with_slow_server(1h, () => {
+    _ = write_bytes("a", three_spots(), 1s)
+    since = checkpoint()
+    send_sigterm()
+    expect since.exit_codes() == [0] and checkpoint().at - since.at < 1000
+    expect send_until("", "\n") == [Reply.goodbye(Goodbye { reason: :shutting_down })]
+  })
+}
+
+test "an instrument that has closed its sending side loses no spot that waits" with scenarios {
+  with_slow_server(1m, () => {
+    client = net.connect("127.0.0.1", 8090)
+    client.add((three_spots() + close).bytes)
+    Net.shutdown(client)
+    var received = List<u8>()
+    while client.next() is some(bytes) { received.extend(bytes) }
+    expect received.contains(`"submitted":3,"measured":3,`)
   })
 }

@@ -102,6 +102,17 @@ pub fn Wafer.backlog_bytes(self) -> Int {
   total
 }
 
+pub fn Wafer.doubtful_bytes(self) -> Int {
+  claim result == @doubtful_backlog()
+
+  var total = 0
+  for _, spot in @spots {
+    if spot.stage is :doubtful(request) { total += request.bytes }
+  }
+
+  total
+}
+
 // Returns how large the sample that's being kept was, as the instrument sent it.
 pub fn Stage.bytes(self) -> Size {
   match self {
@@ -120,6 +131,5 @@ pub spec fn Wafer.backlog(self) -> Int {
 }
 
 pub spec fn Wafer.doubtful_backlog(self) -> Int {
-  @spots.values()
-    .sum(spot => if spot.stage is :doubtful(request) { Int(request.bytes) } else { 0 })
+  @spots.values().sum(spot => if spot.stage is :doubtful(request) { Int(request.bytes) } else { 0 })
 }
