@@ -8,7 +8,7 @@ import ./lab {
   between, bright_oxide, capped_oxide, gapped_oxide, laser, layer, nitride, oxide, sample_of,
   twin_fits, visible, with_gaps,
 }
-import ./protocol { ListedFit, Reply }
+import ./protocol { Call, ListedFit, Measure, Reply }
 import ./sample { Layer, Material, Sample }
 import ./sent_sample { SentSample }
 import ./units { ByLayer }
@@ -266,6 +266,47 @@ test "a guided spot guides no other" with scenarios {
       measure("80", 80, doubtful(250.0)),
     ]
     expect statuses(run_wafer(open, spots)) == "measured measured ambiguous"
+  })
+}
+
+fn measure_at<T: json.Json>(spot: Str, x_mm: F64, y_mm: F64, sample: T) -> Text {
+  json.encode(Call.measure(Measure { spot, x_mm, y_mm, sample: json.encode_raw(sample) }))
+}
+
+// Its fits are 46.84, 172.02 and 266.02 nm.
+fn one_reading() -> SentSample {
+  with_gaps(oxide(350.0), [none, none, none, 0.2660, none, none])
+}
+
+test "a spot that's just the radius away on paper isn't a neighbor, and one a hair nearer is"
+    with scenarios {
+  with_server(() => {
+    doubter = measure_at("b", 64.1, 0.0, one_reading())
+    apart = run_wafer(open, [measure_at("a", 14.1, 0.0, gapped_oxide()), doubter])
+    expect answer_to("b", apart) is :ambiguous(left) and left.reason is :several_fits
+
+    near = run_wafer(open, [measure_at("a", 14.1001, 0.0, gapped_oxide()), doubter])
+    expect answer_to("b", near) is :measured(guided)
+      and guided.thickness_nm["oxide"].is_near(266.02, 0.02)
+      and guided.guided_by == ["a"]
+  })
+}
+
+test "neighbors that are equally far on paper go by name" with scenarios {
+  with_server(() => {
+    thin = with_gaps(oxide(600.0), [0.2335, 0.3442, 0.3290, 0.2659, 0.1954, 0.1384])
+    var spots: List<Text> = [
+      measure_at("a", 25.4, 0.0, gapped_oxide()),
+      measure_at("b", 38.1, 0.0, one_reading()),
+      measure_at("z", 50.8, 0.0, thin),
+    ]
+    for row in 1..=7 {
+      spots.push(measure_at("n{row}", 38.1, F64(row), gapped_oxide()))
+    }
+
+    expect answer_to("b", run_wafer(open, spots)) is :measured(guided)
+      and guided.thickness_nm["oxide"].is_near(266.02, 0.02)
+      and guided.guided_by.join(" ") == "n1 n2 n3 n4 n5 n6 n7 a"
   })
 }
 
@@ -611,7 +652,7 @@ test "a spot with skipped readings guides another, and one with no readings fail
   with_server(() => {
     var spots: List<Text> = [
       measure("a", 0, gapped_oxide()),
-      measure("b", 10, with_gaps(oxide(350.0), [none, none, none, 0.2660, none, none])),
+      measure("b", 10, one_reading()),
       measure("c", 20, with_gaps(oxide(600.0), [0.5, none, none, none, none, none]))
         .replace("0.5", "null"),
     ]
