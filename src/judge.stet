@@ -9,7 +9,7 @@ import ./sample { Sample }
 import ./search { Found, full_budget, search }
 import ./ties { best_fits }
 import ./uncertainty { uncertainty }
-import ./units { Estimate, Nanometers, rounded, rounded_signed }
+import ./units { Estimate, Nanometers, Radius, rounded, rounded_signed }
 
 // What an instrument may choose for each wafer.
 pub data Criteria {
@@ -17,8 +17,6 @@ pub data Criteria {
   neighbor_radius_mm: Radius = 50.0,
   neighbor_tolerance_nm: Nanometers = 20.0,  // how much a coating may differ between neighbors
 }
-
-pub type Radius = F64 where 0.0 <= it <= 100_000.0
 
 // `fits` has the best fit that was found, and all that tie with it.
 pub data Verdict { conclusion: Conclusion, fits: List<Fit>, is_partial: Bool }

@@ -1,10 +1,8 @@
 // How clear spots guide a doubtful one.
 import ./model { Fit }
-import ./rules {
-  agrees, are_nearest, backers, has_no_repeats, is_nearer, may_guide, millimeters_between, wins,
-}
+import ./rules { agrees, are_nearest, backers, has_no_repeats, is_nearer, may_guide, wins }
 import ./sample { Sample }
-import ./units { ByLayer, Position }
+import ./units { ByLayer, Position, Radius }
 
 const max_neighbors = 8
 
@@ -15,7 +13,7 @@ pub data ClearSpot { name: Text, position: Position, thickness: ByLayer }
 pub fn nearest(
   clear: [ClearSpot],
   center: Position,
-  radius_mm: F64,
+  radius_mm: Radius,
   sample: Sample,
 ) -> List<ClearSpot> {
   proved require has_no_repeats(clear)
@@ -53,8 +51,6 @@ pub fn nearest(
 }
 
 fn distance_mm(a: Position, b: Position) -> F64 {
-  claim identical(result, millimeters_between(a, b))
-
   ((a.x_mm - b.x_mm).powi(2) + (a.y_mm - b.y_mm).powi(2)).sqrt()
 }
 

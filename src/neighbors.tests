@@ -1,3 +1,4 @@
+import random
 import ./lab { laser, oxide, sample_of }
 import ./model { Model }
 
@@ -34,6 +35,32 @@ test "a neighbor is inside the radius, and has measured the same layer" {
 test "the nearest eight count, with ties going by name in any order" {
   clear = List.filled_by(10, i => spot_at("{i}", if i == 9 { 1.0 } else { 2.0 }, 0.0))
   expect names_near(each(clear, clear.reversed()), 5.0) == "9 0 1 2 3 4 5 6"
+}
+
+// Writes a length with four places, and reads it back as a call's would be.
+fn as_read(digits: Int) -> F64 {
+  sign = if digits < 0 { "-" } else { "" }
+  written = "{sign}{digits.abs() / 10_000}.{(digits.abs() % 10_000).zero_pad(4)}"
+  written.to_float() else panic("not a number")
+}
+
+test "a grid has the neighbors that it has on paper, at any pitch and in any place" (seed: u64) {
+  var rng = random.new(seed)
+  pitch = 1 + rng.below([10, 200_000, 5_000_000][rng.below(3)])
+  (x, y) = (rng.below(140_000_000) - 70_000_000, rng.below(140_000_000) - 70_000_000)
+  radius = 1 + rng.below(6)  // in pitches
+
+  var clear = List<ClearSpot>(), on_paper = List<(Int, Text)>()
+  for number in 0..rng.below(40) {
+    (column, row) = (rng.below(11) - 5, rng.below(11) - 5)
+    clear.push(spot_at("{number}", as_read(x + column * pitch), as_read(y + row * pitch)))
+    square = column * column + row * row
+    if square < radius * radius { on_paper.push((square, "{number}")) }
+  }
+
+  middle = Position { x_mm: as_read(x), y_mm: as_read(y) }
+  expect nearest(clear, middle, as_read(radius * pitch), doubtful()).map(spot => spot.name)
+    == on_paper.sorted().first_items(8).map(spot => spot.1)
 }
 
 test "a majority within the tolerance chooses a fit" {

@@ -250,18 +250,29 @@ pub spec fn wins(
     and fits.count(other => voters.any(voter => agrees(voter, other, sample, tolerance_nm))) == 1
 }
 
-pub spec fn millimeters_between(a: Position, b: Position) -> F64 {
+// A length as it's written to four places, without its decimal point.
+pub spec fn digits_of(mm: F64) -> Int { (mm * 10_000.0).round().to_int() else 0 }
+
+// A length of four places is read as the nearest float, and none of its digits is lost on the way.
+pub proof fn digits_are_kept(digits: Int) {
+  require -1_000_000_000 <= digits <= 1_000_000_000
+  claim digits_of(F64(digits) / 10_000.0) == digits
+}
+
+// This is exact, and depends only on differences, so moving both positions can't change it.
+pub spec fn square_between(a: Position, b: Position) -> Int {
   opaque
-  ((a.x_mm - b.x_mm) * (a.x_mm - b.x_mm) + (a.y_mm - b.y_mm) * (a.y_mm - b.y_mm)).sqrt()
+  (x, y) = (digits_of(a.x_mm) - digits_of(b.x_mm), digits_of(a.y_mm) - digits_of(b.y_mm))
+  x * x + y * y
 }
 
 pub spec fn may_guide(spot: ClearSpot, center: Position, radius_mm: F64, sample: Sample) -> Bool {
-  millimeters_between(spot.position, center) < radius_mm
+  square_between(spot.position, center) < digits_of(radius_mm) * digits_of(radius_mm)
     and every layer in sample.layers { not is_sought(layer) or spot.thickness.has(layer.name) }
 }
 
 pub spec fn is_nearer(a: ClearSpot, b: ClearSpot, center: Position) -> Bool {
-  (to_a, to_b) = (millimeters_between(a.position, center), millimeters_between(b.position, center))
+  (to_a, to_b) = (square_between(a.position, center), square_between(b.position, center))
   to_a < to_b or (to_a == to_b and a.name < b.name)
 }
 

@@ -3,6 +3,7 @@
 pub type Name = Text where 1 <= it.size <= 64
 pub type Nanometers = F64 where 0.0 <= it <= 1_000_000.0
 pub type Millimeters = F64 where -10_000.0 <= it <= 10_000.0
+pub type Radius = F64 where 0.0 <= it <= 100_000.0
 
 pub data Position { x_mm: Millimeters, y_mm: Millimeters }
 
