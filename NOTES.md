@@ -17,6 +17,7 @@
 11. A valid spot with skipped readings gets just the replies that it would get if I had cut those wavelengths out myself, and guides or is guided in the same way.
 12. A wafer that has all of its readings gets just the replies that it got before any could be skipped, and no slower.
 13. If I read my replies as they come, how fast I send never decides whether a spot is accepted.
+14. With positions of up to four decimal places, moving a whole wafer changes no spot's answer.
 
 ## Other rules
 - Light comes straight down through air. Layers are flat and coherent, and nothing returns from the back of the substrate.

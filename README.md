@@ -35,6 +35,7 @@ Each call and each reply is one JSON object and a newline. A connection has one 
 - Use those two, and not a larger `noise`, for errors of calibration. Each is a hard limit and also counts as three standard deviations, and the uncertainties allow for them.
 - A bare `NaN`, `Infinity` or `-Infinity` in a `sample` fails its spot with `bad_sample`, and the `detail` says that the value `is null`. That goes for a reading too: only a real `null` is skipped.
 - `open` may change any of these defaults: `"criteria":{"max_uncertainty_nm":10,"neighbor_radius_mm":50,"neighbor_tolerance_nm":20}`.
+- Distances compare just as they do on paper, for positions and a radius of up to four decimal places. Finer ones are first rounded to four places, though the map gives positions as they were sent.
 
 Each spot gets one of the first four replies as its answer. Answers come in any order, and name their `spot`.
 
@@ -73,7 +74,7 @@ Proved:
 - **The map.** A wafer gets one map, after `close`, as soon as every spot has its answer. It lists each spot once, with its position and that answer. The four counts match that list and add up to it.
 - **Ties.** A spot's `fits` are the best one that was found, every distinct one found that ties with it, and no others. Each has the misfit of its own thicknesses, gain and shifts.
 - **Measured spots.** A spot is measured at one of its own `fits`. If no neighbor guided it, that's the first of them, the search wasn't partial, and the others lie within its uncertainty before rounding. That the uncertainty is within `max_uncertainty_nm` is only tested.
-- **Guides.** A spot's neighbors are the nearest eight spots inside the radius that were clear by themselves and measured its layers. A neighbor backs a fit if it's within `neighbor_tolerance_nm` of it in every sought layer. Neighbors choose a fit only if over half of them back it, and none backs another. `guided_by` names just its backers.
+- **Guides.** A spot's neighbors are the nearest eight spots inside the radius that were clear by themselves and measured its layers. Distances are compared exactly, to four decimal places, and equal ones go by name. A neighbor backs a fit if it's within `neighbor_tolerance_nm` of it in every sought layer. Neighbors choose a fit only if over half of them back it, and none backs another. `guided_by` names just its backers.
 - **Waiting.** A spot is `doubtful` just when it would otherwise be answered with `several_fits` or `partial_search`. Unless it's canceled, it's queued again with all of the clear spots to draw on, once the wafer is closed and every first search has ended. A `several_fits` always lists several. That a spot is otherwise given the right reason, and so waits when it should, is only tested.
 - **Replies.** A reply's numbers are those that were worked out for its spot, under the right layers' names. They're rounded to four places, except that a measured spot's thicknesses, gain and shifts may all keep their digits. There's a gain or a shift just where there was a tolerance. If the best fit found isn't supported, no fits are listed. Each answer, notice and map is handed to the connection unchanged.
 
@@ -95,6 +96,7 @@ Only tested:
 - That a wafer with no tolerances is answered as it was before there were any. The older tests still hold, and the two builds' replies and times were compared once, by hand.
 - That a wafer with skipped readings gets the very replies of one that was cut by hand, on drawn wafers. That one with all of its readings is answered as before: the two builds' replies and times were compared once, by hand.
 - That every spot is answered in the end, and that cancels race safely.
+- That a position's digits are read rightly, and so that moving a grid changes no neighbors, on drawn grids.
 - That order and timing change no answer, on drawn wafers of up to 40 spots with one or two layers.
 - That how fast spots are sent doesn't change which are refused, on drawn wafers with a small backlog, and on two that overfill the real one.
 - That a cancel or a reset stops running searches, by the built server's CPU time. A client that just hangs up looks like one that has closed its sending side, so its searches go on until a reply can't be delivered. So may those of one that resets while a `measure` waits for room.

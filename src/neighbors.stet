@@ -1,10 +1,14 @@
 // How clear spots guide a doubtful one.
 import ./model { Fit }
-import ./rules { agrees, are_nearest, backers, has_no_repeats, is_nearer, may_guide, wins }
+import ./rules {
+  agrees, are_nearest, backers, digits_of, has_no_repeats, is_nearer, may_guide, square_between,
+  wins,
+}
 import ./sample { Sample }
 import ./units { ByLayer, Position, Radius }
 
 const max_neighbors = 8
+const steps_per_mm = 10_000.0
 
 pub data ClearSpot { name: Text, position: Position, thickness: ByLayer }
 
@@ -19,14 +23,15 @@ pub fn nearest(
   proved require has_no_repeats(clear)
   claim are_nearest(result, clear, center, radius_mm, sample)
 
+  radius = in_steps(radius_mm)
   var chosen = List<ClearSpot>()
   for at, spot in clear {
     invariant are_nearest(chosen, clear[..at], center, radius_mm, sample)
 
-    distance = distance_mm(spot.position, center)
-    if distance < radius_mm and spot.has_layers_of(sample) {
+    square = squared_distance(spot.position, center)
+    if square < radius * radius and spot.has_layers_of(sample) {
       rank = chosen.count(
-        kept => (distance_mm(kept.position, center), kept.name[..]) < (distance, spot.name[..])
+        kept => (squared_distance(kept.position, center), kept.name[..]) < (square, spot.name[..])
       )
 
       // The chosen spots are in order, so counting the nearer ones finds this one's place.
@@ -50,8 +55,17 @@ pub fn nearest(
   chosen
 }
 
-fn distance_mm(a: Position, b: Position) -> F64 {
-  ((a.x_mm - b.x_mm).powi(2) + (a.y_mm - b.y_mm).powi(2)).sqrt()
+// Distances are worked out in whole steps, so that those which are equal on paper are equal here.
+fn squared_distance(a: Position, b: Position) -> Int {
+  claim result == square_between(a, b)
+
+  (in_steps(a.x_mm) - in_steps(b.x_mm)).pow(2) + (in_steps(a.y_mm) - in_steps(b.y_mm)).pow(2)
+}
+
+fn in_steps(mm: F64) -> Int {
+  claim result == digits_of(mm)
+
+  (mm * steps_per_mm).round().to_int() else panic("positions and radii have limits")
 }
 
 fn ClearSpot.has_layers_of(self, sample: Sample) -> Bool {

@@ -63,6 +63,17 @@ test "a grid has the neighbors that it has on paper, at any pitch and in any pla
     == on_paper.sorted().first_items(8).map(spot => spot.1)
 }
 
+test "finer positions and radii are rounded to four places" {
+  clear = [spot_at("a", 1.000_04, 0.0), spot_at("b", 0.999_96, 0.0), spot_at("c", -0.999_94, 0.0)]
+  expect names_near(clear, 1.000_06) == "c a b"
+  expect names_near(clear, 1.000_04) == "c"
+}
+
+test "the largest radius reaches from one corner of the positions to the other" {
+  corner = Position { x_mm: -10_000.0, y_mm: -10_000.0 }
+  expect nearest([spot_at("a", 10_000.0, 10_000.0)], corner, 100_000.0, doubtful()).size == 1
+}
+
 test "a majority within the tolerance chooses a fit" {
   expect winner_among([230.0]) == 250.0
   expect winner_among([145.0, 160.0, 900.0]) == 150.0
