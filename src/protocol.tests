@@ -390,6 +390,24 @@ fn sample_failure(line: Str) -> Failed {
   panic("the sample was accepted")
 }
 
+fn detail_with(from: Str, to: Str) -> Text {
+  failed = sample_failure(measure_line(json.encode(gapped_oxide()).replace(from, to)))
+  expect failed.reason is :bad_sample
+  failed.detail else panic("no detail")
+}
+
+test "a bare word is said not to be finite, and isn't blamed on a null" {
+  (value, path) = each(("null", "reflectance[2]"), ("0.2694", "reflectance[3]"), ("0.001", "noise"))
+  expect detail_with(value, each("NaN", "Infinity", "-Infinity"))
+    == "\"{path}\": is not a finite number"
+}
+
+test "a null is blamed if one was sent, and not for a number that's too large" {
+  expect detail_with("0.001", "null") == `"noise": is null`
+  detail = detail_with("null", each("9e9999", "9e99999", "1e999"))
+  expect detail.contains("reflectance[2]") and not detail.contains("is null")
+}
+
 test "a bare word in place of any value fails and is named, and so is a null but for a reading" {
   sample = json.encode(twin_fits())
   (value, path) = each(
