@@ -408,6 +408,40 @@ test "a null is blamed if one was sent, and not for a number that's too large" {
   expect detail.contains("reflectance[2]") and not detail.contains("is null")
 }
 
+// Returns where each value in some compact JSON begins and ends, at every depth.
+fn value_spans(text: Str) -> List<(Int, Int)> {
+  var spans = List<(Int, Int)>()
+  for start in 0..text.size {
+    if start > 0 and not ":[,".has(text[start - 1]) { continue }
+    for end in start + 1..=text.size {
+      is_ended = end == text.size or ",]}".has(text[end])
+      if is_ended and json.RawJson.read_json(text[start..end]) is not none {
+        spans.push((start, end))
+      }
+    }
+  }
+
+  spans
+}
+
+// Asks JSON's own reader, which names a value of the wrong kind.
+fn path_of_fault(sample: Str) -> Text {
+  _ = json.decode_strict<SentSample>(sample) catch e { return e.path }
+  panic("the sample was accepted")
+}
+
+test "whichever value a bare word replaces is named, and said not to be finite" {
+  word = each("NaN", "Infinity", "-Infinity")
+  text = json.encode(SentSample { ..gapped_oxide(), layers: capped_oxide().layers })
+  spans = value_spans(text)
+  expect spans.size >= 40
+  for (start, end) in spans {
+    path = if start == 0 { "sample" } else { path_of_fault(text[..start] + "true" + text[end..]) }
+    failed = sample_failure(measure_line(text[..start] + word + text[end..]))
+    expect failed.reason is :bad_sample and failed.detail == "\"{path}\": is not a finite number"
+  }
+}
+
 test "a bare word in place of any value fails and is named, and so is a null but for a reading" {
   sample = json.encode(twin_fits())
   (value, path) = each(
