@@ -1,7 +1,7 @@
 # Notes
 
 ## Open questions
-- Should a bare `NaN` or infinity among the readings be skipped, as `null` now is? Rule 8 says that its spot is never measured, so it still fails as `bad_sample`. An instrument whose JSON writer sends `NaN` for a dead pixel has to send `null` instead.
+None.
 
 ## Rules that must always hold
 1. The map counts every spot that I submitted exactly once, as measured, ambiguous, failed or canceled.
@@ -36,7 +36,7 @@
 - Calculated numbers are reported to four places. A measured spot's thicknesses, gain and shifts all keep their digits if rounding would break rule 9. Its listed fits are rounded even then.
 - An uncertainty is how far a thickness can move while the gain, the shifts and the other layers make up for it. It errs on the wide side, by a few percent or by 0.0001 nm. It's never wider than the layer's limits allow.
 - A spot that's sent as valid JSON, with a good name and position but a bad `sample`, counts as failed. A `measure` with no `sample` is refused. An unknown field is an error, so that a misspelled `k` isn't taken for 0.
-- A bare `NaN`, `Infinity` or `-Infinity` in place of a `sample`, or of any value in one, fails the spot as `bad_sample`. The `detail` names the value and says that it `is null`, even for a reading, where a real `null` would be skipped. Anywhere else outside a string it's a `bad_call`, as is any other broken JSON or a repeated key. Such a line submits no spot.
+- A bare `NaN`, `Infinity` or `-Infinity` in place of a `sample`, or of any value in one, fails the spot as `bad_sample`. The `detail` names the value and says that it `is not a finite number`, and only a real `null` gets `is null`. A `detail` gives just the first fault, so it may name an earlier one, or the unknown field that holds the word. Anywhere else outside a string, such a word is a `bad_call`, as is any other broken JSON or a repeated key. Such a line submits no spot.
 - An `n_tolerance` on the substrate is a `bad_sample` even if it's 0.
 - A spot's name can't be used again on its wafer, even after a failure or a cancel.
 - A `measure` that needs no room in the backlog doesn't wait for any. That's one with a bad sample, a repeated name or one spot too many.

@@ -33,7 +33,7 @@ Each call and each reply is one JSON object and a newline. A connection has one 
 - If the lamp drifts, give the sample a `gain_tolerance`, from 0 to 0.2. Its readings are then taken as one gain times the calculated reflectance, within that much of 1.
 - If a film's index varies, give its layer an `n_tolerance`, from 0 to 0.2 and at most half of its lowest `n`. One shift, within that much of 0, is then added to its `n` at every wavelength. A known layer may have one, but the substrate may not.
 - Use those two, and not a larger `noise`, for errors of calibration. Each is a hard limit and also counts as three standard deviations, and the uncertainties allow for them.
-- A bare `NaN`, `Infinity` or `-Infinity` in a `sample` fails its spot with `bad_sample`, and the `detail` says that the value `is null`. That goes for a reading too: only a real `null` is skipped.
+- A bare `NaN`, `Infinity` or `-Infinity` in a `sample` fails its spot with `bad_sample`, and the `detail` names the value and says that it `is not a finite number`. That goes for a reading too: only a real `null` is skipped.
 - `open` may change any of these defaults: `"criteria":{"max_uncertainty_nm":10,"neighbor_radius_mm":50,"neighbor_tolerance_nm":20}`.
 - Distances compare just as they do on paper, for positions and a radius of up to four decimal places. Finer ones are first rounded to four places, though the map gives positions as they were sent.
 

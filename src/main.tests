@@ -151,9 +151,12 @@ test "a spot with a NaN or an infinity in its sample fails, and is counted once"
     ])
 
     expect replies[1..replies.size - 1] == [
-      `{"reply":"failed","spot":"a","reason":"bad_sample","detail":"\"reflectance[1]\": is null"}`,
-      `{"reply":"failed","spot":"b","reason":"bad_sample","detail":"\"noise\": is null"}`,
-      `{"reply":"failed","spot":"c","reason":"bad_sample","detail":"\"substrate.k\": is null"}`,
+      `{"reply":"failed","spot":"a","reason":"bad_sample",`
+        + `"detail":"\"reflectance[1]\": is not a finite number"}`,
+      `{"reply":"failed","spot":"b","reason":"bad_sample",`
+        + `"detail":"\"noise\": is not a finite number"}`,
+      `{"reply":"failed","spot":"c","reason":"bad_sample",`
+        + `"detail":"\"substrate.k\": is not a finite number"}`,
       `{"reply":"refused","reason":"duplicate_spot","spot":"a"}`,
     ]
     expect map_in(replies).counts

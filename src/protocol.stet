@@ -107,14 +107,19 @@ pub fn Measure.parse_sample(self) -> Sample {
 }
 
 // An error names a value by its path inside the sample. The whole sample has no path, and the name
-// of a field that doesn't belong is left out. A bare word is reported as a null.
+// of a field that doesn't belong is left out.
 fn Measure.explain(self, error: json.Error) -> Text {
   text = @sample.text()
-  if text == "null" or text == non_finite.stand_in { return `"sample": is null` }
+  if text == "null" { return `"sample": is null` }
+  if text == non_finite.stand_in { return `"sample": is not a finite number` }
   if error.path == "substrate.n_tolerance" { return "\"{error.path}\": only a layer may have one" }
   is_known_field = error.logged_path() == error.path
   is_bare_word = error.offset is some(at) and text.bytes[at..].starts_with(non_finite.stand_in)
-  if is_known_field and is_bare_word { "\"{error.path}\": is null" } else { "{error}" }
+  if is_known_field and is_bare_word {
+    "\"{error.path}\": is not a finite number"
+  } else {
+    "{error}"
+  }
 }
 
 pub fn Measured.estimate(self) -> Estimate {

@@ -459,9 +459,11 @@ test "a bare word in place of any value fails and is named, and so is a null but
   )
 
   failed = sample_failure(measure_line(sample.replace(value, each("NaN", "Infinity", "-Infinity"))))
-  expect failed == Failed { spot: "s", reason: :bad_sample, detail: "\"{path}\": is null" }
+  expect failed
+    == Failed { spot: "s", reason: :bad_sample, detail: "\"{path}\": is not a finite number" }
   if path != "reflectance[1]" {
-    expect failed == sample_failure(measure_line(sample.replace(value, "null")))
+    expect sample_failure(measure_line(sample.replace(value, "null")))
+      == Failed { ..failed, detail: "\"{path}\": is null" }
   }
 }
 
@@ -475,7 +477,8 @@ test "a bare word is named, and not a skipped reading beside it" {
   sample = json.encode(twin_fits()).replace("0.0853,0.0858", readings).replace("0.0005", noise)
   failed =
     sample_failure(measure_line(sample.replace("WORD", each("NaN", "Infinity", "-Infinity"))))
-  expect failed == Failed { spot: "s", reason: :bad_sample, detail: "\"{path}\": is null" }
+  expect failed
+    == Failed { spot: "s", reason: :bad_sample, detail: "\"{path}\": is not a finite number" }
 }
 
 test "a misspelled field that holds a bare word is reported as misspelled" {
