@@ -197,6 +197,21 @@ test "one film of up to 2,000 nm gets a whole search at 401 colors, however nois
   expect not search(Model(Sample { ..exact, noise, gain_tolerance: 0.03 }), []).is_partial
 }
 
+test "a faint film of up to 2,000 nm gets a whole search at 401 colors too" {
+  set_time_limit(120s)
+  film = Layer { ..oxide(2000.0), n_tolerance: 0.05 }
+  exact = sample_of([film], [1500.0], visible(401), lab.glass)
+  model = Model(Sample { ..exact, noise: 0.001, gain_tolerance: 0.03 })
+  expect model.has_faint_layer() and not search(model, []).is_partial
+}
+
+test "a search that runs out in a faint layer's valleys is partial" {
+  film = Layer { ..oxide(10.0), n_tolerance: 0.05 }
+  model = Model(sample_of([film], [5.0], visible(6), lab.glass))
+  (max_spectra, is_whole) = each((1, false), (10_000, true))
+  expect comb_valleys(model, [Cell(model)], [], max_spectra).is_whole == is_whole
+}
+
 test "a search that can't cover the tolerances is partial, though it could cover the thicknesses" {
   (n_tolerance, is_partial) = each((0.0, false), (0.2, true))
   base = Layer { ..layer("base", 2.0, 100_000.0, 100_000.0), n_tolerance }
