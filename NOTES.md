@@ -13,9 +13,9 @@ None.
 7. A spot that's measured without guides had a whole search, and every fit that it lists lies within the uncertainty that I'm told, but for rounding. So do the thicknesses that tie with its best fit, around every fit that it lists.
 8. A spot with a NaN or an infinity in its sample is never measured, and the map counts it exactly once.
 9. A measured spot's gain and shifts are inside its tolerances, and its own readings support the very thicknesses, gain and shifts that I'm told, taken together.
-10. A wafer with no tolerances gets the replies that it got before there were any, and no slower.
+10. A wafer with no tolerances gets the replies that it got before there were any, and about as fast, except where that would break another rule here.
 11. A valid spot with skipped readings gets just the replies that it would get if I had cut those wavelengths out myself, and guides or is guided in the same way.
-12. A wafer that has all of its readings gets just the replies that it got before any could be skipped, and no slower.
+12. A wafer that has all of its readings gets just the replies that it got before any could be skipped, and about as fast, except where that would break another rule here.
 13. If I read my replies as they come, how fast I send never decides whether a spot is accepted.
 14. With positions of up to four decimal places, moving a whole wafer changes no spot's answer.
 
@@ -30,7 +30,7 @@ None.
 - A spot is clear if its search was whole, its readings support the best fit, every other fit lies within that fit's own uncertainty in every sought layer, and the uncertainty is still small enough once it's widened to cover the ties around those fits. The edge counts as within, and rounding may move it by 0.0001 nm. It's measured at the best fit, with the widened uncertainty. A guided spot's uncertainty is just that of the fit that was chosen.
 - Any other spot is doubtful if it has several fits, or its search was partial. One with a single loose fit is ambiguous at once, since neighbors can't make it more precise.
 - If a partial search found nothing that the readings support, the `doubtful` notice lists no fits.
-- A doubtful spot's neighbors are the nearest eight clear spots that are closer than the radius and measured layers of the same names. Equal distances go by the spots' names.
+- A doubtful spot's neighbors are the nearest eight clear spots that are closer than the radius and measured layers of the same names. Equal distances go by the spots' names, and `guided_by` is in that same order, nearest first.
 - Each neighbor's thickness is one more place for the search to start. Its tolerances, gain and shifts play no part. A fit is chosen if over half of the neighbors are within the tolerance of it in every layer, and none is within the tolerance of another fit.
 - Neighbors may break a tie. The spot then counts as measured, and still lists every fit. A `neighbor_radius_mm` of 0 leaves ties alone.
 - Calculated numbers are reported to four places. A measured spot's thicknesses, gain and shifts all keep their digits if rounding would break rule 9. Its listed fits are rounded even then.

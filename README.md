@@ -91,10 +91,10 @@ Only tested:
 - That rounding leaves a clear spot's fits no more than 0.0001 nm outside its uncertainty.
 - That a fit has its best gain, and that listed fits stay within their layers' limits and their tolerances.
 - That one film of up to 2,000 nm gets a whole search with tolerances, at 401 colors from 400 to 800 nm.
-- The uncertainties, against scans of one and two unknown layers, or of one with a gain and a shift. That a clear spot's covers the ties around all of its fits, on drawn pairs of layers.
+- The uncertainties, against scans of one and two unknown layers, or of one with a gain and a shift. That a clear spot's uncertainty covers the ties around all of its listed fits, on drawn pairs of layers. Ties around a fit that the search missed may lie outside it.
 - The map's statistics, including those of gains and shifts.
-- That a wafer with no tolerances is answered as it was before there were any. The older tests still hold, and the two builds' replies and times were compared once, by hand.
-- That a wafer with skipped readings gets the very replies of one that was cut by hand, on drawn wafers. That one with all of its readings is answered as before: the two builds' replies and times were compared once, by hand.
+- That a wafer with no tolerances is answered as it was before there were any, but for faults that have been mended. The older tests still hold, and the two builds' replies and times were compared once, by hand.
+- That a wafer with skipped readings gets the very replies of one that was cut by hand, on drawn wafers. That one with all of its readings is answered as before, but for those faults: the two builds' replies and times were compared once, by hand.
 - That every spot is answered in the end, and that cancels race safely.
 - That a position's digits are read rightly, and so that moving a grid changes no neighbors, on drawn grids.
 - That order and timing change no answer, on drawn wafers of up to 40 spots with one or two layers.
