@@ -220,10 +220,12 @@ fn try_wafer_over_the_backlog(port: net.Port) {
 
 // Each has one reading, and is padded so that 711 of them fit.
 fn try_doubtful_wafer_over_the_backlog(port: net.Port) {
-  sent = json.encode(skipping(oxide(250.0, List.filled(4096, 584.0)), at => at > 0))
-  padded = sent.replace(`"noise":`, `"noise":` + " ".repeat(94_384 - sent.size))
-  sample = json.RawJson.read_json(padded) else panic("not JSON")
-  replies = stream_wafer(port, List.filled_by(800, number => measure(number, sample)))
+  sample = skipping(oxide(250.0, List.filled(4096, 584.0)), at => at > 0)
+  padding = " ".repeat(94_384 - json.encode(sample).size)
+  replies = stream_wafer(port, List.filled_by(800, number => {
+    measure(number, sample).replace(`"noise":`, `"noise":` + padding)
+  }))
+
   refused = replies.filter_map(reply => {
     if reply is :refused(refusal) and refusal.reason is :backlog_full { refusal.spot } else { none }
   })
