@@ -1,23 +1,15 @@
 # Notes
 
-## Open questions
-None.
-
 ## Rules that must always hold
-1. The map counts every spot that I submitted exactly once, as measured, ambiguous, failed or canceled.
+1. The map counts every spot that I submitted exactly once, as measured, ambiguous, failed or canceled, even one with a NaN or an infinity in its sample.
 2. A spot gets one answer. It never changes afterward, and the map agrees with it.
-3. A spot is never measured at a thickness that its own readings don't support, whatever its neighbors say.
+3. A spot is only measured if its own readings support the very thicknesses, gain and shifts that I'm told, taken together, whatever its neighbors say. The gain and shifts are inside its tolerances. A spot with a NaN or an infinity in its sample is never measured.
 4. If the search finds distinct fits that are equally good, I'm told of them all, whatever gain or shifts they need.
 5. Only nearby spots that were clear by themselves guide another, so a guess never spreads.
-6. A clear spot never waits for a doubtful one's neighbors, and the order in which I send spots changes no answer, unless doubtful ones fill the backlog.
+6. A clear spot never waits for a doubtful one's neighbors, and the order in which I send spots changes no answer, unless doubtful ones fill the backlog. If I read my replies as they come, how fast I send never decides whether a spot is accepted.
 7. A spot that's measured without guides had a whole search, and every fit that it lists lies within the uncertainty that I'm told, but for rounding. So do the thicknesses that tie with its best fit, around every fit that it lists.
-8. A spot with a NaN or an infinity in its sample is never measured, and the map counts it exactly once.
-9. A measured spot's gain and shifts are inside its tolerances, and its own readings support the very thicknesses, gain and shifts that I'm told, taken together.
-10. A wafer with no tolerances gets the replies that it got before there were any, and about as fast, except where that would break another rule here.
-11. A valid spot with skipped readings gets just the replies that it would get if I had cut those wavelengths out myself, and guides or is guided in the same way.
-12. A wafer that has all of its readings gets just the replies that it got before any could be skipped, and about as fast, except where that would break another rule here.
-13. If I read my replies as they come, how fast I send never decides whether a spot is accepted.
-14. With positions of up to four decimal places, moving a whole wafer changes no spot's answer.
+8. A valid spot with skipped readings gets just the replies that it would get if I had cut those wavelengths out myself, and guides or is guided in the same way.
+9. With positions of up to four decimal places, moving a whole wafer changes no spot's answer.
 
 ## Other rules
 - Light comes straight down through air. Layers are flat and coherent, and nothing returns from the back of the substrate.
@@ -33,7 +25,7 @@ None.
 - A doubtful spot's neighbors are the nearest eight clear spots that are closer than the radius and measured layers of the same names. Equal distances go by the spots' names, and `guided_by` is in that same order, nearest first.
 - Each neighbor's thickness is one more place for the search to start. Its tolerances, gain and shifts play no part. A fit is chosen if over half of the neighbors are within the tolerance of it in every layer, and none is within the tolerance of another fit.
 - Neighbors may break a tie. The spot then counts as measured, and still lists every fit. A `neighbor_radius_mm` of 0 leaves ties alone.
-- Calculated numbers are reported to four places. A measured spot's thicknesses, gain and shifts all keep their digits if rounding would break rule 9. Its listed fits are rounded even then.
+- Calculated numbers are reported to four places. A measured spot's thicknesses, gain and shifts all keep their digits if rounding would break rule 3. Its listed fits are rounded even then.
 - An uncertainty is how far a thickness can move while the gain, the shifts and the other layers make up for it. It errs on the wide side, by a few percent or by 0.0001 nm. It's never wider than the layer's limits allow.
 - A spot that's sent as valid JSON, with a good name and position but a bad `sample`, counts as failed. A `measure` with no `sample` is refused. An unknown field is an error, so that a misspelled `k` isn't taken for 0.
 - A bare `NaN`, `Infinity` or `-Infinity` in place of a `sample`, or of any value in one, fails the spot as `bad_sample`. The `detail` names the value and says that it `is not a finite number`, and only a real `null` gets `is null`. A `detail` gives just the first fault, so it may name an earlier one, or the unknown field that holds the word. Anywhere else outside a string, such a word is a `bad_call`, as is any other broken JSON or a repeated key. Such a line submits no spot.
