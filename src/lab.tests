@@ -1,5 +1,6 @@
 // Makes samples for the tests. Their readings come from the textbook's characteristic matrices,
 // which share no code or formula with the server's optics.
+import json
 import math { tau }
 import random
 import ./model { Axis, Fit, Model }
@@ -64,6 +65,18 @@ pub fn sample_of(
   }
 
   Sample { wavelengths_nm: wavelengths, reflectance, noise: 0.002, layers, substrate }
+}
+
+// The ways that a spot can turn out by itself.
+pub type Kind = clear | doubtful | unfit | garbled
+
+pub fn sample_text(kind: Kind) -> Text {
+  match kind {
+    :clear => json.encode(sample_of([oxide(300.0)], [250.0], visible(4)))
+    :doubtful => json.encode(sample_of([oxide(300.0)], [250.0], laser))
+    :unfit => json.encode(sample_of([oxide(300.0)], [700.0], visible(4)))
+    :garbled => sample_text(:clear).replace("noise", "noose")
+  }
 }
 
 // Returns readings from near the bottom of a fringe, where two fits lie close together.

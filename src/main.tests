@@ -4,18 +4,19 @@ import random
 import sim
 import tasks
 import server/scenarios { checkpoint, send_sigterm, wait, write_bytes }
+import /test/support/instrument {
+  answer_to, as_lines, cancel, close, lines_in, map_in, measure, open, open_with,
+}
 import ./lab {
   between, bright_oxide, capped_oxide, gapped_oxide, laser, layer, nitride, oxide, sample_of,
   twin_fits, visible, with_gaps,
 }
-import ./protocol { Call, ListedFit, Measure, Reply }
+import ./protocol { ListedFit, Reply }
 import ./sample { Layer, Material, Sample }
 import ./sent_sample { SentSample }
 import ./units { ByLayer }
 import ./wafer_map { Counts, WaferMap }
 
-const open = `{"call":"open","wafer":"w"}`
-const close = `{"call":"close"}`
 const demo: [u8] = embed "../demo/wafer.jsonl"
 
 fn with_server(scenario: fn()) {
@@ -24,45 +25,18 @@ fn with_server(scenario: fn()) {
 
 // Sends calls on the named connection, all at once, and returns the lines that come back.
 fn send(connection: Str, calls: [Text]) -> List<Text> {
-  received =
-    write_bytes(connection, calls.map(call => "{call}\n").join(""), 1s).bytes().utf8_lossy()
-  received.lines().map(line => "{line}")
-}
-
-fn measure<T: json.Json>(spot: Str, x_mm: Int, sample: T, y_mm: Int = 0) -> Text {
-  json.object()
-    .put("call", "measure")
-    .put("spot", spot)
-    .put("x_mm", x_mm)
-    .put("y_mm", y_mm)
-    .put("sample", sample)
-    .finish()
-}
-
-fn cancel(spot: Str) -> Text {
-  json.object().put("call", "cancel").put("spot", spot).finish()
+  lines_in(write_bytes(connection, as_lines(calls), 1s).bytes())
 }
 
 // Several colors make a spot clear, and one leaves it doubtful.
 fn clear(nm: F64) -> Sample { sample_of([oxide(400.0)], [nm], visible(6)) }
 fn doubtful(nm: F64) -> Sample { sample_of([oxide(400.0)], [nm], laser) }
 
-fn map_in(lines: [Text]) -> WaferMap {
-  :map(map) = json.decode<Reply>(lines[lines.size - 1]) else panic("the last line isn't a map")
-  map
-}
-
 fn run_wafer(opening: Str, calls: [Text]) -> List<Text> {
   send("a", [opening, calls.join("\n"), close])
 }
 
 fn statuses(lines: [Text]) -> Text { map_in(lines).spots.map(site => site.status.name).join(" ") }
-
-// Returns the last reply to a spot.
-fn answer_to(spot: Str, lines: [Text]) -> Reply {
-  line = lines.last_where(each_line => json.parse(each_line).at("spot").as_text() == spot)
-  json.decode<Reply>(line else panic("the spot has no reply"))
-}
 
 test "a connection has one wafer open at a time" with scenarios {
   with_server(() => {
@@ -99,7 +73,7 @@ test "a shutdown says goodbye, and doesn't wait for an open wafer" with scenario
 test "a clear spot is answered before the close, and leaves out its known layers" with scenarios {
   with_server(() => {
     capped = sample_of([layer("cap", 2.0, 30.0, 30.0), oxide(400.0)], [30.0, 250.0], visible(6))
-    replies = send("a", [open, measure("s", 5, capped)])
+    replies = send("a", [open, measure("s", capped, x_mm: 5.0)])
     expect replies[1].starts_with(`{"reply":"measured","spot":"s","thickness_nm":{"oxide":250},`)
     expect send("a", [close])[0]
       .contains(`{"spot":"s","x_mm":5,"y_mm":0,"status":"measured","thickness_nm":{"oxide":250}`)
@@ -110,7 +84,7 @@ test "a thickness keeps its digits if the readings rule the rounded one out" wit
   with_server(() => {
     exact = sample_of([layer("coat", 2.0, 0.0, 50.0)], [20.00004], [13.0, 14.0, 15.0, 16.0, 17.0])
     (noise, expected) = each((0.001, 20.0), (0.000_001, 20.00004))
-    replies = run_wafer(open, [measure("s", 0, Sample { ..exact, noise })])
+    replies = run_wafer(open, [measure("s", Sample { ..exact, noise })])
     :measured(answer) = answer_to("s", replies) else panic("not measured")
     expect answer.thickness_nm["coat"].is_near(expected, 1e-7)
     expect map_in(replies).spots[0].thickness_nm == answer.thickness_nm
@@ -121,11 +95,11 @@ test "the map counts a bad sample as failed, and a repeated name once" with scen
   with_server(() => {
     replies = send("a", [
       open,
-      measure("good", 0, clear(250.0)),
-      measure("good", 0, clear(100.0)),
-      measure("far", 140, doubtful(250.0)),
-      measure("thick", 10, clear(700.0)),
-      measure("garbled", 20, clear(250.0)).replace(`"noise"`, `"nose"`),
+      measure("good", clear(250.0)),
+      measure("good", clear(100.0)),
+      measure("far", doubtful(250.0), x_mm: 140.0),
+      measure("thick", clear(700.0), x_mm: 10.0),
+      measure("garbled", clear(250.0), x_mm: 20.0).replace(`"noise"`, `"nose"`),
       close,
     ])
 
@@ -139,14 +113,14 @@ test "the map counts a bad sample as failed, and a repeated name once" with scen
   })
 }
 
-fn with_dead_pixel(spot: Str) -> Text { measure(spot, 0, twin_fits()).replace("0.0858", "NaN") }
+fn with_dead_pixel(spot: Str) -> Text { measure(spot, twin_fits()).replace("0.0858", "NaN") }
 
 test "a spot with a NaN or an infinity in its sample fails, and is counted once" with scenarios {
   with_server(() => {
     replies = run_wafer(open, [
       with_dead_pixel("a"),
-      measure("b", 0, twin_fits()).replace("0.0005", "Infinity"),
-      measure("c", 0, twin_fits()).replace("[0.02]", "-Infinity"),
+      measure("b", twin_fits()).replace("0.0005", "Infinity"),
+      measure("c", twin_fits()).replace("[0.02]", "-Infinity"),
       with_dead_pixel("a"),
     ])
 
@@ -168,9 +142,9 @@ test "a NaN outside a sample or in a broken line is refused, and in a name it's 
     with scenarios {
   with_server(() => {
     replies = run_wafer(open, [
-      measure("a", 0, twin_fits()).replace(`"x_mm":0`, `"x_mm":NaN`),
+      measure("a", twin_fits()).replace(`"x_mm":0`, `"x_mm":NaN`),
       with_dead_pixel("a").replace("}}}", "}}"),
-      measure("NaN", 0, twin_fits()).replace("oxide", "Infinity"),
+      measure("NaN", twin_fits()).replace("oxide", "Infinity"),
     ])
 
     expect replies.size == 5
@@ -195,14 +169,8 @@ test "a spot with a NaN needs an open wafer, like any other" with scenarios {
 
 test "the next wafer may be sent right behind a close" with scenarios {
   with_server(() => {
-    replies = send("a", [
-      open,
-      measure("s", 0, clear(250.0)),
-      close,
-      open,
-      measure("s", 0, clear(90.0)),
-      close,
-    ])
+    replies =
+      send("a", [open, measure("s", clear(250.0)), close, open, measure("s", clear(90.0)), close])
     expect replies.size == 6
     expect map_in(replies[..3]).spots[0].thickness_nm?.get("oxide") == 250.0
     expect map_in(replies).spots[0].thickness_nm?.get("oxide") == 90.0
@@ -211,8 +179,8 @@ test "the next wafer may be sent right behind a close" with scenarios {
 
 test "a call that comes during a close waits for the map, and isn't lost" with scenarios {
   with_server(() => {
-    first = [open, measure("bright", 0, clear(260.0)), measure("dim", 0, doubtful(250.0)), close]
-    behind = [measure("late", 0, clear(90.0)), cancel("dim"), open, close]
+    first = [open, measure("bright", clear(260.0)), measure("dim", doubtful(250.0)), close]
+    behind = [measure("late", clear(90.0)), cancel("dim"), open, close]
     replies = simulate(only: [], () => send("a", first[..] + behind))
     expect replies.size == 9 and statuses(replies[..5]) == "measured measured"
     expect replies[5..8] == [
@@ -229,7 +197,7 @@ test "an overlong line closes the connection, unless a wafer is open" with scena
     long = "x".repeat((1 << 20) + 1)
     expect send("stranger", [long]) == [`{"reply":"goodbye","reason":"line_too_long"}`]
 
-    replies = run_wafer(open, [long, measure("s", 0, clear(250.0))])
+    replies = run_wafer(open, [long, measure("s", clear(250.0))])
     expect replies[1] == `{"reply":"refused","reason":"line_too_long"}`
     expect statuses(replies) == "measured"
   })
@@ -238,7 +206,7 @@ test "an overlong line closes the connection, unless a wafer is open" with scena
 test "instruments that use the same names at once don't see each other's spots" with scenarios {
   with_server(() => {
     maps = simulate(only: [], () => tasks.map_index(3, i => {
-      map_in(send("tool-{i}", [open, measure("s", 0, clear(100.0 + F64(i))), close]))
+      map_in(send("tool-{i}", [open, measure("s", clear(100.0 + F64(i))), close]))
     }))
 
     for i, map in maps {
@@ -249,8 +217,11 @@ test "instruments that use the same names at once don't see each other's spots" 
 
 test "a clear spot returns first, and guides a doubtful one that came before it" with scenarios {
   with_server(() => {
-    early =
-      send("a", [open, measure("dim", 0, doubtful(250.0)), measure("bright", 10, clear(260.0))])
+    early = send("a", [
+      open,
+      measure("dim", doubtful(250.0)),
+      measure("bright", clear(260.0), x_mm: 10.0),
+    ])
     expect answer_to("dim", early) is :doubtful(notice) and notice.fits.size == 4
     expect answer_to("bright", early) is :measured(bright) and bright.guided_by.is_empty()
 
@@ -264,16 +235,12 @@ test "a clear spot returns first, and guides a doubtful one that came before it"
 test "a guided spot guides no other" with scenarios {
   with_server(() => {
     spots = [
-      measure("0", 0, clear(250.0)),
-      measure("40", 40, doubtful(250.0)),
-      measure("80", 80, doubtful(250.0)),
+      measure("0", clear(250.0)),
+      measure("40", doubtful(250.0), x_mm: 40.0),
+      measure("80", doubtful(250.0), x_mm: 80.0),
     ]
     expect statuses(run_wafer(open, spots)) == "measured measured ambiguous"
   })
-}
-
-fn measure_at<T: json.Json>(spot: Str, x_mm: F64, y_mm: F64, sample: T) -> Text {
-  json.encode(Call.measure(Measure { spot, x_mm, y_mm, sample: json.encode_raw(sample) }))
 }
 
 // Its fits are 46.84, 172.02 and 266.02 nm.
@@ -284,11 +251,11 @@ fn one_reading() -> SentSample {
 test "a spot that's just the radius away on paper isn't a neighbor, and one a hair nearer is"
     with scenarios {
   with_server(() => {
-    doubter = measure_at("b", 64.1, 0.0, one_reading())
-    apart = run_wafer(open, [measure_at("a", 14.1, 0.0, gapped_oxide()), doubter])
+    doubter = measure("b", one_reading(), x_mm: 64.1)
+    apart = run_wafer(open, [measure("a", gapped_oxide(), x_mm: 14.1), doubter])
     expect answer_to("b", apart) is :ambiguous(left) and left.reason is :several_fits
 
-    near = run_wafer(open, [measure_at("a", 14.1001, 0.0, gapped_oxide()), doubter])
+    near = run_wafer(open, [measure("a", gapped_oxide(), x_mm: 14.1001), doubter])
     expect answer_to("b", near) is :measured(guided)
       and guided.thickness_nm["oxide"].is_near(266.02, 0.02)
       and guided.guided_by == ["a"]
@@ -299,12 +266,12 @@ test "neighbors that are equally far on paper go by name" with scenarios {
   with_server(() => {
     thin = with_gaps(oxide(600.0), [0.2335, 0.3442, 0.3290, 0.2659, 0.1954, 0.1384])
     var spots: List<Text> = [
-      measure_at("a", 25.4, 0.0, gapped_oxide()),
-      measure_at("b", 38.1, 0.0, one_reading()),
-      measure_at("z", 50.8, 0.0, thin),
+      measure("a", gapped_oxide(), x_mm: 25.4),
+      measure("b", one_reading(), x_mm: 38.1),
+      measure("z", thin, x_mm: 50.8),
     ]
     for row in 1..=7 {
-      spots.push(measure_at("n{row}", 38.1, F64(row), gapped_oxide()))
+      spots.push(measure("n{row}", gapped_oxide(), x_mm: 38.1, y_mm: F64(row)))
     }
 
     expect answer_to("b", run_wafer(open, spots)) is :measured(guided)
@@ -321,8 +288,8 @@ test "an instrument sets the criteria for its wafer" with scenarios {
       (`{"max_uncertainty_nm":0.05}`, "ambiguous ambiguous"),
     )
 
-    opening = `{"call":"open","wafer":"w","criteria":` + criteria + "}"
-    spots = [measure("bright", 0, clear(260.0)), measure("dim", 0, doubtful(250.0))]
+    opening = open_with(criteria)
+    spots = [measure("bright", clear(260.0)), measure("dim", doubtful(250.0))]
     expect statuses(run_wafer(opening, spots)) == expected
   })
 }
@@ -342,7 +309,7 @@ fn expect_measured_twins(line: Str, spot: Str, layer_name: Str = "oxide") {
 
 test "a spot whose fits share one uncertainty is measured before the close" with scenarios {
   with_server(() => {
-    [_, answer] = send("a", [open, measure("a", 0, twin_fits())]) else panic("not one reply")
+    [_, answer] = send("a", [open, measure("a", twin_fits())]) else panic("not one reply")
     expect_measured_twins(answer, "a")
     expect map_in(send("a", [close])).spots is [site]
       and site.status is :measured
@@ -362,8 +329,8 @@ test "several fits stay in doubt if the best is loose, or another is outside its
       (`{"max_uncertainty_nm":30}`, apart, copy [100.02, 116.36][..]),
     )
 
-    opening = `{"call":"open","wafer":"w","criteria":` + criteria + "}"
-    early = send("a", [opening, measure("a", 0, sample)])
+    opening = open_with(criteria)
+    early = send("a", [opening, measure("a", sample)])
     expect answer_to("a", early) is :doubtful(notice) and oxide_in(notice.fits) == fits
     expect answer_to("a", send("a", [close])) is :ambiguous(answer)
       and answer.reason is :several_fits
@@ -380,7 +347,7 @@ test "a spot whose fits share one uncertainty guides another, in either order" w
       noise: 0.001,
     }
 
-    var spots: List<Text> = [measure("a", 0, twin_fits()), measure("b", 10, dim)]
+    var spots: List<Text> = [measure("a", twin_fits()), measure("b", dim, x_mm: 10.0)]
     if each(false, true) { spots.reverse() }
     early = send("a", [open, spots.join("\n")])
     expect_measured_twins(answer_to("a", early).line(), "a")
@@ -395,10 +362,10 @@ test "a spot whose fits share one uncertainty guides another, in either order" w
 test "neither the order of the spots nor their timing changes a reply" with scenarios {
   with_server(() => {
     spots: List<Text> = [
-      measure("left", -30, clear(250.0)),
-      measure("disputed", 0, doubtful(250.0)),
-      measure("outer", -60, doubtful(245.0)),
-      measure("right", 30, clear(150.0)),
+      measure("left", clear(250.0), x_mm: -30.0),
+      measure("disputed", doubtful(250.0)),
+      measure("outer", doubtful(245.0), x_mm: -60.0),
+      measure("right", clear(150.0), x_mm: 30.0),
     ]
 
     expected = run_wafer(open, spots)
@@ -450,7 +417,7 @@ fn with_some_tolerances(spots: [Drawn], edit rng: random.Rng) -> List<Drawn> {
 }
 
 fn calls_for(spots: [Drawn]) -> List<Text> {
-  spots.map(spot => measure(spot.name, spot.x_mm, spot.sample, spot.y_mm))
+  spots.map(spot => measure(spot.name, spot.sample, F64(spot.x_mm), F64(spot.y_mm)))
 }
 
 // A plain model of the vote, from NOTES.md and the replies that came before the close.
@@ -542,7 +509,11 @@ fn by_name(map: WaferMap) -> WaferMap {
 
 test "only a spot that has no answer yet can be canceled" with scenarios {
   with_server(() => {
-    _ = send("a", [open, measure("dim", 0, doubtful(250.0)), measure("bright", 10, clear(260.0))])
+    _ = send("a", [
+      open,
+      measure("dim", doubtful(250.0)),
+      measure("bright", clear(260.0), x_mm: 10.0),
+    ])
     expect send("a", [cancel("dim"), cancel("dim"), cancel("bright"), cancel("other")]) == [
       `{"reply":"canceled","spot":"dim"}`,
       `{"reply":"refused","reason":"already_answered","spot":"dim"}`,
@@ -558,7 +529,7 @@ test "only a spot that has no answer yet can be canceled" with scenarios {
 test "a cancel that races with a search and a close leaves one answer" with scenarios {
   with_server(() => {
     replies =
-      simulate(only: [], () => send("a", [open, measure("s", 0, clear(250.0)), close, cancel("s")]))
+      simulate(only: [], () => send("a", [open, measure("s", clear(250.0)), close, cancel("s")]))
     if replies[1] == `{"reply":"canceled","spot":"s"}` {
       expect replies.size == 3 and statuses(replies) == "canceled"
     } else {
@@ -571,9 +542,9 @@ test "a cancel that races with a search and a close leaves one answer" with scen
 test "the map's uniformity covers clear and guided spots, and no others" with scenarios {
   with_server(() => {
     spots = [
-      measure("bright", 0, clear(245.0)),
-      measure("dim", 10, doubtful(255.0)),
-      measure("far", 140, doubtful(50.0)),
+      measure("bright", clear(245.0)),
+      measure("dim", doubtful(255.0), x_mm: 10.0),
+      measure("far", doubtful(50.0), x_mm: 140.0),
     ]
     [coating] = map_in(run_wafer(open, spots)).layers else panic("not one layer")
     expect coating.spots == 2 and coating.mean_nm == 250.0 and coating.nonuniformity_percent == 2.0
@@ -590,10 +561,10 @@ test "a wafer's gains and shifts are mapped, over its clear and guided spots" wi
     }
 
     var spots: List<Text> = [
-      measure("a", 0, bright_oxide(0.03)),
-      measure("b", 10, dim),
-      measure("c", 200, capped_oxide()),
-      measure("d", -200, bright_oxide(0.0)),
+      measure("a", bright_oxide(0.03)),
+      measure("b", dim, x_mm: 10.0),
+      measure("c", capped_oxide(), x_mm: 200.0),
+      measure("d", bright_oxide(0.0), x_mm: -200.0),
     ]
     spots.swap(1, each(0..2))
     spots.swap(2, each(0..3))
@@ -635,7 +606,7 @@ test "a tolerance that's outside its limits fails its spot, and is named" with s
     ]
 
     replies = run_wafer(open, List.filled_by(6, at => {
-      measure("{at}", 0, bright_oxide(0.0)).replace(changes[at].0, changes[at].1)
+      measure("{at}", bright_oxide(0.0)).replace(changes[at].0, changes[at].1)
     }))
 
     for at in 0..6 {
@@ -654,9 +625,9 @@ test "a tolerance that's outside its limits fails its spot, and is named" with s
 test "a spot with skipped readings guides another, and one with no readings fails" with scenarios {
   with_server(() => {
     var spots: List<Text> = [
-      measure("a", 0, gapped_oxide()),
-      measure("b", 10, one_reading()),
-      measure("c", 20, with_gaps(oxide(600.0), [0.5, none, none, none, none, none]))
+      measure("a", gapped_oxide()),
+      measure("b", one_reading(), x_mm: 10.0),
+      measure("c", with_gaps(oxide(600.0), [0.5, none, none, none, none, none]), x_mm: 20.0)
         .replace("0.5", "null"),
     ]
     spots.swap(1, each(0..2))
@@ -690,7 +661,7 @@ test "skipping a reading excuses no other fault in a sample" with scenarios {
     ]
 
     replies = run_wafer(open, List.filled_by(5, at => {
-      measure("{at}", 0, gapped_oxide()).replace(changes[at].0, changes[at].1)
+      measure("{at}", gapped_oxide()).replace(changes[at].0, changes[at].1)
     }))
 
     for at in 0..5 {
@@ -749,7 +720,7 @@ test "a drawn wafer with skipped readings is answered as if they'd been cut out"
   var rng = random.new(seed)
   spots = with_some_tolerances(drawn_wafer(edit rng), edit rng)
   calls = spots.map(spot => {
-    measure(spot.name, spot.x_mm, with_skipped(spot.sample, edit rng), spot.y_mm)
+    measure(spot.name, with_skipped(spot.sample, edit rng), F64(spot.x_mm), F64(spot.y_mm))
   })
 
   with_server(() => {
@@ -772,7 +743,7 @@ test "an instrument may pause for half an hour, and a stranger for a minute" wit
 
 test "a pause partway through a line doesn't lose the wafer" with scenarios {
   with_server(() => {
-    call = measure("s", 0, clear(250.0))
+    call = measure("s", clear(250.0))
     _ = write_bytes("a", "{open}\n{call[..50]}", 1s)
     wait(2m)
     replies = send("a", ["{call[50..]}", close])
@@ -783,7 +754,7 @@ test "a pause partway through a line doesn't lose the wafer" with scenarios {
 // These spots' notices are more than the network holds for an instrument that isn't reading.
 fn wordy_spots() -> Text {
   sample = sample_of([oxide(20_000.0)], [250.0], laser)
-  List.filled_by(20, number => "{measure("{number}", 0, sample)}\n").join("")
+  as_lines(List.filled_by(20, number => measure("{number}", sample)))
 }
 
 test "leaving replies unread for a while doesn't lose the wafer" with scenarios {
@@ -799,7 +770,7 @@ test "once a wafer is open, a pause of 29 minutes anywhere changes no reply" (se
     with scenarios {
   set_time_limit(120s)
   var rng = random.new(seed)
-  spots = if rng.chance(0.2) { wordy_spots() } else { "{measure("s", 0, clear(250.0))}\n" }
+  spots = if rng.chance(0.2) { wordy_spots() } else { "{measure("s", clear(250.0))}\n" }
   calls = "{spots}{close}\n{open}\n{close}\n"
   cut = rng.below(calls.size)
   with_server(() => {

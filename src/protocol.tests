@@ -1,4 +1,5 @@
 import random
+import /test/support/instrument { measure, measure_verbatim }
 import ./judge { judge }
 import ./lab {
   between, bright_oxide, capped_oxide, cauchy, gapped_oxide, layer, nitride, oxide, random_shifting,
@@ -334,13 +335,9 @@ test "an uncertainty covers the ties around another fit, up to the layer's limit
   expect 4.66 <= answer.uncertainty_nm["poly"] <= 5.34
 }
 
-fn measure_line(sample: Str) -> Text {
-  `{"call":"measure","spot":"s","x_mm":1,"y_mm":2,"sample":` + sample + "}"
-}
-
 fn as_parsed(sent: SentSample) -> Sample {
-  :measure(measure) = parse_call(measure_line(json.encode(sent))) else panic("not a measure")
-  measure.parse_sample()
+  :measure(call) = parse_call(measure("s", sent)) else panic("not a measure")
+  call.parse_sample()
 }
 
 fn expect_clear(answer: Measured, name: Str, nm: F64, misfit: F64) {
@@ -385,13 +382,13 @@ test "a gain is fitted to the readings that are left" {
 }
 
 fn sample_failure(line: Str) -> Failed {
-  :measure(measure) = parse_call(line) else panic("not a measure")
-  _ = measure.parse_sample() catch failed { return failed }
+  :measure(call) = parse_call(line) else panic("not a measure")
+  _ = call.parse_sample() catch failed { return failed }
   panic("the sample was accepted")
 }
 
 fn detail_with(from: Str, to: Str) -> Text {
-  failed = sample_failure(measure_line(json.encode(gapped_oxide()).replace(from, to)))
+  failed = sample_failure(measure_verbatim("s", json.encode(gapped_oxide()).replace(from, to)))
   expect failed.reason is :bad_sample
   failed.detail else panic("no detail")
 }
@@ -437,7 +434,7 @@ test "whichever value a bare word replaces is named, and said not to be finite" 
   expect spans.size >= 40
   for (start, end) in spans {
     path = if start == 0 { "sample" } else { path_of_fault(text[..start] + "true" + text[end..]) }
-    failed = sample_failure(measure_line(text[..start] + word + text[end..]))
+    failed = sample_failure(measure_verbatim("s", text[..start] + word + text[end..]))
     expect failed.reason is :bad_sample and failed.detail == "\"{path}\": is not a finite number"
   }
 }
@@ -458,11 +455,13 @@ test "a bare word in place of any value fails and is named, and so is a null but
     ("0.02", "substrate.k[0]"),
   )
 
-  failed = sample_failure(measure_line(sample.replace(value, each("NaN", "Infinity", "-Infinity"))))
+  failed = sample_failure(
+    measure_verbatim("s", sample.replace(value, each("NaN", "Infinity", "-Infinity")))
+  )
   expect failed
     == Failed { spot: "s", reason: :bad_sample, detail: "\"{path}\": is not a finite number" }
   if path != "reflectance[1]" {
-    expect sample_failure(measure_line(sample.replace(value, "null")))
+    expect sample_failure(measure_verbatim("s", sample.replace(value, "null")))
       == Failed { ..failed, detail: "\"{path}\": is null" }
   }
 }
@@ -475,14 +474,15 @@ test "a bare word is named, and not a skipped reading beside it" {
   )
 
   sample = json.encode(twin_fits()).replace("0.0853,0.0858", readings).replace("0.0005", noise)
-  failed =
-    sample_failure(measure_line(sample.replace("WORD", each("NaN", "Infinity", "-Infinity"))))
+  failed = sample_failure(
+    measure_verbatim("s", sample.replace("WORD", each("NaN", "Infinity", "-Infinity")))
+  )
   expect failed
     == Failed { spot: "s", reason: :bad_sample, detail: "\"{path}\": is not a finite number" }
 }
 
 test "a misspelled field that holds a bare word is reported as misspelled" {
-  line = measure_line(json.encode(twin_fits()).replace(`"k":[0.02]`, `"K":WORD`))
+  line = measure_verbatim("s", json.encode(twin_fits()).replace(`"k":[0.02]`, `"K":WORD`))
   expect sample_failure(line.replace("WORD", "NaN")) == sample_failure(line.replace("WORD", "0"))
 }
 
@@ -494,14 +494,14 @@ test "a sample with a bare word may come first, under a name that has an escape"
 
 test "a bare word outside a sample is a bad call, whatever the sample holds" {
   word = each("NaN", "Infinity", "-Infinity")
-  measure = measure_line(each(json.encode(twin_fits()), "[NaN]"))
+  call = measure_verbatim("s", each(json.encode(twin_fits()), "[NaN]"), x_mm: 1.0, y_mm: 2.0)
   line = each(
-    measure.replace(`"measure"`, "WORD"),
-    measure.replace(`"s"`, "WORD"),
-    measure.replace(`"x_mm":1`, `"x_mm":WORD`),
-    measure.replace(`"y_mm":2`, `"y_mm":WORD`),
-    measure.replace(`"x_mm"`, `"other":WORD,"x_mm"`),
-    measure.replace(`"measure"`, `"cancel"`).replace(`"x_mm":1,"y_mm":2`, `"x_mm":WORD`),
+    call.replace(`"measure"`, "WORD"),
+    call.replace(`"s"`, "WORD"),
+    call.replace(`"x_mm":1`, `"x_mm":WORD`),
+    call.replace(`"y_mm":2`, `"y_mm":WORD`),
+    call.replace(`"x_mm"`, `"other":WORD,"x_mm"`),
+    call.replace(`"measure"`, `"cancel"`).replace(`"x_mm":1,"y_mm":2`, `"x_mm":WORD`),
     `{"call":"open","wafer":"w","criteria":WORD}`,
     `{"call":"open","wafer":"w","criteria":{"max_uncertainty_nm":WORD}}`,
     `{"call":"close","sample":WORD}`,
@@ -534,5 +534,9 @@ test "a bare word in a sample doesn't excuse other broken JSON, or a repeated ke
     `NaN}`,
   )
 
-  expect parse_call(measure_line(sample)) fails Refused { reason: :bad_call, spot: none, .. }
+  expect parse_call(measure_verbatim("s", sample)) fails Refused {
+    reason: :bad_call,
+    spot: none,
+    ..,
+  }
 }

@@ -1,23 +1,14 @@
 // These tests play the workers themselves, so they choose when each search starts and ends.
-import json
+import /test/support/instrument { measure_verbatim }
 import ./judge { Criteria }
-import ./lab { laser, oxide, sample_of, visible }
+import ./lab { Kind, sample_text }
+import ./protocol { parse_call }
 import ./wafer_map { Status }
 
 type SpotName = a | b | c
-type Kind = clear | doubtful | unfit | garbled
 type Step = measure(SpotName, Kind) | cancel(SpotName) | start | finish | crash | deliver | close
 
-fn measure_call(spot: Str, kind: Kind) -> Call {
-  sample = match kind {
-    :clear => json.encode_raw(sample_of([oxide(300.0)], [250.0], visible(4)))
-    :doubtful => json.encode_raw(sample_of([oxide(300.0)], [250.0], laser))
-    :unfit => json.encode_raw(sample_of([oxide(300.0)], [700.0], visible(4)))
-    :garbled => json.encode_raw(7)
-  }
-
-  :measure(Measure { spot, x_mm: 0.0, y_mm: 0.0, sample })
-}
+fn spot_of(name: Str, kind: Kind) -> Call { parse_call(measure_verbatim(name, sample_text(kind))) }
 
 type Rig {
   session: Session = Session("w"),
@@ -35,7 +26,7 @@ fn Rig.take_step(edit self, step: Step) {
   match step {
     :measure(spot, kind) => if @session.phase is :open {
       @submitted.push_unique(spot.name)
-      @call(measure_call(spot.name, kind))
+      @call(spot_of(spot.name, kind))
     }
     :cancel(spot) => @call(:cancel(Cancel { spot: spot.name }))
     :close => if @session.phase is :open { @call(:close) }
@@ -92,28 +83,25 @@ test "a clear spot that's canceled as its search ends stays canceled, and guides
 
 test "a spot over the quota is refused, and isn't counted" with Bench = bench.new() {
   var session = Session("w", Quota { spots: 1 })
-  _ = session.handle(measure_call("a", :garbled))
-  expect session.handle(measure_call("b", each(Kind.all))) fails Refused {
-    reason: :too_many_spots,
-    ..,
-  }
+  _ = session.handle(spot_of("a", :garbled))
+  expect session.handle(spot_of("b", each(Kind.all))) fails Refused { reason: :too_many_spots, .. }
 
-  expect session.handle(measure_call("a", :clear)) fails Refused { reason: :duplicate_spot, .. }
+  expect session.handle(spot_of("a", :clear)) fails Refused { reason: :duplicate_spot, .. }
   expect session.wafer.spots.size == 1 and Bench.next_job() is none
 }
 
 test "an answer makes room in a full backlog" with Bench = bench.new() {
   var session = Session("w", Quota { backlog_bytes: 400 })
-  _ = session.handle(measure_call("a", :clear))
-  expect session.handle(measure_call("b", :clear)) fails NoRoomYet {}
+  _ = session.handle(spot_of("a", :clear))
+  expect session.handle(spot_of("b", :clear)) fails NoRoomYet {}
   _ = session.handle(:cancel(Cancel { spot: "a" }))
-  expect session.handle(measure_call("b", :clear)) is none
+  expect session.handle(spot_of("b", :clear)) is none
 }
 
 test "a call that needs no room doesn't wait for any" with Bench = bench.new() {
   var session = Session("w", Quota { spots: 2, backlog_bytes: 400 })
-  _ = session.handle(measure_call("a", :clear))
-  expect session.handle(measure_call("a", :clear)) fails Refused { reason: :duplicate_spot, .. }
-  expect session.handle(measure_call("b", :garbled)) is some(:failed(_))
-  expect session.handle(measure_call("c", :clear)) fails Refused { reason: :too_many_spots, .. }
+  _ = session.handle(spot_of("a", :clear))
+  expect session.handle(spot_of("a", :clear)) fails Refused { reason: :duplicate_spot, .. }
+  expect session.handle(spot_of("b", :garbled)) is some(:failed(_))
+  expect session.handle(spot_of("c", :clear)) fails Refused { reason: :too_many_spots, .. }
 }

@@ -1,14 +1,15 @@
 // Searches take no time in a scene of the real main, so its backlog never fills with them. These
 // tests serve one wafer with a small backlog, and a worker that takes its time.
-import json
 import random
 import server/scenarios { checkpoint, send_sigterm, wait, write_bytes, write_bytes_until }
+import /test/support/instrument {
+  as_lines, cancel, close, lines_in, measure_verbatim, padded_to, replies_in,
+}
 import ./bench { Report }
 import ./judge { Criteria }
-import ./lab { laser, oxide, sample_of, visible }
+import ./lab { Kind, sample_text }
 
 const backlog_bytes = 2000
-const close = `{"call":"close"}` + "\n"
 
 fn with_slow_server(search_time: Duration, scenario: fn()) {
   scenarios.run(() => serve_slowly(search_time), scenario)
@@ -38,41 +39,32 @@ fn search_slowly(search_time: Duration) {
   }
 }
 
-type Kind = clear | doubtful | garbled
-
-// Returns a call whose sample has just this many bytes.
-fn measure(spot: Str, kind: Kind, bytes: Int) -> Text {
-  colors = if kind is :doubtful { copy laser } else { visible(4) }
-  whole = json.encode(sample_of([oxide(300.0)], [250.0], colors))
-  sample = if kind is :garbled { whole.replace("noise", "noose") } else { whole }
-  padded = sample.replace(`"layers":`, `"layers":` + " ".repeat(bytes - sample.size))
-  `{"call":"measure","spot":"` + spot + `","x_mm":0,"y_mm":0,"sample":` + padded + "}\n"
+fn spot_of(name: Str, kind: Kind, bytes: Int) -> Text {
+  measure_verbatim(name, padded_to(bytes, sample_text(kind)))
 }
-
-fn cancel(spot: Str) -> Text { `{"call":"cancel","spot":"` + spot + "\"}\n" }
 
 // Sends the calls all at once, and returns the replies up to the one that has `wanted`.
 fn send_until(calls: Str, wanted: Str) -> List<Reply> {
   received = write_bytes_until("a", calls, 100h, reply => reply.bytes().contains(wanted))
-  received.bytes().utf8_lossy().lines().map(line => json.decode<Reply>(line))
+  replies_in(lines_in(received.bytes()))
 }
 
 test "however fast spots are sent, just the doubtful ones decide which are refused" (seed: u64)
     with scenarios {
   var rng = random.new(seed)
-  var calls = "", accepted = List<Text>(), refused = List<Text>()
+  var calls = List<Text>(), accepted = List<Text>(), refused = List<Text>()
 
   // This plain model is an instrument that waits for each spot's reply before it goes on.
   var kept = Map<Text, Int>()
   for number in 0..rng.below(30) {
     if rng.chance(0.1) and kept.keys().first() is some(spot) {
-      calls.add(cancel(spot))
+      calls.push(cancel(spot))
       kept.swap_remove(spot)
     }
 
     (spot, kind) = ("{number}", [Kind.clear, :clear, :doubtful, :garbled][rng.below(4)])
     bytes = 400 + 200 * rng.below(4)
-    calls.add(measure(spot, kind, bytes))
+    calls.push(spot_of(spot, kind, bytes))
     if kind is not :garbled and kept.values().sum() + bytes > backlog_bytes {
       refused.push(spot)
     } else {
@@ -82,7 +74,7 @@ test "however fast spots are sent, just the doubtful ones decide which are refus
   }
 
   with_slow_server(1s, () => {
-    replies = send_until(calls + close, `"reply":"map"`)
+    replies = send_until(as_lines(calls + [close]), `"reply":"map"`)
     expect replies.last() is some(:map(map)) and map.spots.map(site => site.spot) == accepted
     expect replies.filter(reply => reply is :refused(_))
       == refused.map(spot => Reply.refused(Refused { reason: :backlog_full, spot }))
@@ -91,13 +83,14 @@ test "however fast spots are sent, just the doubtful ones decide which are refus
 
 // The third has to wait for the first.
 fn three_spots() -> Text {
-  ["a", "b", "c"].map(spot => measure(spot, :clear, 1000)).join("")
+  as_lines(["a", "b", "c"].map(spot => spot_of(spot, :clear, 1000)))
 }
 
 test "the calls behind a measure that waits keep their order, and answers keep coming"
     with scenarios {
   with_slow_server(1m, () => {
-    replies = send_until(three_spots() + cancel("a") + cancel("c") + close, `"reply":"map"`)
+    replies =
+      send_until(three_spots() + as_lines([cancel("a"), cancel("c"), close]), `"reply":"map"`)
     expect replies is [:measured(first), :refused(late), :canceled(third), :measured(second), _]
       and (first.spot, second.spot, third.spot) == ("a", "b", "c")
       and late.reason is :already_answered
@@ -109,16 +102,16 @@ test "waiting for room isn't silence, even with part of the next call read" with
     cut = each(0, 5)
     expect send_until(three_spots() + close[..cut], "\n") is [:measured(_)]
     wait(29m)
-    expect send_until(close[cut..], `"reply":"map"`) is [:measured(_), :measured(_), :map(_)]
+    expect send_until("{close[cut..]}\n", `"reply":"map"`) is [:measured(_), :measured(_), :map(_)]
   })
 }
 
 test "waiting for room isn't silence, even if it ends in a refusal" with scenarios {
   with_slow_server(1h, () => {
-    calls = measure("a", :doubtful, 1000) + measure("b", :clear, 1001)
+    calls = as_lines([spot_of("a", :doubtful, 1000), spot_of("b", :clear, 1001)])
     expect send_until(calls, "backlog_full") is [:doubtful(_), :refused(_)]
     wait(29m)
-    expect send_until(close, `"reply":"map"`) is [:ambiguous(_), :map(_)]
+    expect send_until("{close}\n", `"reply":"map"`) is [:ambiguous(_), :map(_)]
   })
 }
 
@@ -135,7 +128,7 @@ test "a shutdown doesn't wait for room in the backlog" with scenarios {
 test "an instrument that has closed its sending side loses no spot that waits" with scenarios {
   with_slow_server(1m, () => {
     client = net.connect("127.0.0.1", 8090)
-    client.add((three_spots() + close).bytes)
+    client.add("{three_spots()}{close}\n".bytes)
     Net.shutdown(client)
     var received = List<u8>()
     while client.next() is some(bytes) { received.extend(bytes) }

@@ -5,11 +5,13 @@ import math { pi }
 import net
 import settings
 import tasks
-import /src/protocol { Call, Cancel, Measure, Open, Reply }
 import /src/sample { Layer, Material, Reflectance, Sample, Wavelength }
 import /src/sent_sample { SentSample }
 import /src/uniformity { Drift }
-import /src/wafer_map { Counts, WaferMap }
+import /src/wafer_map { Counts }
+import ./support/instrument {
+  answer_to, cancel, close, lines_in, map_in, measure, open, replies_in,
+}
 
 fn main() {
   program = Env.get("PROGRAM") else panic("PROGRAM isn't set")
@@ -43,11 +45,11 @@ fn try_largest_wafer(port: net.Port) {
       [584.0]
     }
 
-    measure(number, oxide(true_thickness(number), colors))
+    numbered_spot(number, oxide(true_thickness(number), colors))
   })
 
   replies = run_wafer(port, calls)
-  if not replies.any(reply => reply is :refused(refused) and refused.reason is :too_many_spots) {
+  if not (answer_to("10000", replies) is :refused(refused) and refused.reason is :too_many_spots) {
     panic("the spot over the quota wasn't refused")
   }
 
@@ -85,8 +87,8 @@ fn largest_sample(tolerance: F64) -> Sample {
 // These would take minutes to search, so all but the first are canceled.
 fn try_largest_samples(port: net.Port) {
   largest = largest_sample(0.0)
-  measures = List.filled_by(300, number => measure(number, largest))
-  cancels = List.filled_by(299, number => json.encode(Call.cancel(Cancel { spot: "{number + 1}" })))
+  measures = List.filled_by(300, number => numbered_spot(number, largest))
+  cancels = List.filled_by(299, number => cancel("{number + 1}"))
   counts = map_in(run_wafer(port, measures + cancels)).counts
   if counts != Counts { submitted: 300, measured: 0, ambiguous: 0, failed: 1, canceled: 299 } {
     panic("the largest samples were counted wrongly")
@@ -94,8 +96,8 @@ fn try_largest_samples(port: net.Port) {
 }
 
 fn try_largest_sample_with_tolerances(port: net.Port) {
-  replies = run_wafer(port, [measure(0, largest_sample(0.2))])
-  if not replies.any(reply => reply is :failed(failed) and failed.reason is :partial_search) {
+  replies = run_wafer(port, [measure("0", largest_sample(0.2))])
+  if not (answer_to("0", replies) is :failed(failed) and failed.reason is :partial_search) {
     panic("the largest sample's search didn't keep to its budget")
   }
 }
@@ -113,7 +115,7 @@ fn try_drifting_wafer(port: net.Port) {
     n_tolerance: 0.05,
   }
 
-  calls = List.filled_by(49, number => measure(number, Sample {
+  calls = List.filled_by(49, number => numbered_spot(number, Sample {
     wavelengths_nm: copy colors,
     reflectance: airy(1.47, 476.0 + F64(number), 0.02, gains[number], colors),
     noise: 0.001,
@@ -154,7 +156,7 @@ fn try_wafer_with_dead_pixels(port: net.Port) {
       substrate: Material { n: [3.88], k: [0.02] },
     }
 
-    measure(number, skipping(whole, at => at == number or 650.0 <= colors[at] <= 660.0))
+    numbered_spot(number, skipping(whole, at => at == number or 650.0 <= colors[at] <= 660.0))
   })
 
   map = map_in(run_wafer(port, calls))
@@ -173,8 +175,8 @@ fn try_wafer_with_dead_pixels(port: net.Port) {
 }
 
 fn try_largest_sample_with_gaps(port: net.Port) {
-  replies = run_wafer(port, [measure(0, skipping(largest_sample(0.2), at => at % 100 == 0))])
-  if not replies.any(reply => reply is :failed(failed) and failed.reason is :partial_search) {
+  replies = run_wafer(port, [measure("0", skipping(largest_sample(0.2), at => at % 100 == 0))])
+  if not (answer_to("0", replies) is :failed(failed) and failed.reason is :partial_search) {
     panic("the largest sample with gaps wasn't searched")
   }
 }
@@ -192,11 +194,12 @@ fn skipping(whole: Sample, is_skipped: fn(Int) -> Bool) -> SentSample {
 fn try_full_backlog(port: net.Port) {
   padding = " ".repeat(1_000_000)
   calls = List.filled_by(70, number => {
-    measure(number, oxide(250.0, [584.0])).replace(`"noise":`, `"noise":` + padding)
+    numbered_spot(number, oxide(250.0, [584.0])).replace(`"noise":`, `"noise":` + padding)
   })
 
   replies = run_wafer(port, calls)
-  refusals = replies.count(reply => reply is :refused(refused) and refused.reason is :backlog_full)
+  refusals = replies_in(replies)
+    .count(reply => reply is :refused(refused) and refused.reason is :backlog_full)
   if refusals != 3 or map_in(replies).counts.ambiguous != 67 { panic("the backlog wasn't capped") }
 }
 
@@ -209,8 +212,8 @@ fn all_colors() -> List<Wavelength> {
 // Together these are nearly twice the backlog, and they're sent faster than they're searched.
 fn try_wafer_over_the_backlog(port: net.Port) {
   sample = json.encode_raw(Sample { ..oxide(500.0, all_colors()), noise: 0.001 })
-  replies = stream_wafer(port, List.filled_by(800, number => measure(number, sample)))
-  measured = replies.count(reply => {
+  replies = stream_wafer(port, List.filled_by(800, number => numbered_spot(number, sample)))
+  measured = replies_in(replies).count(reply => {
     reply is :measured(answer) and answer.thickness_nm["oxide"].is_near(500.0, 0.02)
   })
 
@@ -223,29 +226,29 @@ fn try_doubtful_wafer_over_the_backlog(port: net.Port) {
   sample = skipping(oxide(250.0, List.filled(4096, 584.0)), at => at > 0)
   padding = " ".repeat(94_384 - json.encode(sample).size)
   replies = stream_wafer(port, List.filled_by(800, number => {
-    measure(number, sample).replace(`"noise":`, `"noise":` + padding)
+    numbered_spot(number, sample).replace(`"noise":`, `"noise":` + padding)
   }))
 
-  refused = replies.filter_map(reply => {
+  refused = replies_in(replies).filter_map(reply => {
     if reply is :refused(refusal) and refusal.reason is :backlog_full { refusal.spot } else { none }
   })
 
   is_right = refused == List.filled_by(89, number => "{711 + number}")
-    and replies.count(reply => reply is :doubtful(_)) == 711
+    and replies_in(replies).count(reply => reply is :doubtful(_)) == 711
     and map_in(replies).counts
       == Counts { submitted: 711, measured: 0, ambiguous: 711, failed: 0, canceled: 0 }
   if not is_right { panic("doubtful spots didn't fill the backlog in order") }
 }
 
 fn try_long_line(port: net.Port) {
-  replies = run_wafer(port, ["x".repeat(2 << 20), measure(0, oxide(250.0, [584.0]))])
-  is_refused = replies[1] is :refused(refused) and refused.reason is :line_too_long
+  replies = run_wafer(port, ["x".repeat(2 << 20), measure("0", oxide(250.0, [584.0]))])
+  is_refused = replies_in(replies)[1] is :refused(refused) and refused.reason is :line_too_long
   if not is_refused or map_in(replies).counts.ambiguous != 1 { panic("a long line wasn't skipped") }
 }
 
 // The line is just at the limit, and would be over it with a stand-in for each NaN.
 fn try_longest_line_of_nans(port: net.Port) {
-  call = measure(0, oxide(250.0, [584.0]))
+  call = measure("0", oxide(250.0, [584.0]))
     .replace(`"reflectance":[`, `"reflectance":[` + "NaN,".repeat(262_000))
   counts = map_in(run_wafer(port, [call.pad_end(1 << 20)])).counts
   if counts != Counts { submitted: 1, measured: 0, ambiguous: 0, failed: 1, canceled: 0 } {
@@ -283,42 +286,32 @@ fn oxide(nm: F64, wavelengths_nm: [Wavelength]) -> Sample {
 }
 
 // Spots are numbered along the rows of a square, a millimeter apart.
-fn measure<T: json.Json>(number: Int, sample: T) -> Text {
-  json.encode(Call.measure(Measure {
-    spot: "{number}",
-    x_mm: F64(number % 100),
-    y_mm: F64(number / 100),
-    sample: json.encode_raw(sample),
-  }))
+fn numbered_spot<T: json.Json>(number: Int, sample: T) -> Text {
+  measure("{number}", sample, x_mm: F64(number % 100), y_mm: F64(number / 100))
 }
 
 // Sends a whole wafer and closes the sending side before it reads any reply.
-fn run_wafer(port: net.Port, calls: [Text]) -> List<Reply> {
+fn run_wafer(port: net.Port, calls: [Text]) -> List<Text> {
   client = net.connect("127.0.0.1", port)
   send_wafer(client, calls)
   read_replies(client)
 }
 
 // Sends a wafer as fast as it can, and reads the replies meanwhile.
-fn stream_wafer(port: net.Port, calls: [Text]) -> List<Reply> {
+fn stream_wafer(port: net.Port, calls: [Text]) -> List<Text> {
   client = net.connect("127.0.0.1", port)
   tasks.all(() => read_replies(client), () => send_wafer(client, calls)).0
 }
 
 fn send_wafer(client: net.Conn, calls: [Text]) {
-  client.add("{json.encode(Call.open(Open { wafer: "w" }))}\n".bytes)
+  client.add("{open}\n".bytes)
   for call in calls { client.add("{call}\n".bytes) }
-  client.add("{json.encode(Call.close)}\n".bytes)
+  client.add("{close}\n".bytes)
   Net.shutdown(client)
 }
 
-fn read_replies(client: net.Conn) -> List<Reply> {
+fn read_replies(client: net.Conn) -> List<Text> {
   var received = List<u8>()
   while client.next() is some(bytes) { received.extend(bytes) }
-  received.utf8_lossy().lines().map(line => json.decode<Reply>(line))
-}
-
-fn map_in(replies: [Reply]) -> WaferMap {
-  some(:map(map)) = replies.last() else panic("the last reply isn't the map")
-  map
+  lines_in(received)
 }

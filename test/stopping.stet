@@ -3,12 +3,11 @@
 import cores
 import exec
 import io
-import json
 import net
 import settings
 import tasks
-import /src/protocol { Call, Cancel, Measure, Open }
 import /src/sample { Layer, Material, Sample }
+import ./support/instrument { cancel, close, measure, open }
 
 type Server { port: net.Port, pid: Int }
 type Ending = cancel | reset | reset_after_close | hang_up
@@ -54,12 +53,12 @@ fn Server.ticks_after(self, ending: Ending, head_start: Int) -> Int {
   spots = 32 * cores.count()
   started = @ticks()
   client = @open_wafer(spots)
-  if ending is :reset_after_close { send(client, :close) }
+  if ending is :reset_after_close { send(client, close) }
   while @ticks() < started + head_start { _ = tasks.sleep(10ms) }
 
   match ending {
     :cancel => {
-      for number in reverse 0..spots { send(client, :cancel(Cancel { spot: "{number}" })) }
+      for number in reverse 0..spots { send(client, cancel("{number}")) }
       read_until(client, `{"reply":"canceled","spot":"0"}`)
     }
     :reset | :reset_after_close => net.reset(client)
@@ -71,7 +70,7 @@ fn Server.ticks_after(self, ending: Ending, head_start: Int) -> Int {
 
   // After the cancels, the wafer is still open, so it wasn't a disconnect that stopped the work.
   if ending is :cancel {
-    send(client, :close)
+    send(client, close)
     read_until(client, "\"canceled\":{spots}}")
   }
 
@@ -81,20 +80,18 @@ fn Server.ticks_after(self, ending: Ending, head_start: Int) -> Int {
 // No thickness fits these readings, so each search uses its whole budget.
 fn Server.open_wafer(self, spots: Int) -> net.Conn {
   material = Material { n: [2.0] }
-  sample = json.encode_raw(Sample {
+  sample = Sample {
     wavelengths_nm: List.filled(64, 500.0),
     reflectance: List.filled(64, 0.9),
     noise: 0.002,
     layers: List.filled_by(3, at => Layer { name: "{at}", material, min_nm: 0.0, max_nm: 1e6 }),
     substrate: material,
-  })
+  }
 
   client = net.connect("127.0.0.1", @port)
-  send(client, :open(Open { wafer: "w" }))
+  send(client, open)
   read_until(client, "\n")
-  for number in 0..spots {
-    send(client, :measure(Measure { spot: "{number}", x_mm: 0.0, y_mm: 0.0, sample }))
-  }
+  for number in 0..spots { send(client, measure("{number}", sample)) }
 
   client
 }
@@ -114,7 +111,7 @@ fn Server.ticks_when_quiet(self) -> Int {
   }
 }
 
-fn send(client: net.Conn, call: Call) { client.add("{json.encode(call)}\n".bytes) }
+fn send(client: net.Conn, call: Str) { client.add("{call}\n".bytes) }
 
 fn read_until(client: net.Conn, wanted: Str) {
   var received = List<u8>()
