@@ -10,7 +10,8 @@ import /src/sent_sample { SentSample }
 import /src/uniformity { Drift }
 import /src/wafer_map { Counts }
 import ./support/instrument {
-  answer_to, cancel, close, lines_in, map_in, measure, open, replies_in,
+  answer_to, cancel, close, lines_in, map_in, measure, measure_verbatim, open, padded_to,
+  replies_in,
 }
 
 fn main() {
@@ -27,9 +28,8 @@ fn main() {
   try_largest_sample_with_tolerances(port)
   try_wafer_with_dead_pixels(port)
   try_largest_sample_with_gaps(port)
-  try_full_backlog(port)
   try_wafer_over_the_backlog(port)
-  try_doubtful_wafer_over_the_backlog(port)
+  try_doubtful_wafers_over_the_backlog(port)
   try_long_line(port)
   try_longest_line_of_nans(port)
 
@@ -190,19 +190,6 @@ fn skipping(whole: Sample, is_skipped: fn(Int) -> Bool) -> SentSample {
   SentSample { wavelengths_nm, reflectance: left, noise, gain_tolerance, layers, substrate }
 }
 
-// Doubtful spots stay in the backlog until the close, and 64 MiB holds 67 of a million bytes.
-fn try_full_backlog(port: net.Port) {
-  padding = " ".repeat(1_000_000)
-  calls = List.filled_by(70, number => {
-    numbered_spot(number, oxide(250.0, [584.0])).replace(`"noise":`, `"noise":` + padding)
-  })
-
-  replies = run_wafer(port, calls)
-  refusals = replies_in(replies)
-    .count(reply => reply is :refused(refused) and refused.reason is :backlog_full)
-  if refusals != 3 or map_in(replies).counts.ambiguous != 67 { panic("the backlog wasn't capped") }
-}
-
 fn all_colors() -> List<Wavelength> {
   var colors = List<Wavelength>()
   for at in 0..4096 { colors.push(400.0 + 400.0 * F64(at) / 4095.0) }
@@ -221,23 +208,33 @@ fn try_wafer_over_the_backlog(port: net.Port) {
   if measured != 800 or map_in(replies).counts != counts { panic("sending fast lost some spots") }
 }
 
-// Each has one reading, and is padded so that 711 of them fit.
-fn try_doubtful_wafer_over_the_backlog(port: net.Port) {
-  sample = skipping(oxide(250.0, List.filled(4096, 584.0)), at => at > 0)
-  padding = " ".repeat(94_384 - json.encode(sample).size)
-  replies = stream_wafer(port, List.filled_by(800, number => {
-    numbered_spot(number, sample).replace(`"noise":`, `"noise":` + padding)
-  }))
+// Doubtful spots stay in the backlog until the close. The first wafer is sent before any reply is
+// read, and the second has samples of 4,096 wavelengths.
+fn try_doubtful_wafers_over_the_backlog(port: net.Port) {
+  long = padded_to(1_000_000, json.encode(oxide(250.0, [584.0])))
+  check_overflow(run_wafer(port, copies_of(long, 70)), sent: 70, kept: 67)
 
-  refused = replies_in(replies).filter_map(reply => {
+  wide =
+    padded_to(94_384, json.encode(skipping(oxide(250.0, List.filled(4096, 584.0)), at => at > 0)))
+  check_overflow(stream_wafer(port, copies_of(wide, 800)), sent: 800, kept: 711)
+}
+
+fn copies_of(sample: Str, count: Int) -> List<Text> {
+  List.filled_by(count, number => measure_verbatim("{number}", sample))
+}
+
+fn check_overflow(replies: [Text], sent: Int, kept: Int) {
+  is_right = refused_for_backlog(replies) == List.filled_by(sent - kept, late => "{kept + late}")
+    and replies_in(replies).count(reply => reply is :doubtful(_)) == kept
+    and map_in(replies).counts
+      == Counts { submitted: kept, measured: 0, ambiguous: kept, failed: 0, canceled: 0 }
+  if not is_right { panic("doubtful spots didn't fill the backlog in order") }
+}
+
+fn refused_for_backlog(replies: [Text]) -> List<Text> {
+  replies_in(replies).filter_map(reply => {
     if reply is :refused(refusal) and refusal.reason is :backlog_full { refusal.spot } else { none }
   })
-
-  is_right = refused == List.filled_by(89, number => "{711 + number}")
-    and replies_in(replies).count(reply => reply is :doubtful(_)) == 711
-    and map_in(replies).counts
-      == Counts { submitted: 711, measured: 0, ambiguous: 711, failed: 0, canceled: 0 }
-  if not is_right { panic("doubtful spots didn't fill the backlog in order") }
 }
 
 fn try_long_line(port: net.Port) {
