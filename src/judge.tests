@@ -151,8 +151,8 @@ test "a clear spot's uncertainty covers the ties around every fit that it lists"
 
 test "an uncertainty follows its own valley to the end, though another runs beside it" {
   layers = [
-    lab.absorbing("top", 3.58291, 0.02929, 79.83, 20.0),
-    lab.absorbing("under", 3.31194, 0.0, 1.83, 30.0),
+    lab.absorbing("top", 3.58291, 0.02929, 79.83, 99.83),
+    lab.absorbing("under", 3.31194, 0.0, 1.83, 31.83),
   ]
 
   dark = sample_of(layers, [84.0, 30.0], visible(2), Material { n: [1.52] })

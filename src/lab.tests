@@ -22,6 +22,10 @@ pub fn layer(name: Str, n: F64, min_nm: F64, max_nm: F64) -> Layer {
   Layer { name, material: Material { n: [n] }, min_nm, max_nm }
 }
 
+pub fn absorbing(name: Str, n: F64, k: F64, min_nm: F64, max_nm: F64) -> Layer {
+  Layer { name, material: Material { n: [n], k: [k] }, min_nm, max_nm }
+}
+
 pub fn oxide(max_nm: F64) -> Layer { layer("oxide", 1.46, 0.0, max_nm) }
 pub fn nitride(max_nm: F64) -> Layer { layer("nitride", 2.02, 0.0, max_nm) }
 
@@ -160,12 +164,16 @@ pub type Patchy = poly_on_glass | poly_on_silicon | film_on_metal
 pub fn random_patchy(edit rng: random.Rng, patchy: Patchy) -> Sample {
   (top, under) = match patchy {
     :poly_on_glass => (
-      absorbing("top", between(edit rng, 3.5, 4.0), 0.05, between(edit rng, 0.0, 100.0), 20.0),
-      absorbing("under", between(edit rng, 2.3, 3.9), 0.0, between(edit rng, 0.0, 80.0), 30.0),
+      absorbing("top", between(edit rng, 3.5, 4.0), 0.05, 0.0, 20.0)
+        .thicker_by(between(edit rng, 0.0, 100.0)),
+      absorbing("under", between(edit rng, 2.3, 3.9), 0.0, 0.0, 30.0)
+        .thicker_by(between(edit rng, 0.0, 80.0)),
     )
     :poly_on_silicon => (
-      absorbing("top", between(edit rng, 3.8, 4.0), 0.05, between(edit rng, 35.0, 45.0), 20.0),
-      absorbing("under", between(edit rng, 2.4, 2.6), 0.0, between(edit rng, 55.0, 65.0), 30.0),
+      absorbing("top", between(edit rng, 3.8, 4.0), 0.05, 0.0, 20.0)
+        .thicker_by(between(edit rng, 35.0, 45.0)),
+      absorbing("under", between(edit rng, 2.4, 2.6), 0.0, 0.0, 30.0)
+        .thicker_by(between(edit rng, 55.0, 65.0)),
     )
     :film_on_metal => (
       absorbing("top", between(edit rng, 2.0, 4.0), 0.05, 0.0, between(edit rng, 10.0, 20.0)),
@@ -185,8 +193,8 @@ pub fn random_patchy(edit rng: random.Rng, patchy: Patchy) -> Sample {
   with_noise(Sample { ..exact, noise: between(edit rng, 0.0005, 0.002) }, edit rng)
 }
 
-pub fn absorbing(name: Str, n: F64, k: F64, min_nm: F64, range_nm: F64) -> Layer {
-  Layer { name, material: Material { n: [n], k: [k] }, min_nm, max_nm: min_nm + range_nm }
+fn Layer.thicker_by(self, nm: F64) -> Layer {
+  Layer { ..self, min_nm: @min_nm + nm, max_nm: @max_nm + nm }
 }
 
 // The shapes that a search has to cope with: limits that are within a fringe, and resonances.

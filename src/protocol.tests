@@ -295,9 +295,7 @@ test "a film lists the fits that tie on both sides of the substrate's n" {
   expect is_about(tie.gain, 0.9994) and shifts_only(tie.n_shift, "film", -0.0439)
 }
 
-fn poly(min_nm: F64, max_nm: F64) -> Layer {
-  lab.absorbing("poly", 3.9, 0.05, min_nm, max_nm - min_nm)
-}
+fn poly(min_nm: F64, max_nm: F64) -> Layer { lab.absorbing("poly", 3.9, 0.05, min_nm, max_nm) }
 
 // It has three fits, and the ties around the third reach 10.9 nm from the first.
 fn poly_on_titania() -> Sample {
