@@ -8,8 +8,7 @@ import /test/support/instrument {
   answer_to, as_lines, cancel, close, lines_in, map_in, measure, open, open_with,
 }
 import ./lab {
-  between, bright_oxide, capped_oxide, gapped_oxide, laser, layer, nitride, oxide, sample_of,
-  twin_fits, visible, with_gaps,
+  between, gapped_oxide, laser, layer, nitride, oxide, sample_of, twin_fits, visible, with_gaps,
 }
 import ./protocol { ListedFit, Reply }
 import ./sample { Layer, Material, Sample }
@@ -19,12 +18,12 @@ import ./wafer_map { Counts, WaferMap }
 
 const demo: [u8] = embed "../demo/wafer.jsonl"
 
-fn with_server(scenario: fn()) {
+pub fn with_server(scenario: fn()) {
   scenarios.run(main, settings: ["--listen", "127.0.0.1:8090"], scenario)
 }
 
 // Sends calls on the named connection, all at once, and returns the lines that come back.
-fn send(connection: Str, calls: [Text]) -> List<Text> {
+pub fn send(connection: Str, calls: [Text]) -> List<Text> {
   lines_in(write_bytes(connection, as_lines(calls), 1s).bytes())
 }
 
@@ -32,7 +31,7 @@ fn send(connection: Str, calls: [Text]) -> List<Text> {
 fn clear(nm: F64) -> Sample { sample_of([oxide(400.0)], [nm], visible(6)) }
 fn doubtful(nm: F64) -> Sample { sample_of([oxide(400.0)], [nm], laser) }
 
-fn run_wafer(opening: Str, calls: [Text]) -> List<Text> {
+pub fn run_wafer(opening: Str, calls: [Text]) -> List<Text> {
   send("a", [opening, calls.join("\n"), close])
 }
 
@@ -295,7 +294,7 @@ test "an instrument sets the criteria for its wafer" with scenarios {
 }
 
 // Returns the oxide in each fit, to 0.01 nm.
-fn oxide_in(fits: [ListedFit]) -> List<F64> {
+pub fn oxide_in(fits: [ListedFit]) -> List<F64> {
   fits.map(fit => fit.thickness_nm["oxide"].round_to(2))
 }
 
@@ -503,7 +502,7 @@ test "no order or timing of a drawn wafer changes a reply" (seed: u64) with scen
   })
 }
 
-fn by_name(map: WaferMap) -> WaferMap {
+pub fn by_name(map: WaferMap) -> WaferMap {
   WaferMap { ..map, spots: map.spots.sorted_by(site => site.spot[..]) }
 }
 
@@ -548,77 +547,6 @@ test "the map's uniformity covers clear and guided spots, and no others" with sc
     ]
     [coating] = map_in(run_wafer(open, spots)).layers else panic("not one layer")
     expect coating.spots == 2 and coating.mean_nm == 250.0 and coating.nonuniformity_percent == 2.0
-  })
-}
-
-test "a wafer's gains and shifts are mapped, over its clear and guided spots" with scenarios {
-  with_server(() => {
-    dim = Sample {
-      ..bright_oxide(0.03),
-      wavelengths_nm: [633.0],
-      reflectance: [0.2697],
-      layers: [oxide(350.0)],
-    }
-
-    var spots: List<Text> = [
-      measure("a", bright_oxide(0.03)),
-      measure("b", dim, x_mm: 10.0),
-      measure("c", capped_oxide(), x_mm: 200.0),
-      measure("d", bright_oxide(0.0), x_mm: -200.0),
-    ]
-    spots.swap(1, each(0..2))
-    spots.swap(2, each(0..3))
-    spots.swap(3, each(0..4))
-
-    :doubtful(notice) = answer_to("b", send("a", [open, spots.join("\n")])) else panic("no notice")
-    expect oxide_in(notice.fits).sorted() == [45.22, 171.25, 262.0]
-    expect notice.fits.all(fit => fit.gain == 1.0 and fit.n_shift is none)
-
-    late = send("a", [close])
-    :measured(guided) = answer_to("b", late) else panic("not measured")
-    expect guided.thickness_nm["oxide"].is_near(262.0, 0.02) and guided.guided_by == ["a"]
-    expect 2.75 <= guided.uncertainty_nm["oxide"] <= 2.95 and guided.gain == 1.0
-
-    map = by_name(map_in(late))
-    expect map.counts == Counts { submitted: 4, measured: 3, ambiguous: 0, failed: 1, canceled: 0 }
-    expect map.spots.map(site => site.gain) == [1.0196, 1.0, 0.9904, none]
-    expect map.spots.map(site => site.n_shift?.get("nitride")) == [none, none, -0.0403, none]
-    expect late[1].contains(
-      `"gain":{"spots":3,"mean":1.0033,"min":0.9904,"max":1.0196},`
-        + `"n_shift":{"nitride":{"spots":1,"mean":-0.0403,"min":-0.0403,"max":-0.0403}},`
-    )
-  })
-}
-
-test "a tolerance that's outside its limits fails its spot, and is named" with scenarios {
-  with_server(() => {
-    (lamp, film) = (`"gain_tolerance":0`, `"n_tolerance":0`)
-    changes = [
-      (lamp, `"gain_tolerance":0.21`),
-      (lamp, `"gain_tolerance":-0.01`),
-      (lamp, `"gain_tolerance":NaN`),
-      (film, `"n_tolerance":0.21`),
-      (
-        `[1.46],"k":[0]},"min_nm":0,"max_nm":600,` + film,
-        `[0.15]},"min_nm":0,"max_nm":600,"n_tolerance":0.1`,
-      ),
-      (`"k":[0.02]`, `"k":[0.02],"n_tolerance":0.01`),
-    ]
-
-    replies = run_wafer(open, List.filled_by(6, at => {
-      measure("{at}", bright_oxide(0.0)).replace(changes[at].0, changes[at].1)
-    }))
-
-    for at in 0..6 {
-      expect answer_to("{at}", replies) is :failed(failed)
-        and failed.reason is :bad_sample
-        and failed.detail is some(detail)
-        and detail.contains(if at < 3 { "gain_tolerance" } else { "n_tolerance" })
-    }
-
-    map = map_in(replies)
-    expect map.counts == Counts { submitted: 6, measured: 0, ambiguous: 0, failed: 6, canceled: 0 }
-    expect map.gain is none and map.n_shift is none
   })
 }
 
