@@ -1,5 +1,4 @@
 // These tests run the real main on a simulated network and clock.
-import json
 import random
 import sim
 import tasks
@@ -7,10 +6,11 @@ import server/scenarios { checkpoint, send_sigterm, wait, write_bytes }
 import /test/support/instrument {
   answer_to, as_lines, cancel, close, lines_in, map_in, measure, open, open_with,
 }
+import ./clear_spots { expect_measured_twins }
 import ./lab {
   between, gapped_oxide, laser, layer, nitride, oxide, sample_of, twin_fits, visible, with_gaps,
 }
-import ./protocol { ListedFit, Reply }
+import ./protocol { ListedFit }
 import ./sample { Layer, Material, Sample }
 import ./sent_sample { SentSample }
 import ./units { ByLayer }
@@ -296,66 +296,6 @@ test "an instrument sets the criteria for its wafer" with scenarios {
 // Returns the oxide in each fit, to 0.01 nm.
 pub fn oxide_in(fits: [ListedFit]) -> List<F64> {
   fits.map(fit => fit.thickness_nm["oxide"].round_to(2))
-}
-
-fn expect_measured_twins(line: Str, spot: Str, layer_name: Str = "oxide") {
-  :measured(answer) = json.decode<Reply>(line) else panic("not measured")
-  expect answer.spot == spot and answer.guided_by.is_empty() and not answer.partial_search
-  expect answer.thickness_nm[layer_name].round_to(2) == 104.76
-  expect 8.2 <= answer.uncertainty_nm[layer_name] <= 8.8
-  expect answer.fits.map(fit => fit.thickness_nm[layer_name].round_to(2)) == [104.76, 111.54]
-}
-
-test "a spot whose fits share one uncertainty is measured before the close" with scenarios {
-  with_server(() => {
-    [_, answer] = send("a", [open, measure("a", twin_fits())]) else panic("not one reply")
-    expect_measured_twins(answer, "a")
-    expect map_in(send("a", [close])).spots is [site]
-      and site.status is :measured
-      and not site.guided
-  })
-}
-
-test "several fits stay in doubt if the best is loose, or another is outside its uncertainty"
-    with scenarios {
-  with_server(() => {
-    apart = Sample { ..twin_fits(), reflectance: [0.0892, 0.0904], noise: 0.001 }
-    (criteria, sample, fits) = each(
-      (`{"max_uncertainty_nm":7}`, twin_fits(), copy [104.76, 111.54][..]),
-      (`{"max_uncertainty_nm":5}`, twin_fits(), copy [104.76, 111.54][..]),
-      (`{}`, twin_fits(0.0, 340.0), copy [104.76, 322.33, 111.54][..]),
-      (`{"max_uncertainty_nm":300}`, twin_fits(0.0, 340.0), copy [104.76, 322.33, 111.54][..]),
-      (`{"max_uncertainty_nm":30}`, apart, copy [100.02, 116.36][..]),
-    )
-
-    opening = open_with(criteria)
-    early = send("a", [opening, measure("a", sample)])
-    expect answer_to("a", early) is :doubtful(notice) and oxide_in(notice.fits) == fits
-    expect answer_to("a", send("a", [close])) is :ambiguous(answer)
-      and answer.reason is :several_fits
-      and oxide_in(answer.fits) == fits
-  })
-}
-
-test "a spot whose fits share one uncertainty guides another, in either order" with scenarios {
-  with_server(() => {
-    dim = Sample {
-      ..twin_fits(0.0, 340.0),
-      wavelengths_nm: [450.0],
-      reflectance: [0.2201],
-      noise: 0.001,
-    }
-
-    var spots: List<Text> = [measure("a", twin_fits()), measure("b", dim, x_mm: 10.0)]
-    if each(false, true) { spots.reverse() }
-    early = send("a", [open, spots.join("\n")])
-    expect_measured_twins(answer_to("a", early).line(), "a")
-    expect early.size == 3 and answer_to("b", early) is :doubtful(_)
-
-    :measured(guided) = answer_to("b", send("a", [close])) else panic("not measured")
-    expect guided.thickness_nm["oxide"].round_to(2) == 112.0 and guided.guided_by == ["a"]
-    expect oxide_in(guided.fits).sorted() == [41.89, 112.0, 196.0, 266.1]
-  })
 }
 
 test "neither the order of the spots nor their timing changes a reply" with scenarios {

@@ -1,10 +1,8 @@
-import random
 import /test/support/instrument { measure, measure_verbatim }
-import ./answers { answer_alone, covers_its_fits, is_about, measured_alone }
+import ./answers { answer_alone, is_about, measured_alone }
 import ./judge { judge }
 import ./lab {
-  capped_oxide, cauchy, gapped_oxide, layer, nitride, oxide, random_stack, sample_of, twin_fits,
-  visible, with_gaps, with_noise,
+  capped_oxide, gapped_oxide, layer, nitride, oxide, sample_of, twin_fits, visible, with_gaps,
 }
 import ./sample { Layer, Material }
 
@@ -25,85 +23,6 @@ test "a partial search that found nothing says so, and lists no fit" {
   expect doubt_for("s", thick, verdict).line()
     == `{"reply":"doubtful","spot":"s","fits":[],"partial_search":true}` + "\n"
   expect answer_for("s", thick, verdict) is :failed(failed) and failed.reason is :partial_search
-}
-
-test "a drawn spot that's measured alone lists no fit outside the uncertainty that it's given" {
-  set_time_limit(120s)
-  stack = each(lab.Stack.narrow, :narrow_pair)
-  var rng = random.new(14), with_rivals = 0
-  for _ in 0..2000 {
-    sample = with_noise(random_stack(edit rng, stack).0, edit rng)
-    :measured(answer) = answer_for("s", sample, judge(sample, [], Criteria {})) else continue
-    expect covers_its_fits(answer) and not answer.partial_search
-    if answer.fits.size > 1 { with_rivals += 1 }
-  }
-
-  expect with_rivals >= 20
-}
-
-test "nitride under a trace of oxide is measured, though 0 nm of oxide often ties" {
-  set_time_limit(120s)
-  colors = visible(401)
-  layers = [
-    Layer { ..oxide(10.0), material: cauchy(1.45, 3600.0, colors) },
-    Layer { ..nitride(300.0), material: cauchy(1.98, 15_000.0, colors) },
-  ]
-
-  exact = sample_of(layers, [2.0, 150.0], colors, cauchy(3.2, 300_000.0, colors))
-  var rng = random.new(15), with_rivals = 0, in_doubt = List<List<F64>>()
-  for _ in 0..49 {
-    sample = with_noise(Sample { ..exact, noise: 0.001 }, edit rng)
-    match answer_for("s", sample, judge(sample, [], Criteria {})) {
-      :measured(answer) => {
-        expect covers_its_fits(answer)
-        expect answer.thickness_nm["nitride"].is_near(150.0, 1.5 * answer.uncertainty_nm["nitride"])
-        if answer.fits.size > 1 { with_rivals += 1 }
-      }
-      :ambiguous(answer) => in_doubt.push(answer.fits.map(fit => fit.thickness_nm["oxide"]))
-      else => panic("a good site failed")
-    }
-  }
-
-  // One site's oxide is good to 2.34 nm, which doesn't reach its rival.
-  expect with_rivals == 8 and in_doubt == [[2.7496, 0.0]]
-}
-
-fn poly(min_nm: F64, max_nm: F64) -> Layer { lab.absorbing("poly", 3.9, 0.05, min_nm, max_nm) }
-
-// It has three fits, and the ties around the third reach 10.9 nm from the first.
-fn poly_on_titania() -> Sample {
-  Sample {
-    wavelengths_nm: [400.0, 800.0],
-    reflectance: [0.3407, 0.6414],
-    noise: 0.001,
-    layers: [poly(40.0, 60.0), layer("tio2", 2.5, 60.0, 90.0)],
-    substrate: lab.silicon,
-  }
-}
-
-test "a spot is in doubt if the ties around another of its fits reach too far" {
-  expect judge(poly_on_titania(), [], Criteria {}).is_doubtful()
-  expect answer_alone(poly_on_titania()) is :ambiguous(answer) and answer.reason is :several_fits
-}
-
-test "an uncertainty covers the ties around another fit, if it may be that wide" {
-  expect answer_alone(poly_on_titania(), Criteria { max_uncertainty_nm: 20.0 }) is :measured(answer)
-    and answer.guided_by.is_empty()
-    and answer.thickness_nm["tio2"] - answer.uncertainty_nm["tio2"] <= 71.8
-    and answer.thickness_nm["tio2"] + answer.uncertainty_nm["tio2"] >= 90.0
-}
-
-test "an uncertainty covers the ties around another fit, up to the layer's limit" {
-  answer = measured_alone(Sample {
-    wavelengths_nm: [600.0, 630.0, 660.0],
-    reflectance: [0.1205, 0.1222, 0.1185],
-    noise: 0.001,
-    layers: [poly(0.0, 10.0), lab.absorbing("metal", 1.4, 1.8, 0.0, 20.0)],
-    substrate: Material { n: [1.52] },
-  })
-
-  expect answer.thickness_nm["poly"].is_near(5.34, 0.02)
-  expect 4.66 <= answer.uncertainty_nm["poly"] <= 5.34
 }
 
 fn as_parsed(sent: SentSample) -> Sample {
