@@ -115,6 +115,11 @@ pub fn gapped_oxide() -> SentSample {
   with_gaps(oxide(600.0), [0.3406, 0.1272, none, 0.2694, 0.3377, 0.3464])
 }
 
+// Returns one reading of oxide, whose fits are 46.84, 172.02 and 266.02 nm.
+pub fn one_reading() -> SentSample {
+  with_gaps(oxide(350.0), [none, none, none, 0.2660, none, none])
+}
+
 // Returns readings of 265 nm of oxide, under a lamp that's 2% high.
 pub fn bright_oxide(gain_tolerance: F64) -> Sample {
   readings = six_colors([oxide(600.0)], [0.3474, 0.1297, 0.1330, 0.2748, 0.3445, 0.3533])
