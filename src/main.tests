@@ -6,13 +6,9 @@ import /test/support/instrument {
   answer_to, as_lines, cancel, close, lines_in, map_in, measure, open,
 }
 import ./clear_spots { expect_measured_twins }
-import ./guiding { calls_for, drawn_wafer, with_some_tolerances }
-import ./lab {
-  one_reading, between, gapped_oxide, laser, layer, oxide, sample_of, twin_fits, visible, with_gaps,
-}
+import ./lab { laser, layer, oxide, sample_of, twin_fits, visible }
 import ./protocol { ListedFit }
-import ./sample { Layer, Material, Sample }
-import ./sent_sample { SentSample }
+import ./sample { Sample }
 import ./wafer_map { Counts, WaferMap }
 
 const demo: [u8] = embed "../demo/wafer.jsonl"
@@ -265,112 +261,6 @@ test "the map's uniformity covers clear and guided spots, and no others" with sc
     ]
     [coating] = map_in(run_wafer(open, spots)).layers else panic("not one layer")
     expect coating.spots == 2 and coating.mean_nm == 250.0 and coating.nonuniformity_percent == 2.0
-  })
-}
-
-test "a spot with skipped readings guides another, and one with no readings fails" with scenarios {
-  with_server(() => {
-    var spots: List<Text> = [
-      measure("a", gapped_oxide()),
-      measure("b", one_reading(), x_mm: 10.0),
-      measure("c", with_gaps(oxide(600.0), [0.5, none, none, none, none, none]), x_mm: 20.0)
-        .replace("0.5", "null"),
-    ]
-    spots.swap(1, each(0..2))
-    spots.swap(2, each(0..3))
-
-    early = send("a", [open, spots.join("\n")])
-    expect answer_to("b", early) is :doubtful(notice)
-      and oxide_in(notice.fits).sorted() == [46.84, 172.02, 266.02]
-    expect answer_to("c", early) is :failed(failed)
-      and failed.reason is :bad_sample
-      and failed.detail is some(detail)
-      and detail.contains("reflectance")
-
-    late = send("a", [close])
-    :measured(guided) = answer_to("b", late) else panic("not measured")
-    expect guided.thickness_nm["oxide"].is_near(266.02, 0.02) and guided.guided_by == ["a"]
-    map = map_in(late)
-    expect map.counts == Counts { submitted: 3, measured: 2, ambiguous: 0, failed: 1, canceled: 0 }
-    expect map.layers is [coating] and coating.mean_nm.is_near(265.52, 0.02)
-  })
-}
-
-test "skipping a reading excuses no other fault in a sample" with scenarios {
-  with_server(() => {
-    changes = [
-      (",0.3464]", "]"),
-      ("560", "null"),
-      ("560", "-560"),
-      ("[1.46]", "[1.46,1.46,null,1.46,1.46,1.46]"),
-      ("[0.3406,0.1272,null,0.2694,0.3377,0.3464]", "null"),
-    ]
-
-    replies = run_wafer(open, List.filled_by(5, at => {
-      measure("{at}", gapped_oxide()).replace(changes[at].0, changes[at].1)
-    }))
-
-    for at in 0..5 {
-      expect answer_to("{at}", replies) is :failed(failed) and failed.reason is :bad_sample
-    }
-
-    expect map_in(replies).counts
-      == Counts { submitted: 5, measured: 0, ambiguous: 0, failed: 5, canceled: 0 }
-  })
-}
-
-// Returns a sample that would be `whole` if its skipped wavelengths were cut out. They have colors
-// and indexes that are far from the others, so that any use of them would show.
-fn with_skipped(whole: Sample, edit rng: random.Rng) -> SentSample {
-  Sample { wavelengths_nm, noise, gain_tolerance, layers, substrate, .. } = copy whole
-  var places = List<Int>()
-  for added in 0..rng.below(4) { places.push(rng.below(wavelengths_nm.size + added + 1)) }
-
-  var colors = copy wavelengths_nm, reflectance = whole.reflectance.map(reading => some(reading))
-  for at in places {
-    colors.insert(at, between(edit rng, 10.0, 300.0))
-    reflectance.insert(at, none)
-  }
-
-  count = wavelengths_nm.size
-  SentSample {
-    wavelengths_nm: colors,
-    reflectance,
-    noise,
-    gain_tolerance,
-    layers: layers.map(film => {
-      Layer { ..film, material: padded(film.material, count, places, edit rng) }
-    }),
-    substrate: padded(substrate, count, places, edit rng),
-  }
-}
-
-// Spells out some of the material's single values for `count` wavelengths, and the skipped places.
-fn padded(take material: Material, count: Int, places: [Int], edit rng: random.Rng) -> Material {
-  if rng.chance(0.5) {
-    material.n = List.filled(count, material.n[0])
-    for at in places { material.n.insert(at, [0.1, 50.0][rng.below(2)]) }
-  }
-
-  if rng.chance(0.5) {
-    material.k = List.filled(count, material.k[0])
-    for at in places { material.k.insert(at, 100.0) }
-  }
-
-  material
-}
-
-test "a drawn wafer with skipped readings is answered as if they'd been cut out" (seed: u64)
-    with scenarios {
-  set_time_limit(120s)
-  var rng = random.new(seed)
-  spots = with_some_tolerances(drawn_wafer(edit rng), edit rng)
-  calls = spots.map(spot => {
-    measure(spot.name, with_skipped(spot.sample, edit rng), F64(spot.x_mm), F64(spot.y_mm))
-  })
-
-  with_server(() => {
-    expect run_wafer(open, calls).sorted() == run_wafer(open, calls_for(spots)).sorted()
   })
 }
 

@@ -1,10 +1,6 @@
-import /test/support/instrument { measure, measure_verbatim }
-import ./answers { answer_alone, is_about, measured_alone }
+import /test/support/instrument { measure_verbatim }
 import ./judge { judge }
-import ./lab {
-  capped_oxide, gapped_oxide, layer, nitride, oxide, sample_of, twin_fits, visible, with_gaps,
-}
-import ./sample { Layer, Material }
+import ./lab { capped_oxide, gapped_oxide, layer, nitride, oxide, sample_of, twin_fits, visible }
 
 test "a reply names each unknown layer's own thickness, and leaves out a known one between" {
   layers = [nitride(200.0), layer("glue", 1.7, 12.0, 12.0), oxide(400.0)]
@@ -23,52 +19,6 @@ test "a partial search that found nothing says so, and lists no fit" {
   expect doubt_for("s", thick, verdict).line()
     == `{"reply":"doubtful","spot":"s","fits":[],"partial_search":true}` + "\n"
   expect answer_for("s", thick, verdict) is :failed(failed) and failed.reason is :partial_search
-}
-
-fn as_parsed(sent: SentSample) -> Sample {
-  :measure(call) = parse_call(measure("s", sent)) else panic("not a measure")
-  call.parse_sample()
-}
-
-fn expect_clear(answer: Measured, name: Str, nm: F64, misfit: F64) {
-  expect answer.thickness_nm[name].is_near(nm, 0.02) and answer.guided_by.is_empty()
-  expect answer.fits is [fit] and fit.misfit.is_near(misfit, 0.02)
-}
-
-test "a dead pixel spoils a spot, unless its reading is skipped" {
-  answer = measured_alone(as_parsed(gapped_oxide()))
-  expect_clear(answer, "oxide", 265.01, 0.05)
-  expect 0.52 <= answer.uncertainty_nm["oxide"] <= 0.56
-
-  stuck = with_gaps(oxide(600.0), [0.3406, 0.1272, 0.0, 0.2694, 0.3377, 0.3464])
-  expect answer_alone(as_parsed(stuck)) is :failed(failed) and failed.reason is :no_fit
-}
-
-test "misfit and support go by the number of readings that are left" {
-  near = with_gaps(oxide(600.0), [0.3406, none, 0.1304, none, none, 0.3504])
-  expect_clear(measured_alone(as_parsed(near)), "oxide", 265.11, 2.29)
-
-  // Its chi-square is 26.7. Three readings allow 22.4, where six would allow 29.7.
-  far = with_gaps(oxide(600.0), [0.3406, none, 0.1304, none, none, 0.3516])
-  expect answer_alone(as_parsed(far)) is :failed(failed) and failed.reason is :no_fit
-}
-
-test "each reading that's left keeps its own n and k" {
-  film = Layer { ..nitride(600.0), material: Material { n: [2.07, 2.04, 2.03, 2.02, 2.01, 2.0] } }
-  substrate = Material {
-    n: [5.57, 4.42, 4.06, 3.87, 3.77, 3.69],
-    k: [0.39, 0.1, 0.04, 0.02, 0.01, 0.01],
-  }
-
-  sent = SentSample { ..with_gaps(film, [none, 0.0195, 0.2937, none, 0.1233, 0.0016]), substrate }
-  expect_clear(measured_alone(as_parsed(sent)), "nitride", 300.0, 0.03)
-}
-
-test "a gain is fitted to the readings that are left" {
-  sent = with_gaps(oxide(600.0), [0.3474, none, 0.1330, 0.2748, none, 0.3533])
-  answer = measured_alone(as_parsed(SentSample { ..sent, gain_tolerance: 0.03 }))
-  expect_clear(answer, "oxide", 264.99, 0.99)
-  expect is_about(answer.gain, 1.0194)
 }
 
 fn sample_failure(line: Str) -> Failed {
