@@ -1,6 +1,6 @@
 // Answers one spot by itself, as a connection would, for the tests that span several modules.
 import ./judge { Criteria, judge }
-import ./protocol { Measured, Reply, answer_for }
+import ./protocol { Failed, Measured, Reply, answer_for, parse_call }
 import ./sample { Sample }
 
 pub fn answer_alone(sample: Sample, criteria: Criteria = Criteria {}) -> Reply {
@@ -21,4 +21,10 @@ pub fn covers_its_fits(answer: Measured) -> Bool {
   answer.fits.all(fit => answer.thickness_nm.all((name, nm) => {
     (fit.thickness_nm[name] - nm).abs() <= answer.uncertainty_nm[name] + 0.000_100_1
   }))
+}
+
+pub fn sample_failure(line: Str) -> Failed {
+  :measure(call) = parse_call(line) else panic("not a measure")
+  _ = call.parse_sample() catch failed { return failed }
+  panic("the sample was accepted")
 }

@@ -5,8 +5,7 @@ import server/scenarios { checkpoint, send_sigterm, wait, write_bytes }
 import /test/support/instrument {
   answer_to, as_lines, cancel, close, lines_in, map_in, measure, open,
 }
-import ./clear_spots { expect_measured_twins }
-import ./lab { laser, layer, oxide, sample_of, twin_fits, visible }
+import ./lab { laser, layer, oxide, sample_of, visible }
 import ./protocol { ListedFit }
 import ./sample { Sample }
 import ./wafer_map { Counts, WaferMap }
@@ -106,60 +105,6 @@ test "the map counts a bad sample as failed, and a repeated name once" with scen
     expect map_in(replies).counts
       == Counts { submitted: 4, measured: 1, ambiguous: 1, failed: 2, canceled: 0 }
     expect map_in(replies).spots[0].thickness_nm?.get("oxide") == 250.0
-  })
-}
-
-fn with_dead_pixel(spot: Str) -> Text { measure(spot, twin_fits()).replace("0.0858", "NaN") }
-
-test "a spot with a NaN or an infinity in its sample fails, and is counted once" with scenarios {
-  with_server(() => {
-    replies = run_wafer(open, [
-      with_dead_pixel("a"),
-      measure("b", twin_fits()).replace("0.0005", "Infinity"),
-      measure("c", twin_fits()).replace("[0.02]", "-Infinity"),
-      with_dead_pixel("a"),
-    ])
-
-    expect replies[1..replies.size - 1] == [
-      `{"reply":"failed","spot":"a","reason":"bad_sample",`
-        + `"detail":"\"reflectance[1]\": is not a finite number"}`,
-      `{"reply":"failed","spot":"b","reason":"bad_sample",`
-        + `"detail":"\"noise\": is not a finite number"}`,
-      `{"reply":"failed","spot":"c","reason":"bad_sample",`
-        + `"detail":"\"substrate.k\": is not a finite number"}`,
-      `{"reply":"refused","reason":"duplicate_spot","spot":"a"}`,
-    ]
-    expect map_in(replies).counts
-      == Counts { submitted: 3, measured: 0, ambiguous: 0, failed: 3, canceled: 0 }
-  })
-}
-
-test "a NaN outside a sample or in a broken line is refused, and in a name it's text"
-    with scenarios {
-  with_server(() => {
-    replies = run_wafer(open, [
-      measure("a", twin_fits()).replace(`"x_mm":0`, `"x_mm":NaN`),
-      with_dead_pixel("a").replace("}}}", "}}"),
-      measure("NaN", twin_fits()).replace("oxide", "Infinity"),
-    ])
-
-    expect replies.size == 5
-    for line in replies[1..3] {
-      expect line.starts_with(`{"reply":"refused","reason":"bad_call"`)
-    }
-
-    expect_measured_twins(replies[3], "NaN", "Infinity")
-    expect map_in(replies).counts
-      == Counts { submitted: 1, measured: 1, ambiguous: 0, failed: 0, canceled: 0 }
-  })
-}
-
-test "a spot with a NaN needs an open wafer, like any other" with scenarios {
-  with_server(() => {
-    refusal = `{"reply":"refused","reason":"no_open_wafer","spot":"a"}`
-    replies = send("a", [with_dead_pixel("a"), open, close, with_dead_pixel("a")])
-    expect replies.size == 4 and replies[0] == refusal and replies[3] == refusal
-    expect map_in(replies[..3]).counts.submitted == 0
   })
 }
 
