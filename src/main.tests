@@ -33,6 +33,17 @@ pub fn statuses(lines: [Text]) -> Text {
   map_in(lines).spots.map(site => site.status.name).join(" ")
 }
 
+// Returns the oxide in each fit, to 0.01 nm.
+pub fn oxide_in(fits: [ListedFit]) -> List<F64> {
+  fits.map(fit => fit.thickness_nm["oxide"].round_to(2))
+}
+
+pub fn by_name(map: WaferMap) -> WaferMap {
+  WaferMap { ..map, spots: map.spots.sorted_by(site => site.spot[..]) }
+}
+
+// Connections and wafers.
+
 test "a connection has one wafer open at a time" with scenarios {
   with_server(() => {
     expect send("a", [open]) == [`{"reply":"opened","wafer":"w"}`]
@@ -54,16 +65,55 @@ test "a bad line closes the connection, unless a wafer is open" with scenarios {
   })
 }
 
-test "a shutdown says goodbye, and doesn't wait for an open wafer" with scenarios {
+test "an overlong line closes the connection, unless a wafer is open" with scenarios {
   with_server(() => {
-    _ = send("a", [open])
-    since = checkpoint()
-    send_sigterm()
-    expect since.exit_codes() == [0]
-    expect checkpoint().at - since.at < 1000
-    expect send("a", []) == [`{"reply":"goodbye","reason":"shutting_down"}`]
+    long = "x".repeat((1 << 20) + 1)
+    expect send("stranger", [long]) == [`{"reply":"goodbye","reason":"line_too_long"}`]
+
+    replies = run_wafer(open, [long, measure("s", clear(250.0))])
+    expect replies[1] == `{"reply":"refused","reason":"line_too_long"}`
+    expect statuses(replies) == "measured"
   })
 }
+
+test "the next wafer may be sent right behind a close" with scenarios {
+  with_server(() => {
+    replies =
+      send("a", [open, measure("s", clear(250.0)), close, open, measure("s", clear(90.0)), close])
+    expect replies.size == 6
+    expect map_in(replies[..3]).spots[0].thickness_nm?.get("oxide") == 250.0
+    expect map_in(replies).spots[0].thickness_nm?.get("oxide") == 90.0
+  })
+}
+
+test "a call that comes during a close waits for the map, and isn't lost" with scenarios {
+  with_server(() => {
+    first = [open, measure("bright", clear(260.0)), measure("dim", doubtful(250.0)), close]
+    behind = [measure("late", clear(90.0)), cancel("dim"), open, close]
+    replies = simulate(only: [], () => send("a", first[..] + behind))
+    expect replies.size == 9 and statuses(replies[..5]) == "measured measured"
+    expect replies[5..8] == [
+      `{"reply":"refused","reason":"no_open_wafer","spot":"late"}`,
+      `{"reply":"refused","reason":"no_open_wafer","spot":"dim"}`,
+      `{"reply":"opened","wafer":"w"}`,
+    ]
+    expect map_in(replies).counts.submitted == 0
+  })
+}
+
+test "instruments that use the same names at once don't see each other's spots" with scenarios {
+  with_server(() => {
+    maps = simulate(only: [], () => tasks.map_index(3, i => {
+      map_in(send("tool-{i}", [open, measure("s", clear(100.0 + F64(i))), close]))
+    }))
+
+    for i, map in maps {
+      expect map.spots is [site] and site.thickness_nm?.get("oxide") == 100.0 + F64(i)
+    }
+  })
+}
+
+// Answers and the map.
 
 test "a clear spot is answered before the close, and leaves out its known layers" with scenarios {
   with_server(() => {
@@ -108,62 +158,28 @@ test "the map counts a bad sample as failed, and a repeated name once" with scen
   })
 }
 
-test "the next wafer may be sent right behind a close" with scenarios {
+test "the map's uniformity covers clear and guided spots, and no others" with scenarios {
   with_server(() => {
-    replies =
-      send("a", [open, measure("s", clear(250.0)), close, open, measure("s", clear(90.0)), close])
-    expect replies.size == 6
-    expect map_in(replies[..3]).spots[0].thickness_nm?.get("oxide") == 250.0
-    expect map_in(replies).spots[0].thickness_nm?.get("oxide") == 90.0
-  })
-}
-
-test "a call that comes during a close waits for the map, and isn't lost" with scenarios {
-  with_server(() => {
-    first = [open, measure("bright", clear(260.0)), measure("dim", doubtful(250.0)), close]
-    behind = [measure("late", clear(90.0)), cancel("dim"), open, close]
-    replies = simulate(only: [], () => send("a", first[..] + behind))
-    expect replies.size == 9 and statuses(replies[..5]) == "measured measured"
-    expect replies[5..8] == [
-      `{"reply":"refused","reason":"no_open_wafer","spot":"late"}`,
-      `{"reply":"refused","reason":"no_open_wafer","spot":"dim"}`,
-      `{"reply":"opened","wafer":"w"}`,
+    spots = [
+      measure("bright", clear(245.0)),
+      measure("dim", doubtful(255.0), x_mm: 10.0),
+      measure("far", doubtful(50.0), x_mm: 140.0),
     ]
-    expect map_in(replies).counts.submitted == 0
+    [coating] = map_in(run_wafer(open, spots)).layers else panic("not one layer")
+    expect coating.spots == 2 and coating.mean_nm == 250.0 and coating.nonuniformity_percent == 2.0
   })
 }
 
-test "an overlong line closes the connection, unless a wafer is open" with scenarios {
+test "the demo wafer has every kind of answer" with scenarios {
   with_server(() => {
-    long = "x".repeat((1 << 20) + 1)
-    expect send("stranger", [long]) == [`{"reply":"goodbye","reason":"line_too_long"}`]
-
-    replies = run_wafer(open, [long, measure("s", clear(250.0))])
-    expect replies[1] == `{"reply":"refused","reason":"line_too_long"}`
-    expect statuses(replies) == "measured"
+    replies = send("a", [demo.utf8_lossy().trim()])
+    expect statuses(replies) == "measured measured measured measured ambiguous failed canceled"
+    expect map_in(replies).layers[0].nonuniformity_percent == 1.1379
+    expect replies.all(line => not line.contains("gain") and not line.contains("n_shift"))
   })
 }
 
-test "instruments that use the same names at once don't see each other's spots" with scenarios {
-  with_server(() => {
-    maps = simulate(only: [], () => tasks.map_index(3, i => {
-      map_in(send("tool-{i}", [open, measure("s", clear(100.0 + F64(i))), close]))
-    }))
-
-    for i, map in maps {
-      expect map.spots is [site] and site.thickness_nm?.get("oxide") == 100.0 + F64(i)
-    }
-  })
-}
-
-// Returns the oxide in each fit, to 0.01 nm.
-pub fn oxide_in(fits: [ListedFit]) -> List<F64> {
-  fits.map(fit => fit.thickness_nm["oxide"].round_to(2))
-}
-
-pub fn by_name(map: WaferMap) -> WaferMap {
-  WaferMap { ..map, spots: map.spots.sorted_by(site => site.spot[..]) }
-}
+// Cancels.
 
 test "only a spot that has no answer yet can be canceled" with scenarios {
   with_server(() => {
@@ -197,17 +213,7 @@ test "a cancel that races with a search and a close leaves one answer" with scen
   })
 }
 
-test "the map's uniformity covers clear and guided spots, and no others" with scenarios {
-  with_server(() => {
-    spots = [
-      measure("bright", clear(245.0)),
-      measure("dim", doubtful(255.0), x_mm: 10.0),
-      measure("far", doubtful(50.0), x_mm: 140.0),
-    ]
-    [coating] = map_in(run_wafer(open, spots)).layers else panic("not one layer")
-    expect coating.spots == 2 and coating.mean_nm == 250.0 and coating.nonuniformity_percent == 2.0
-  })
-}
+// Silence and shutdown.
 
 test "an instrument may pause for half an hour, and a stranger for a minute" with scenarios {
   with_server(() => {
@@ -265,11 +271,13 @@ test "once a wafer is open, a pause of 29 minutes anywhere changes no reply" (se
   })
 }
 
-test "the demo wafer has every kind of answer" with scenarios {
+test "a shutdown says goodbye, and doesn't wait for an open wafer" with scenarios {
   with_server(() => {
-    replies = send("a", [demo.utf8_lossy().trim()])
-    expect statuses(replies) == "measured measured measured measured ambiguous failed canceled"
-    expect map_in(replies).layers[0].nonuniformity_percent == 1.1379
-    expect replies.all(line => not line.contains("gain") and not line.contains("n_shift"))
+    _ = send("a", [open])
+    since = checkpoint()
+    send_sigterm()
+    expect since.exit_codes() == [0]
+    expect checkpoint().at - since.at < 1000
+    expect send("a", []) == [`{"reply":"goodbye","reason":"shutting_down"}`]
   })
 }
