@@ -6,7 +6,7 @@ import /test/support/instrument { answer_to, close, map_in, measure, open, open_
 import ./lab {
   gapped_oxide, laser, layer, nitride, one_reading, oxide, sample_of, visible, with_gaps,
 }
-import ./main { by_name, clear, doubtful, run_wafer, send, statuses, with_server }
+import ./main { by_name, clear, doubtful, oxide_in, run_wafer, send, statuses, with_server }
 import ./protocol { ListedFit }
 import ./sample { Layer, Sample }
 import ./units { ByLayer }
@@ -53,6 +53,20 @@ test "a spot that's just the radius away on paper isn't a neighbor, and one a ha
   })
 }
 
+test "a finer position is rounded for its distance, but is mapped as it was sent" with scenarios {
+  with_server(() => {
+    guide = measure("a", gapped_oxide())
+    inside = run_wafer(open, [guide, measure("b", one_reading(), x_mm: 49.99994)])
+    expect answer_to("b", inside) is :measured(guided)
+      and guided.thickness_nm["oxide"].is_near(266.02, 0.02)
+    expect map_in(inside).spots[1].x_mm == 49.99994
+
+    outside = run_wafer(open, [guide, measure("b", one_reading(), x_mm: 49.99996)])
+    expect answer_to("b", outside) is :ambiguous(left) and left.reason is :several_fits
+    expect map_in(outside).spots[1].x_mm == 49.99996
+  })
+}
+
 test "neighbors that are equally far on paper go by name" with scenarios {
   with_server(() => {
     thin = with_gaps(oxide(600.0), [0.2335, 0.3442, 0.3290, 0.2659, 0.1954, 0.1384])
@@ -82,6 +96,17 @@ test "an instrument sets the criteria for its wafer" with scenarios {
     opening = open_with(criteria)
     spots = [measure("bright", clear(260.0)), measure("dim", doubtful(250.0))]
     expect statuses(run_wafer(opening, spots)) == expected
+  })
+}
+
+test "a spot is ambiguous if the fit that its neighbors back is loose" with scenarios {
+  with_server(() => {
+    opening = open_with(`{"max_uncertainty_nm":0.7}`)
+    early = send("a", [opening, measure("a", gapped_oxide()), measure("b", one_reading())])
+    expect answer_to("a", early) is :measured(_) and answer_to("b", early) is :doubtful(_)
+    expect answer_to("b", send("a", [close])) is :ambiguous(answer)
+      and answer.reason is :loose_fit
+      and oxide_in(answer.fits).sorted() == [46.84, 172.02, 266.02]
   })
 }
 

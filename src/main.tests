@@ -1,11 +1,12 @@
 // These tests run the real main on a simulated network and clock.
+import net
 import random
 import tasks
 import server/scenarios { checkpoint, send_sigterm, wait, write_bytes }
 import /test/support/instrument {
-  answer_to, as_lines, cancel, close, lines_in, map_in, measure, open,
+  answer_to, as_lines, cancel, close, lines_in, map_in, measure, open, read_to_end, replies_in,
 }
-import ./lab { laser, layer, oxide, sample_of, visible }
+import ./lab { gapped_oxide, six_colors, one_reading, laser, layer, oxide, sample_of, visible }
 import ./protocol { ListedFit }
 import ./sample { Sample }
 import ./wafer_map { Counts, WaferMap }
@@ -76,6 +77,54 @@ test "an overlong line closes the connection, unless a wafer is open" with scena
   })
 }
 
+test "a last line with no newline is dropped" with scenarios {
+  with_server(() => {
+    calls = as_lines([open, measure("a", gapped_oxide()), measure("b", one_reading())]) + close
+    client = net.connect("127.0.0.1", 8090)
+    client.add(calls.bytes)
+    Net.shutdown(client)
+    replies = read_to_end(client)
+    expect replies.size == 3
+    expect answer_to("a", replies) is :measured(_) and answer_to("b", replies) is :doubtful(_)
+  })
+}
+
+test "after a refused close, the next wafer's spots join the open one" with scenarios {
+  with_server(() => {
+    _ = send("a", [open, measure("a", gapped_oxide())])
+    refusals = send("a", [`{"call":"close","wafer":"w"}`, `{"call":"open","wafer":"v"}`])
+    expect replies_in(refusals) is [:refused(first), :refused(second)]
+      and (first.reason, second.reason) == (:bad_call, :wafer_already_open)
+
+    replies = send("a", [measure("b", one_reading()), close])
+    expect replies_in(replies) is [:doubtful(_), :measured(guided), :map(map)]
+      and guided.thickness_nm["oxide"].is_near(266.02, 0.02)
+      and guided.guided_by == ["a"]
+      and (map.wafer, map.counts.submitted, map.counts.measured) == ("w", 2, 2)
+  })
+}
+
+test "a measure needs a sample, and a name and a position that are in range" with scenarios {
+  with_server(() => {
+    bad_calls = [
+      `{"call":"measure","spot":"a","x_mm":0,"y_mm":0}`,
+      measure("a", gapped_oxide(), x_mm: 10_000.0001),
+      measure("", gapped_oxide()),
+      measure("x".repeat(65), gapped_oxide()),
+      measure("é".repeat(33), gapped_oxide()),
+    ]
+
+    _ = send("a", [open])
+    for call in bad_calls {
+      expect replies_in(send("a", [call])) is [:refused(refused)] and refused.reason is :bad_call
+    }
+
+    corner = measure("a", gapped_oxide(), x_mm: 10_000.0, y_mm: -10_000.0)
+    replies = send("a", [corner, measure("x".repeat(64), gapped_oxide()), close])
+    expect statuses(replies) == "measured measured" and map_in(replies).counts.submitted == 2
+  })
+}
+
 test "the next wafer may be sent right behind a close" with scenarios {
   with_server(() => {
     replies =
@@ -133,6 +182,33 @@ test "a thickness keeps its digits if the readings rule the rounded one out" wit
     :measured(answer) = answer_to("s", replies) else panic("not measured")
     expect answer.thickness_nm["coat"].is_near(expected, 1e-7)
     expect map_in(replies).spots[0].thickness_nm == answer.thickness_nm
+  })
+}
+
+test "a film that's just past its limit is measured at that limit" with scenarios {
+  with_server(() => {
+    // These are the readings of 20.3 nm.
+    sample = six_colors([oxide(20.0)], [0.3078, 0.3200, 0.3274, 0.3322, 0.3356, 0.3380])
+    expect answer_to("a", send("a", [open, measure("a", sample)])) is :measured(answer)
+      and answer.thickness_nm["oxide"] == 20.0
+      and 0.31 <= answer.uncertainty_nm["oxide"] <= 0.35
+      and answer.guided_by.is_empty()
+  })
+}
+
+test "a reading is from -0.5 to 1.5" with scenarios {
+  with_server(() => {
+    (edge, past) = each(("1.5", "1.5001"), ("-0.5", "-0.5001"))
+    replies = run_wafer(open, [
+      measure("edge", gapped_oxide()).replace("null", edge),
+      measure("past", gapped_oxide()).replace("null", past),
+    ])
+
+    expect answer_to("edge", replies) is :failed(unfit) and unfit.reason is :no_fit
+    expect answer_to("past", replies) is :failed(bad)
+      and bad.reason is :bad_sample
+      and bad.detail is some(detail)
+      and detail.contains("reflectance[2]")
   })
 }
 

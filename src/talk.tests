@@ -3,7 +3,7 @@
 import random
 import server/scenarios { checkpoint, send_sigterm, wait, write_bytes, write_bytes_until }
 import /test/support/instrument {
-  as_lines, cancel, close, lines_in, measure_verbatim, padded_to, replies_in,
+  as_lines, cancel, close, lines_in, measure_verbatim, map_in, padded_to, read_to_end, replies_in,
 }
 import ./bench { Report }
 import ./judge { Criteria }
@@ -130,8 +130,7 @@ test "an instrument that has closed its sending side loses no spot that waits" w
     client = net.connect("127.0.0.1", 8090)
     client.add("{three_spots()}{close}\n".bytes)
     Net.shutdown(client)
-    var received = List<u8>()
-    while client.next() is some(bytes) { received.extend(bytes) }
-    expect received.contains(`"submitted":3,"measured":3,`)
+    counts = map_in(read_to_end(client)).counts
+    expect counts.submitted == 3 and counts.measured == 3
   })
 }

@@ -10,7 +10,7 @@ import /src/sent_sample { SentSample }
 import /src/uniformity { Drift }
 import /src/wafer_map { Counts }
 import ./support/instrument {
-  answer_to, cancel, close, lines_in, map_in, measure, measure_verbatim, open, padded_to,
+  answer_to, cancel, close, map_in, measure, measure_verbatim, open, padded_to, read_to_end,
   replies_in,
 }
 
@@ -30,6 +30,7 @@ fn main() {
   try_largest_sample_with_gaps(port)
   try_wafer_over_the_backlog(port)
   try_doubtful_wafers_over_the_backlog(port)
+  try_cancel_in_a_full_backlog(port)
   try_long_line(port)
   try_longest_line_of_nans(port)
 
@@ -219,6 +220,39 @@ fn try_doubtful_wafers_over_the_backlog(port: net.Port) {
   check_overflow(stream_wafer(port, copies_of(wide, 800)), sent: 800, kept: 711)
 }
 
+// 128 doubtful spots fill the backlog to the byte, so a clear one is refused until one is canceled.
+fn try_cancel_in_a_full_backlog(port: net.Port) {
+  on_silicon = Sample {
+    ..oxide(0.0, [400.0, 480.0, 560.0, 640.0, 720.0, 800.0]),
+    reflectance: [0.3406, 0.1272, 0.0, 0.2694, 0.3377, 0.3464],
+    noise: 0.001,
+    substrate: Material { n: [3.88], k: [0.02] },
+  }
+
+  late = measure("late", skipping(on_silicon, at => at == 2))
+  one_color = json.encode(Sample {
+    ..on_silicon,
+    wavelengths_nm: [640.0],
+    reflectance: [0.2660],
+    layers: [Layer { ..on_silicon.layers[0], max_nm: 350.0 }],
+  })
+
+  lines =
+    stream_wafer(port, copies_of(padded_to(524_288, one_color), 128) + [late, cancel("0"), late])
+  guided = replies_in(lines).count(reply => {
+    reply is :measured(answer)
+      and answer.thickness_nm["oxide"].is_near(266.02, 0.02)
+      and answer.guided_by == ["late"]
+  })
+
+  is_right = replies_in(lines).count(reply => reply is :doubtful(_)) == 128
+    and refused_for_backlog(lines) == ["late"]
+    and guided == 127
+    and map_in(lines).counts
+      == Counts { submitted: 129, measured: 128, ambiguous: 0, failed: 0, canceled: 1 }
+  if not is_right { panic("a cancel didn't make room in a full backlog") }
+}
+
 fn copies_of(sample: Str, count: Int) -> List<Text> {
   List.filled_by(count, number => measure_verbatim("{number}", sample))
 }
@@ -291,13 +325,13 @@ fn numbered_spot<T: json.Json>(number: Int, sample: T) -> Text {
 fn run_wafer(port: net.Port, calls: [Text]) -> List<Text> {
   client = net.connect("127.0.0.1", port)
   send_wafer(client, calls)
-  read_replies(client)
+  read_to_end(client)
 }
 
 // Sends a wafer as fast as it can, and reads the replies meanwhile.
 fn stream_wafer(port: net.Port, calls: [Text]) -> List<Text> {
   client = net.connect("127.0.0.1", port)
-  tasks.all(() => read_replies(client), () => send_wafer(client, calls)).0
+  tasks.all(() => read_to_end(client), () => send_wafer(client, calls)).0
 }
 
 fn send_wafer(client: net.Conn, calls: [Text]) {
@@ -305,10 +339,4 @@ fn send_wafer(client: net.Conn, calls: [Text]) {
   for call in calls { client.add("{call}\n".bytes) }
   client.add("{close}\n".bytes)
   Net.shutdown(client)
-}
-
-fn read_replies(client: net.Conn) -> List<Text> {
-  var received = List<u8>()
-  while client.next() is some(bytes) { received.extend(bytes) }
-  lines_in(received)
 }

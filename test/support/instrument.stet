@@ -1,6 +1,7 @@
 // What an instrument writes and reads, for the tests and the scripts. Calls are spelled out here,
 // so that they don't change along with the server's types.
 import json
+import net
 import /src/protocol { Reply }
 import /src/wafer_map { WaferMap }
 
@@ -33,6 +34,13 @@ pub fn as_lines(calls: [Text]) -> Text { calls.map(call => "{call}\n").join("") 
 
 pub fn lines_in(received: [u8]) -> List<Text> {
   received.utf8_lossy().lines().map(line => "{line}")
+}
+
+// Returns the lines that come before the server hangs up.
+pub fn read_to_end(client: net.Conn) -> List<Text> {
+  var received = List<u8>()
+  while client.next() is some(bytes) { received.extend(bytes) }
+  lines_in(received)
 }
 
 pub fn replies_in(lines: [Text]) -> List<Reply> { lines.map(line => json.decode<Reply>(line)) }
