@@ -8,7 +8,7 @@ import ./rules {
 import ./sample { Sample }
 import ./search { Found, full_budget, search }
 import ./ties { best_fits }
-import ./uncertainty { uncertainty }
+import ./uncertainty { own_margins }
 import ./units { Estimate, Nanometers, Radius, rounded, rounded_signed }
 
 // What an instrument may choose for each wafer.
@@ -126,11 +126,11 @@ fn conclude(
 
   if choice is some(Choice { fit, guides })
       and supported_estimate(sample, model, fit) is some(estimate) {
-    // Guides rule the other fits out. Without any, the uncertainty has to cover them and their
-    // ties.
+    // Guides rule the other fits out. Without any, the fit's own margins have to cover them.
     rivals = if guides.is_empty() { fits[1..] } else { [] }
-    if uncertainty(model, fit, max_uncertainty_nm, rivals) is some(uncertainty_nm)
-        and covers(uncertainty_nm, fit, rivals, sample) {
+    if own_margins(model, fit, max_uncertainty_nm) is some(own)
+        and covers(own.nm, fit, rivals, sample)
+        and own.widened(rivals) is some(uncertainty_nm) {
       return :measured(Measurement { fit, estimate, uncertainty_nm, guides })
     }
 

@@ -4,6 +4,7 @@ import ./lab {
   sample_of, shifted, silver, twin_fits, visible, with_gain, with_noise,
 }
 import ./sample { Layer, Material, Wavelength }
+import ./uncertainty { uncertainty }
 import ./units { Position }
 
 fn alone(sample: Sample) -> Verdict { judge(sample, [], Criteria {}) }

@@ -1,10 +1,15 @@
 import random
+import ./descent { descend }
 import ./lab {
   best_over_shifts, between, layer, nitride, oxide, random_shifting, sample_of, visible, with_noise,
 }
 import ./sample { Sample }
 import ./search { search }
-import ./ties { best_fits }
+import ./ties { best_fits, is_tied }
+
+pub fn uncertainty(model: Model, fit: Fit, limit_nm: F64, rivals: [Fit] = []) -> List<F64>? {
+  (try own_margins(model, fit, limit_nm)).widened(rivals)
+}
 
 test "it's three standard deviations of what repeated measurements give" {
   truth = [60.0, 340.0]
