@@ -106,15 +106,15 @@ test "an uncertainty covers every tie near it, even for pairs of layers that ref
   expect measured >= 1000
 }
 
-// Returns how far from the best fit the ties around any of these reach, in each of two layers. It
+// Returns how far from the best fit the ties around any of these reach, in each layer. It
 // spreads from each fit in steps of 0.1 nm, so it shares nothing with a walk.
 fn reach_of_ties(sample: Sample, fits: [Fit]) -> List<F64> {
   model = Model(sample)
   var waiting = fits.map(fit => fit.thickness.map(nm => (10.0 * nm).to_int_clamped(0, 10_000)))
-  var seen = Set<List<Int>>(), reach: List<F64> = [0.0, 0.0]
+  var seen = Set<List<Int>>(), reach = sample.layers.map(_ => 0.0)
   while waiting.pop() is some(tenths) {
     if not seen.add(tenths) { continue }
-    point = List.filled_by(2, at => {
+    point = List.filled_by(tenths.size, at => {
       (F64(tenths[at]) / 10.0).clamp(sample.layers[at].min_nm, sample.layers[at].max_nm)
     })
 
@@ -124,8 +124,8 @@ fn reach_of_ties(sample: Sample, fits: [Fit]) -> List<F64> {
     }
 
     if any at, nm in point { not nm.is_near(F64(tenths[at]) / 10.0, 0.1) } { continue }
-    for step in 0..9 {
-      waiting.push([tenths[0] + step / 3 - 1, tenths[1] + step % 3 - 1])
+    for step in 0..Int(3).pow(tenths.size) {
+      waiting.push(List.filled_by(tenths.size, at => tenths[at] + step / Int(3).pow(at) % 3 - 1))
     }
   }
 
@@ -231,19 +231,19 @@ test "the only fit of a partial search isn't taken for the only one that there i
   expect weigh(exact, model, found, [], Criteria {}).conclusion is :ambiguous(:partial_search)
 }
 
-// A plain model of the rule in NOTES.md for a spot with several fits and no neighbors.
-fn should_be_clear(sample: Sample, verdict: Verdict, max_uncertainty_nm: F64) -> Bool {
+// A plain model of the rule in NOTES.md for a spot with several fits and no neighbors. It's given
+// the best fit's own uncertainty, which has tests of its own, and it widens that by a scan.
+fn should_be_clear(sample: Sample, verdict: Verdict, own_nm: [F64], max_nm: F64) -> Bool {
   best = verdict.fits[0]
   if verdict.is_partial { return false }
   if best.misfit > 1.0 + 3.0 / F64(sample.reflectance.size).sqrt() { return false }
-  margins = uncertainty(Model(sample), best, max_uncertainty_nm) else return false
   for fit in verdict.fits {
-    for at, margin in margins {
+    for at, margin in own_nm {
       if (fit.thickness[at] - best.thickness[at]).abs() > margin { return false }
     }
   }
 
-  uncertainty(Model(sample), best, max_uncertainty_nm, verdict.fits[1..]) is not none
+  reach_of_ties(sample, verdict.fits).all(nm => nm <= max_nm)
 }
 
 test "a drawn spot with several fits is clear just when a plain model says, and else doubtful" {
@@ -255,7 +255,8 @@ test "a drawn spot with several fits is clear just when a plain model says, and 
     max_uncertainty_nm = between(edit rng, 0.0, 30.0)
     verdict = judge(sample, [], Criteria { max_uncertainty_nm })
     if verdict.fits.size == 1 or verdict.conclusion is :no_fit { continue }
-    if should_be_clear(sample, verdict, max_uncertainty_nm) {
+    if uncertainty(Model(sample), verdict.fits[0], max_uncertainty_nm) is some(own_nm)
+        and should_be_clear(sample, verdict, own_nm, max_uncertainty_nm) {
       expect verdict.conclusion is :measured(found)
         and found.fit.thickness == verdict.fits[0].thickness
         and found.guides.is_empty()

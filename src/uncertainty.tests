@@ -7,8 +7,9 @@ import ./sample { Sample }
 import ./search { search }
 import ./ties { best_fits, is_tied }
 
-pub fn uncertainty(model: Model, fit: Fit, limit_nm: F64, rivals: [Fit] = []) -> List<F64>? {
-  (try own_margins(model, fit, limit_nm)).widened(rivals)
+// Returns the uncertainty of a fit that has no rivals.
+pub fn uncertainty(model: Model, fit: Fit, limit_nm: F64) -> List<F64>? {
+  (try own_margins(model, fit, limit_nm)).widened([])
 }
 
 test "it's three standard deviations of what repeated measurements give" {
