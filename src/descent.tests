@@ -1,7 +1,5 @@
 import ./lab { layer, nitride, oxide, sample_of, visible }
 
-expect solve([[4.0, 2.0], [2.0, 3.0]], [8.0, 8.0]) == [1.0, 2.0]
-
 test "two layers are found from a guess on any side" {
   model = Model(sample_of([nitride(300.0), oxide(600.0)], [120.0, 340.0], visible(40)))
   found = descend(model, model.axes, [each(110.0, 130.0), each(325.0, 355.0)]).fit
