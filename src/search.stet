@@ -1,29 +1,18 @@
 // Looks for every point that fits a spot's readings. It combs the layers' ranges and tolerances if
 // its budget allows, and otherwise surveys a grid over them.
-import ./cells { Cell }
-import ./descent { descend, descend_while }
+import ./comb { Combed, comb, max_fits }
+import ./descent { descend }
 import ./model { Axis, Fit, Model }
 import ./rules { is_scored }
-import ./ties { is_distinct, tie_margin }
 
 // The work for one search, in the units of `spectrum_cost`, which takes a few seconds. Work is
 // counted and not timed, so that a busy server gives the same answers as an idle one.
 pub const full_budget = 120_000_000
 
-const max_fits = 4096
 const least_shift_points = 16.0
 
 // A spot has up to this many neighbors, so all their suggestions take one more budget at most.
 const shares_for_suggestions = 8
-
-// Splitting a cell takes about as long as this many spectra.
-const spectra_per_split = 4
-
-// A simple cell is tried at a quarter of its width before any descent is spent on it.
-const trial_splits_per_axis = 2
-
-// Descents to one dip can differ by this much in chi-square.
-const negligible_chi_square = 0.001
 
 // `fits` has where the descents ended, so it has repeats and poor fits too. A search is partial if
 // the budget didn't cover the limits and tolerances, and then there may be fits that it missed.
@@ -56,108 +45,6 @@ pub fn search(model: Model, suggestions: [List<F64>], budget: Int = full_budget)
   }
 
   Found { fits: suggested + combed.fits + surveyed, is_partial: not combed.is_whole }
-}
-
-data Combed { fits: List<Fit> = [], is_whole: Bool = false }
-
-// Halves the layers' ranges into ever smaller cells, drops each one that can't hold a tie, and
-// descends from the corners of the simple ones that are left.
-fn comb(model: Model, max_spectra: Int) -> Combed {
-  claim every fit in result.fits { is_scored(fit, model.sample) }
-
-  var waiting: List<Cell> = [Cell(model)], tried = Set<(Int, List<u64>)>()
-  var fits = List<Fit>(), to_beat = model.max_chi_square(), spectra_left = max_spectra
-  var faint_cells = List<Cell>()
-  is_faint = model.has_faint_layer()
-  while waiting.pop() is some(cell) {
-    if cell.floor > to_beat + tie_margin { continue }
-    if spectra_left < 0 { return Combed { fits } }
-    if not cell.is_simple(model) {
-      spectra_left -= spectra_per_split
-      waiting.append(cell.halves(model).reversed())
-      continue
-    }
-
-    splits = trial_splits_per_axis * model.axes.size
-    if not may_reach(model, cell, to_beat + tie_margin, splits, edit spectra_left) { continue }
-
-    axes = cell.axes(model)
-    for start in cell.corners(axes) {
-      if not tried.add((cell.zoom, start.map(value => value.bits()))) { continue }
-      if fits.size >= max_fits or spectra_left < 0 { return Combed { fits } }
-
-      // A descent that wanders off is heading for a fit that has a nearer corner.
-      descent = descend_while(model, axes, start, fit => is_near(axes, fit, start))
-      spectra_left -= descent.spectra
-      if is_near(axes, descent.fit, start) {
-        to_beat = min(to_beat, descent.fit.chi_square)
-        fits.push(descent.fit)
-      }
-    }
-
-    if is_faint { faint_cells.push(cell) }
-  }
-
-  faint_cells.retain(cell => cell.floor <= to_beat + tie_margin)
-  comb_valleys(model, faint_cells, fits, max_spectra)
-}
-
-// A faint layer's thickness and shift multiply, so its valley bends sharply inside one cell, and a
-// descent from high on the side can cross it and miss a dip. This adds the fits that are found by
-// letting the shifts settle first. It has a budget of its own, so as not to starve the comb.
-fn comb_valleys(model: Model, cells: [Cell], take fits: List<Fit>, max_spectra: Int) -> Combed {
-  proved require every fit in fits { is_scored(fit, model.sample) }
-  claim every fit in result.fits { is_scored(fit, model.sample) }
-
-  var tried = Set<(Int, List<u64>)>(), spectra_left = max_spectra
-  for cell in cells {
-    axes = cell.axes(model)
-    shifts = axes.filter(axis => axis.is_shift())
-    for start in cell.corners(axes.filter(axis => not axis.is_shift())) {
-      if not tried.add((cell.zoom, start.map(value => value.bits()))) { continue }
-      if fits.size >= max_fits or spectra_left < 0 { return Combed { fits } }
-
-      settled = descend_while(model, shifts, start, fit => is_near(axes, fit, start))
-      descent = descend_while(model, axes, settled.fit.point(), fit => is_near(axes, fit, start))
-      spectra_left -= settled.spectra + descent.spectra
-      if is_near(axes, descent.fit, start) and is_new(descent.fit, fits) { fits.push(descent.fit) }
-    }
-  }
-
-  Combed { fits, is_whole: true }
-}
-
-fn is_new(fit: Fit, known: [Fit]) -> Bool {
-  known.all(other => {
-    is_distinct(fit, other) or fit.chi_square < other.chi_square - negligible_chi_square
-  })
-}
-
-// Returns false if that many more splits show that nothing in the cell is as low as `chi_square`.
-// Smaller cells have truer floors, and this costs less than the descents that it saves.
-// allow(deep-input): `splits` counts down from two for each layer.
-fn may_reach(
-  model: Model,
-  cell: Cell,
-  chi_square: F64,
-  splits: Int,
-  edit spectra_left: Int,
-) -> Bool {
-  claim terminates
-
-  if cell.floor > chi_square { return false }
-  if splits <= 0 or spectra_left < 0 { return true }
-
-  spectra_left -= spectra_per_split
-  for half in cell.halves(model) {
-    if may_reach(model, half, chi_square, splits - 1, edit spectra_left) { return true }
-  }
-
-  false
-}
-
-fn is_near(axes: [Axis], fit: Fit, start: [F64]) -> Bool {
-  axes.all(axis => (fit.along(axis) - start[axis.slot]).abs() <= 1.5 * axis.stride_at(start))
 }
 
 // Descends along `axes` from the lowest points of a grid, for as long as the budget lasts. The grid

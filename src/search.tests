@@ -205,13 +205,6 @@ test "a faint film of up to 2,000 nm gets a whole search at 401 colors too" {
   expect model.has_faint_layer() and not search(model, []).is_partial
 }
 
-test "a search that runs out in a faint layer's valleys is partial" {
-  film = Layer { ..oxide(10.0), n_tolerance: 0.05 }
-  model = Model(sample_of([film], [5.0], visible(6), lab.glass))
-  (max_spectra, is_whole) = each((1, false), (10_000, true))
-  expect comb_valleys(model, [Cell(model)], [], max_spectra).is_whole == is_whole
-}
-
 test "a search that can't cover the tolerances is partial, though it could cover the thicknesses" {
   (n_tolerance, is_partial) = each((0.0, false), (0.2, true))
   base = Layer { ..layer("base", 2.0, 100_000.0, 100_000.0), n_tolerance }
@@ -248,13 +241,6 @@ test "a search that runs out during its descents is partial too" {
   // So it does begin to comb.
   expect model.axes.map(axis => points_wanted(axis, model.origin)).sum() <= 100
   expect search(model, [], budget: 200 * model.spectrum_cost()).is_partial
-}
-
-test "trial splits stop when the budget does, and leave the cell in doubt" {
-  model = Model(sample_of([oxide(1000.0)], [30.0], laser))
-  var spectra_left = 10
-  expect may_reach(model, Cell(model), 9.0, 30, edit spectra_left)
-  expect spectra_left >= -spectra_per_split
 }
 
 test "a suggestion never crowds out a fit that's found without it" {
