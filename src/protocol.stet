@@ -73,14 +73,13 @@ pub type Farewell = server_full | shutting_down | idle | line_too_long
 
 pub fn parse_call(line: [u8]) -> Call {
   json.decode_strict<Call>(line) catch e {
-    measure_with_stand_ins(line) else fail Refused { reason: :bad_call, detail: "{e}" }
+    measure_with_bare_words(line) else fail Refused { reason: :bad_call, detail: "{e}" }
   }
 }
 
-// Reads a measure whose only fault is a bare NaN or infinity in its sample. None of a measure's
-// other fields accepts the stand-in, so such a word anywhere else still spoils the call.
-fn measure_with_stand_ins(line: [u8]) -> Call? {
-  call = json.decode_strict<Call>(try non_finite.with_stand_ins(line)) catch _ { return none }
+// Reads a measure whose only fault is a bare NaN or infinity in its sample, which is read later.
+fn measure_with_bare_words(line: [u8]) -> Call? {
+  call = try non_finite.decode<Call>(line)
   if call is :measure(_) { call } else { none }
 }
 
@@ -99,26 +98,8 @@ pub fn Measure.parse_sample(self) -> Sample {
       and is_cut_from(result, sent)
   }
 
-  sent = json.decode_strict<SentSample>(@sample.text()) catch e {
-    fail Failed { spot: @spot, reason: :bad_sample, detail: @explain(e) }
-  }
-
-  sent.without_skipped()
-}
-
-// An error names a value by its path inside the sample. The whole sample has no path, and the name
-// of a field that doesn't belong is left out.
-fn Measure.explain(self, error: json.Error) -> Text {
-  text = @sample.text()
-  if text == "null" { return `"sample": is null` }
-  if text == non_finite.stand_in { return `"sample": is not a finite number` }
-  if error.path == "substrate.n_tolerance" { return "\"{error.path}\": only a layer may have one" }
-  is_known_field = error.logged_path() == error.path
-  is_bare_word = error.offset is some(at) and text.bytes[at..].starts_with(non_finite.stand_in)
-  if is_known_field and is_bare_word {
-    "\"{error.path}\": is not a finite number"
-  } else {
-    "{error}"
+  sent_sample.read(@sample.text()) catch bad {
+    fail Failed { spot: @spot, reason: :bad_sample, detail: bad.detail }
   }
 }
 

@@ -1,6 +1,7 @@
-// A sample as an instrument sends it, which may lack some readings. Those wavelengths are cut out
-// here, so nothing else has to know of them.
+// Reads a sample as an instrument sends it, or says what's wrong with it. It may lack some
+// readings, and those wavelengths are cut out here, so nothing else has to know of them.
 import json { Json }
+import ./non_finite
 import ./sample {
   Layer, Material, Noise, Reflectance, Sample, Tolerance, Wavelength, has_distinct_names,
   max_layers, max_readings,
@@ -25,6 +26,44 @@ pub data SentSample {
     "needs each n and k to have one value, or one for each wavelength"
 
 pub SentSample is Json
+
+pub data BadSample { detail: Text }
+
+pub fn read(text: Str) -> Sample {
+  // An error would have no name for the whole sample.
+  if text == "null" { fail blame("sample", "is null") }
+  if non_finite.was_bare_word(text) { fail blame("sample", not_finite) }
+
+  sent = json.decode_strict<SentSample>(text) catch e { fail explain(e, text) }
+  sent.without_skipped()
+}
+
+const not_finite = "is not a finite number"
+
+// A field that doesn't belong is at fault itself, whatever it holds.
+fn explain(error: json.Error, text: Str) -> BadSample {
+  reason = if is_unknown_field(error) {
+    hint_for(error.path)
+  } else if non_finite.is_at_bare_word(error, text) {
+    some(not_finite)
+  } else {
+    none
+  }
+
+  if reason is some(own) { blame(error.path, own) } else { BadSample { detail: "{error}" } }
+}
+
+// An error has no cause for this. But its path for the log hides each name that the type lacks, and
+// a sample has no Map, so that's the only way for the two paths to differ.
+fn is_unknown_field(error: json.Error) -> Bool { error.logged_path() != error.path }
+
+// Says where a field does belong, if it's one that's easy to misplace.
+table hint_for(path: Str) -> Str? {
+  "substrate.n_tolerance" => "only a layer may have one"
+  else                    => none
+}
+
+fn blame(path: Str, reason: Str) -> BadSample { BadSample { detail: "\"{path}\": {reason}" } }
 
 pub fn SentSample.without_skipped(take self) -> Sample {
   claim is_cut_from(result, old self)

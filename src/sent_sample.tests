@@ -7,7 +7,7 @@ fn valid() -> Text {
 
 // Returns why the valid sample is rejected once `before` is replaced by `after`.
 fn complaint(before: Str, after: Str, sample: Str = valid()) -> Text {
-  _ = json.decode_strict<SentSample>(sample.replace(before, after)) catch e { return "{e}" }
+  _ = read(sample.replace(before, after)) catch bad { return bad.detail }
   "accepted"
 }
 
@@ -35,6 +35,13 @@ test "a number out of range, or a misspelled field, is named" {
   expect complaint("0.3]", each("30]", `"NaN"]`, "1e999]")).contains("reflectance[1]")
   expect complaint("[0.02]", "[-0.02]").contains("substrate.k[0]")
   expect complaint(`"k"`, `"K"`).contains("K")
+}
+
+expect complaint(valid(), each("7", "[]")) == "must be an object"
+
+test "a tolerance on the substrate is said to belong on a layer, even if it's 0" {
+  expect complaint(`"k"`, `"n_tolerance":0,"k"`)
+    == `"substrate.n_tolerance": only a layer may have one`
 }
 
 fn with_gain_tolerance(value: Str) -> Text {
