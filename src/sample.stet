@@ -3,8 +3,8 @@ import json { Json }
 import ./rules { is_tolerated, names_layers, names_shifts, shifts_of, stack_of }
 import ./units { ByLayer, Name, Nanometers }
 
-pub const max_readings = 4096
-pub const max_layers = 8
+const max_readings = 4096
+const max_layers = 8
 
 pub type Wavelength = F64 where 10.0 <= it <= 100_000.0
 pub type Reflectance = F64 where -0.5 <= it <= 1.5  // Noise can take a reading outside 0 to 1.
@@ -45,15 +45,41 @@ pub data Sample {
   layers: List<Layer>,  // from the air down
   substrate: Material,
 }
-  where 1 <= wavelengths_nm.size <= max_readings,
-    reflectance.size == wavelengths_nm.size,
-    1 <= layers.size <= max_layers,
-    layers.any(layer => layer.is_unknown()),
-    has_distinct_names(layers),
-    substrate.covers(wavelengths_nm.size)
-      and layers.all(layer => layer.material.covers(wavelengths_nm.size))
+  where flaw_in(
+    wavelengths_nm.size,
+    reflectance.size,
+    not reflectance.is_empty(),
+    layers,
+    substrate,
+  ) is none
 
 pub Sample is Json
+
+// Says how a sample's parts don't go together, before or after its skipped readings are cut out.
+pub fn flaw_in(
+  wavelength_count: Int,
+  reflectance_count: Int,
+  has_reading: Bool,
+  layers: [Layer],
+  substrate: Material,
+) -> Str? {
+  if not (1 <= wavelength_count <= max_readings) { return "needs 1 to 4096 wavelengths" }
+  if reflectance_count != wavelength_count { return "needs one reflectance for each wavelength" }
+  if not has_reading { return "needs a reflectance that isn't null" }
+  if not (1 <= layers.size <= max_layers) { return "needs 1 to 8 layers" }
+  if not layers.any(layer => layer.is_unknown()) {
+    return "needs a layer whose min_nm is below its max_nm"
+  }
+
+  if not has_distinct_names(layers) { return "needs a different name for each layer" }
+  is_covered = substrate.covers(wavelength_count)
+    and layers.all(layer => layer.material.covers(wavelength_count))
+  if not is_covered {
+    return "needs each n and k to have one value, or one for each wavelength"
+  }
+
+  none
+}
 
 pub fn has_distinct_names(layers: [Layer]) -> Bool {
   layers.all(layer => layers.count(other => other.name == layer.name) == 1)

@@ -3,8 +3,7 @@
 import json { Json }
 import ./non_finite
 import ./sample {
-  Layer, Material, Noise, Reflectance, Sample, Tolerance, Wavelength, has_distinct_names,
-  max_layers, max_readings,
+  Layer, Material, Noise, Reflectance, Sample, Tolerance, Wavelength, flaw_in, has_distinct_names,
 }
 
 pub data SentSample {
@@ -15,15 +14,6 @@ pub data SentSample {
   layers: List<Layer>,
   substrate: Material,
 }
-  where 1 <= wavelengths_nm.size <= max_readings, "needs 1 to 4096 wavelengths",
-    reflectance.size == wavelengths_nm.size, "needs one reflectance for each wavelength",
-    reflectance.any(reading => reading is not none), "needs a reflectance that isn't null",
-    1 <= layers.size <= max_layers, "needs 1 to 8 layers",
-    layers.any(layer => layer.is_unknown()), "needs a layer whose min_nm is below its max_nm",
-    has_distinct_names(layers), "needs a different name for each layer",
-    substrate.covers(wavelengths_nm.size)
-      and layers.all(layer => layer.material.covers(wavelengths_nm.size)),
-    "needs each n and k to have one value, or one for each wavelength"
 
 pub SentSample is Json
 
@@ -35,6 +25,7 @@ pub fn read(text: Str) -> Sample {
   if non_finite.was_bare_word(text) { fail blame("sample", not_finite) }
 
   sent = json.decode_strict<SentSample>(text) catch e { fail explain(e, text) }
+  if sent.flaw() is some(detail) { fail BadSample { detail } }
   sent.without_skipped()
 }
 
@@ -65,54 +56,76 @@ table hint_for(path: Str) -> Str? {
 
 fn blame(path: Str, reason: Str) -> BadSample { BadSample { detail: "\"{path}\": {reason}" } }
 
-pub fn SentSample.without_skipped(take self) -> Sample {
+fn SentSample.flaw(self) -> Str? {
+  has_reading = @reflectance.any(entry => entry is not none)
+  flaw_in(@wavelengths_nm.size, @reflectance.size, has_reading, @layers, @substrate)
+}
+
+fn SentSample.without_skipped(take self) -> Sample {
+  proved require @flaw() is none
   claim is_cut_from(result, old self)
   claim never panics
 
-  // Most samples have every reading, and their other lists needn't be copied.
-  if not @reflectance.any(entry => entry is none) {
-    SentSample { wavelengths_nm, reflectance, noise, gain_tolerance, layers, substrate } = take self
-    readings = reflectance.map(entry => entry else panic("no reading is skipped"))
-    return Sample {
-      wavelengths_nm,
-      reflectance: readings,
-      noise,
-      gain_tolerance,
-      layers,
-      substrate,
-    }
-  }
-
-  var taken = List<Size>(), reflectance = List<Reflectance>()
-  for at, entry in @reflectance {
-    invariant taken == places_read(@reflectance, at) and reflectance.size == taken.size
-    invariant every i, place in taken { identical(@reflectance[place], some(reflectance[i])) }
+  SentSample { wavelengths_nm, reflectance, noise, gain_tolerance, layers, substrate } = take self
+  var taken = List<Size>(), readings = List<Reflectance>()
+  for at, entry in reflectance {
+    invariant taken == places_read(reflectance, at) and readings.size == taken.size
+    invariant every i, place in taken { identical(reflectance[place], some(readings[i])) }
+    invariant every i, place in taken { i <= place <= i + at - taken.size }
 
     reading = entry else continue
     taken.push(at)
-    reflectance.push(reading)
+    readings.push(reading)
   }
 
-  layers = @layers.map(layer => Layer { ..layer, material: cut_material(layer.material, taken) })
-  prove 1 <= taken.size <= max_readings
-  prove layers.any(layer => layer.is_unknown())
-  prove layers.all(layer => layer.material.covers(taken.size))
-  prove has_distinct_names(layers)
+  kept_layers = cut_layers(layers, taken)
+  prove every place in taken { place < wavelengths_nm.size }
+  prove 1 <= taken.size <= wavelengths_nm.size
+  prove kept_layers.any(layer => layer.is_unknown())
+  prove kept_layers.all(layer => layer.material.covers(taken.size))
+  prove has_distinct_names(kept_layers)
   Sample {
-    wavelengths_nm: taken.map(at => @wavelengths_nm[at]),
-    reflectance,
-    noise: @noise,
-    gain_tolerance: @gain_tolerance,
-    layers,
-    substrate: cut_material(@substrate, taken),
+    wavelengths_nm: cut_list(wavelengths_nm, taken),
+    reflectance: readings,
+    noise,
+    gain_tolerance,
+    layers: kept_layers,
+    substrate: cut_material(substrate, taken),
   }
 }
 
-fn cut_material(material: Material, taken: [Size]) -> Material {
-  Material {
-    n: if material.n.size == 1 { material.n } else { taken.map(at => material.n[at]) },
-    k: if material.k.size == 1 { material.k } else { taken.map(at => material.k[at]) },
+fn cut_layers(take layers: List<Layer>, taken: [Size]) -> List<Layer> {
+  proved require every layer in layers {
+    can_cut(layer.material.n.size, taken) and can_cut(layer.material.k.size, taken)
   }
+
+  claim keeps_layers(result, old layers, taken)
+  claim never panics
+
+  var kept = List<Layer>()
+  for depth, layer in take layers {
+    invariant keeps_layers(kept, (old layers)[..depth], taken)
+
+    Layer { name, material, min_nm, max_nm, n_tolerance } = take layer
+    kept.push(Layer { name, material: cut_material(material, taken), min_nm, max_nm, n_tolerance })
+  }
+
+  kept
+}
+
+fn cut_material(take material: Material, taken: [Size]) -> Material {
+  Material { n, k } = take material
+  Material { n: cut_list(n, taken), k: cut_list(k, taken) }
+}
+
+// A list is kept, and not copied, if it has one value for all wavelengths or if none was skipped.
+fn cut_list<T: Copy>(take values: List<T>, taken: [Size]) -> List<T> {
+  if values.size == 1 or values.size == taken.size { values } else { taken.map(at => values[at]) }
+}
+
+// A list of this size has one value, or has each place that's taken, with room for the rest.
+spec fn can_cut(size: Int, taken: [Size]) -> Bool {
+  size == 1 or every i, place in taken { i <= place <= i + size - taken.size }
 }
 
 // The sample has just the wavelengths that were read, in order, and each keeps its own reading and
@@ -125,15 +138,18 @@ pub spec fn is_cut_from(cut: Sample, sent: SentSample) -> Bool {
     and identical(cut.noise, sent.noise)
     and identical(cut.gain_tolerance, sent.gain_tolerance)
     and keeps_indexes(cut.substrate, sent.substrate, places)
-    and cut.layers.size == sent.layers.size
-    and every depth, layer in sent.layers {
-      kept = cut.layers[depth]
-      kept.name == layer.name
-        and identical(kept.min_nm, layer.min_nm)
-        and identical(kept.max_nm, layer.max_nm)
-        and identical(kept.n_tolerance, layer.n_tolerance)
-        and keeps_indexes(kept.material, layer.material, places)
-    }
+    and keeps_layers(cut.layers, sent.layers, places)
+}
+
+spec fn keeps_layers(cut: [Layer], sent: [Layer], places: [Int]) -> Bool {
+  cut.size == sent.size and every depth, layer in sent {
+    kept = cut[depth]
+    kept.name == layer.name
+      and identical(kept.min_nm, layer.min_nm)
+      and identical(kept.max_nm, layer.max_nm)
+      and identical(kept.n_tolerance, layer.n_tolerance)
+      and keeps_indexes(kept.material, layer.material, places)
+  }
 }
 
 spec fn places_read(readings: [Reflectance?], end: Int) -> List<Int> {

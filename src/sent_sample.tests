@@ -70,7 +70,7 @@ fn with_gap() -> Text { valid().replace("0.3]", "null]") }
 test "a skipped wavelength is cut out of every list that has a value for it" {
   cut = valid().replace(",600]", "]").replace(",0.3]", "]").replace(",1.46]", "]")
   sent = with_gap().replace("[0.02]", each("[0.02]", "[0.02,0.01]"))
-  expect json.decode_strict<SentSample>(sent).without_skipped() == json.decode_strict<Sample>(cut)
+  expect read(sent) == json.decode_strict<Sample>(cut)
 }
 
 expect complaint("[0.2,0.3]", "[null,null]") == "needs a reflectance that isn't null"
