@@ -3,7 +3,8 @@
 import random
 import server/scenarios { checkpoint, send_sigterm, wait, write_bytes, write_bytes_until }
 import /test/support/instrument {
-  as_lines, cancel, close, lines_in, measure_verbatim, map_in, padded_to, read_to_end, replies_in,
+  as_lines, cancel, close, lines_in, measure_verbatim, map_in, open, padded_to, read_to_end,
+  replies_in,
 }
 import ./bench { Report }
 import ./judge { Criteria }
@@ -122,6 +123,22 @@ test "a shutdown doesn't wait for room in the backlog" with scenarios {
     send_sigterm()
     expect since.exit_codes() == [0] and checkpoint().at - since.at < 1000
     expect send_until("", "\n") == [Reply.goodbye(Goodbye { reason: :shutting_down })]
+  })
+}
+
+test "a shutdown gives the last searches a few seconds, once no more calls can be served"
+    with scenarios {
+  (search_time, has_map) = each((3s, true), (1h, false))
+  has_call_behind = each(true, false)
+  with_slow_server(search_time, () => {
+    client = net.connect("127.0.0.1", 8090)
+    client.add(as_lines([spot_of("a", :clear, 1000), close]).bytes)
+    if has_call_behind { client.add("{open}\n".bytes) } else { Net.shutdown(client) }
+    wait(1s)
+    since = checkpoint()
+    send_sigterm()
+    expect since.exit_codes() == [0] and checkpoint().at - since.at <= 4000
+    expect read_to_end(client).any(line => line.contains(`"reply":"map"`)) == has_map
   })
 }
 
