@@ -22,16 +22,16 @@ pub const options: listener.Options = listener.Options {
   limits: tasks.Limits { cpu: :per_slice(2m), memory: 1 << 30 },
 }
 
-type Line = List<u8>
-
 pub fn handle_connection(edit connection: Connection) {
-  var held: Line? = none
+  var held: Call? = none
   loop {
     connection.mark_idle()
-    line = held.take() else connection.read_line(max_line_size)
 
     // With no wafer to lose, a bad line ends the connection: it may be some other protocol.
-    call = parse_call(line) catch refused { return send(edit connection, :refused(refused)) }
+    call = (held.take() else read_call(edit connection)) catch Refused(refused) {
+      return send(edit connection, :refused(refused))
+    }
+
     if call is :open(open) {
       held = serve_wafer(edit connection, open)
     } else {
@@ -40,16 +40,20 @@ pub fn handle_connection(edit connection: Connection) {
   }
 }
 
-// Serves a wafer until its map is sent, and returns a line that was read ahead, if there's one.
+fn read_call(edit connection: Connection) -> Call {
+  parse_call(connection.read_line(max_line_size))
+}
+
+// Serves a wafer until its map is sent, and returns a call that was read ahead, if there's one.
 // The bench ends with the wafer, so none of its work can turn up in the next.
-fn serve_wafer(edit connection: Connection, open: Open) -> Line? {
+fn serve_wafer(edit connection: Connection, open: Open) -> Call? {
   send(edit connection, :opened(Opened { wafer: open.wafer }))
   with Bench = bench.new() {
     tasks.cancel_when(() => converse(edit connection, open.wafer), () => bench.work(open.criteria))
   }
 }
 
-fn converse(edit connection: Connection, title: Str, quota: Quota = Quota {}) -> Line? {
+fn converse(edit connection: Connection, title: Str, quota: Quota = Quota {}) -> Call? {
   claim before Session.new(named, _) { named == title and Session.new never called }
 
   // Apart from refusals, what's sent is just what the session said, and none of that is held back.
@@ -62,43 +66,64 @@ fn converse(edit connection: Connection, title: Str, quota: Quota = Quota {}) ->
   claim after Session.handle(_, _) returned some(ready) { send(reply: ready) called }
   claim after Session.next_reply(_) returned some(due) { send(reply: due) called }
 
-  connection.idle_timeout = max_silence
-  connection.read_timeout = max_silence
-  connection.write_timeout = max_silence
+  allow_long_silences(edit connection)
   var session = Session(title, quota)
   loop {
     send_due_replies(edit connection, edit session)
     if session.phase is :closed { return none }
 
-    input = read_line_or_report(edit connection, session.is_searching()) catch ending {
-      match ending {
-        :too_long => {
-          connection.skip_line()
-          send(edit connection, :refused(Refused { reason: :line_too_long }))
-          continue
-        }
-        :closed => {
-          // The instrument may have closed only its sending side.
-          finish_searches(edit connection, edit session)
-          return none
-        }
-        else => fail ending
+    match next_event(edit connection, session.is_searching()) {
+      :report => {}
+      :bad_line(refused) => send(edit connection, :refused(refused))
+      :call(call) if session.phase is :open or call is :cancel(_) =>
+        serve_call(edit connection, edit session, call)
+
+      // A wafer that's closing only takes cancels. Any other call waits until its map is sent.
+      :call(call) => {
+        finish_searches(edit connection, edit session)
+        return call
+      }
+      :end_of_calls => {
+        finish_searches(edit connection, edit session)
+        return none
       }
     }
+  }
+}
 
-    line = input else continue
-    call = parse_call(line) catch refused {
-      send(edit connection, :refused(refused))
-      continue
+fn allow_long_silences(edit connection: Connection) {
+  connection.idle_timeout = max_silence
+  connection.read_timeout = max_silence
+  connection.write_timeout = max_silence
+}
+
+// After `end_of_calls` the instrument may still be reading, if it closed only its sending side.
+type Event = report | call(Call) | bad_line(Refused) | end_of_calls
+
+fn next_event(edit connection: Connection, is_searching: Bool) -> Event {
+  input = read_line_or_report(edit connection, is_searching) catch ending {
+    match ending {
+      :too_long => {
+        connection.skip_line()
+        return :bad_line(Refused { reason: :line_too_long })
+      }
+      :closed => return :end_of_calls
+      else => fail ending
     }
+  }
 
-    // A wafer that's closing only takes cancels. Any other call waits until its map is sent.
-    if session.phase is not :open and call is not :cancel(_) {
-      finish_searches(edit connection, edit session)
-      return line
-    }
+  line = input else return :report
+  :call(parse_call(line) catch refused { return :bad_line(refused) })
+}
 
-    serve_call(edit connection, edit session, call)
+// Returns none if a report comes first.
+fn read_line_or_report(edit connection: Connection, is_searching: Bool) -> List<u8>? {
+  connection.mark_idle()
+  patience = if is_searching { forever } else { max_silence }
+  match connection.wait_for_input_or(bench.report_ready, patience, () => Bench.has_report()) {
+    :input => connection.read_line_or(max_line_size, bench.report_ready, () => Bench.has_report())
+    :condition_met => none
+    :timed_out => fail listener.EndReason.idle
   }
 }
 
@@ -116,7 +141,7 @@ fn serve_call(edit connection: Connection, edit session: Session, call: Call) {
       match failure {
         Refused(refused) => some(Reply.refused(refused))
         NoRoomYet(_) => {
-          wait_for_report(edit connection)
+          wait_for_room(edit connection)
           send_due_replies(edit connection, edit session)
           continue
         }
@@ -128,33 +153,29 @@ fn serve_call(edit connection: Connection, edit session: Session, call: Call) {
   }
 }
 
-// A shutdown doesn't end this kind of wait, so it has to look for one.
-fn wait_for_report(edit connection: Connection) {
+// The wafer is still open, so a shutdown would abandon it whatever came of this wait. Nothing wakes
+// the wait for one, so it has to look.
+fn wait_for_room(edit connection: Connection) {
   connection.mark_idle()
   while not Bench.has_report() {
     if listener.is_draining() { fail listener.EndReason.draining }
-    _ = connection.wait_for(bench.report_ready, 250ms, () => Bench.has_report())
+    wait_for_report(edit connection, 250ms)
   }
 }
 
-// Returns none if a report comes first.
-fn read_line_or_report(edit connection: Connection, is_searching: Bool) -> Line? {
-  connection.mark_idle()
-  patience = if is_searching { forever } else { max_silence }
-  match connection.wait_for_input_or(bench.report_ready, patience, () => Bench.has_report()) {
-    :input => connection.read_line_or(max_line_size, bench.report_ready, () => Bench.has_report())
-    :condition_met => none
-    :timed_out => fail listener.EndReason.idle
-  }
-}
-
-// Sends every reply that can come without another call.
+// Sends every reply that can come without another call. This doesn't look for a shutdown, since the
+// last replies and the map may yet be sent before `shutdown_timeout` ends the connection.
 fn finish_searches(edit connection: Connection, edit session: Session) {
   loop {
     send_due_replies(edit connection, edit session)
     if not session.is_searching() { return }
-    _ = connection.wait_for(bench.report_ready, forever, () => Bench.has_report())
+    wait_for_report(edit connection, forever)
   }
+}
+
+// This also returns, once, if the instrument closes its sending side.
+fn wait_for_report(edit connection: Connection, timeout: Duration) {
+  _ = connection.wait_for(bench.report_ready, timeout, () => Bench.has_report())
 }
 
 fn send_due_replies(edit connection: Connection, edit session: Session) {
