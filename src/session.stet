@@ -11,7 +11,7 @@ import ./units { Position }
 import ./wafer { Outcome, Request, Spot, Stage, Wafer, are_clear_spots_of, keeps_spots }
 import ./wafer_map { is_map_of }
 
-pub data Quota { spots: Size = 10_000, backlog_bytes: Size = 64 << 20 }
+pub data Quota { max_spots: Size = 10_000, max_backlog_bytes: Size = 64 << 20 }
 
 // A measure fails with this if it can't be accepted or refused until more searches have ended.
 pub data NoRoomYet {}
@@ -55,7 +55,7 @@ pub fn Session.handle(edit self, call: Call) -> Reply? {
   // Only a measure that doesn't fit has to wait, and only while there's a search to wait for.
   claim if fails NoRoomYet(_) {
     call is :measure(measure)
-      and not has_room(measure, (old @wafer).backlog(), old @quota)
+      and not has_room(measure, (old @wafer).backlog_bytes_spec(), old @quota)
       and has_search(old @wafer)
   }
 
@@ -70,7 +70,7 @@ pub fn Session.handle(edit self, call: Call) -> Reply? {
     is_placed(measure, @wafer)
       and if last Measure.parse_sample(parsed) returned sample {
         identical(parsed, measure)
-          and has_room(measure, (old @wafer).backlog(), old @quota)
+          and has_room(measure, (old @wafer).backlog_bytes_spec(), old @quota)
           and is_searched(measure, sample, @wafer)
           and Bench.add_job.calls.size == 1
           and result is none
@@ -136,9 +136,9 @@ fn Session.submit(edit self, call: Measure, take stage: Stage) {
 
 // Doubtful spots are kept until the close, but any other may make room when its search ends.
 fn Session.check_quota(self, spot: Str, bytes: Size) {
-  if @wafer.spots.size >= @quota.spots { fail Refused { reason: :too_many_spots, spot } }
-  if @wafer.backlog_bytes() + bytes <= @quota.backlog_bytes { return }
-  if @wafer.doubtful_bytes() + bytes <= @quota.backlog_bytes { fail NoRoomYet {} }
+  if @wafer.spots.size >= @quota.max_spots { fail Refused { reason: :too_many_spots, spot } }
+  if @wafer.backlog_bytes() + bytes <= @quota.max_backlog_bytes { return }
+  if @wafer.doubtful_bytes() + bytes <= @quota.max_backlog_bytes { fail NoRoomYet {} }
   fail Refused { reason: :backlog_full, spot }
 }
 

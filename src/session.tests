@@ -82,7 +82,7 @@ test "a clear spot that's canceled as its search ends stays canceled, and guides
 }
 
 test "a spot over the quota is refused, and isn't counted" with Bench = bench.new() {
-  var session = Session("w", Quota { spots: 1 })
+  var session = Session("w", Quota { max_spots: 1 })
   _ = session.handle(spot_of("a", :garbled))
   expect session.handle(spot_of("b", each(Kind.all))) fails Refused { reason: :too_many_spots, .. }
 
@@ -91,7 +91,7 @@ test "a spot over the quota is refused, and isn't counted" with Bench = bench.ne
 }
 
 test "an answer makes room in a full backlog" with Bench = bench.new() {
-  var session = Session("w", Quota { backlog_bytes: 400 })
+  var session = Session("w", Quota { max_backlog_bytes: 400 })
   _ = session.handle(spot_of("a", :clear))
   expect session.handle(spot_of("b", :clear)) fails NoRoomYet {}
   _ = session.handle(:cancel(Cancel { spot: "a" }))
@@ -99,7 +99,7 @@ test "an answer makes room in a full backlog" with Bench = bench.new() {
 }
 
 test "a call that needs no room doesn't wait for any" with Bench = bench.new() {
-  var session = Session("w", Quota { spots: 2, backlog_bytes: 400 })
+  var session = Session("w", Quota { max_spots: 2, max_backlog_bytes: 400 })
   _ = session.handle(spot_of("a", :clear))
   expect session.handle(spot_of("a", :clear)) fails Refused { reason: :duplicate_spot, .. }
   expect session.handle(spot_of("b", :garbled)) is some(:failed(_))

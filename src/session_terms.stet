@@ -72,8 +72,8 @@ spec fn is_cause(reason: Refusal, call: Call, session: Session) -> Bool {
     :open(_) => reason is :wafer_already_open
     :measure(measure) => match reason {
       :duplicate_spot => spots.has(measure.spot)
-      :too_many_spots => spots.size >= session.quota.spots
-      :backlog_full => not has_room(measure, session.wafer.doubtful_backlog(), session.quota)
+      :too_many_spots => spots.size >= session.quota.max_spots
+      :backlog_full => not has_room(measure, session.wafer.doubtful_bytes_spec(), session.quota)
       else => false
     }
     :cancel(cancel) => match spots.get(cancel.spot) {
@@ -85,7 +85,7 @@ spec fn is_cause(reason: Refusal, call: Call, session: Session) -> Bool {
 }
 
 spec fn has_room(measure: Measure, bytes_kept: Int, quota: Quota) -> Bool {
-  bytes_kept + measure.sample.text().size <= quota.backlog_bytes
+  bytes_kept + measure.sample.text().size <= quota.max_backlog_bytes
 }
 
 // Whether the backlog has room also depends on whether the sample can be read.

@@ -10,7 +10,7 @@ import ./bench { Report }
 import ./judge { Criteria }
 import ./lab { Kind, sample_text }
 
-const backlog_bytes = 2000
+const max_backlog_bytes = 2000
 
 fn with_slow_server(search_time: Duration, scenario: fn()) {
   scenarios.run(() => serve_slowly(search_time), scenario)
@@ -24,7 +24,7 @@ fn serve_slowly(search_time: Duration) -> u8 {
     _ => {},
     connection => with Bench = bench.new() {
       _ = tasks.cancel_when(
-        () => converse(edit connection, "w", Quota { backlog_bytes }),
+        () => converse(edit connection, "w", Quota { max_backlog_bytes }),
         () => search_slowly(search_time),
       )
     },
@@ -66,7 +66,7 @@ test "however fast spots are sent, just the doubtful ones decide which are refus
     (spot, kind) = ("{number}", [Kind.clear, :clear, :doubtful, :garbled][rng.below(4)])
     bytes = 400 + 200 * rng.below(4)
     calls.push(spot_of(spot, kind, bytes))
-    if kind is not :garbled and kept.values().sum() + bytes > backlog_bytes {
+    if kind is not :garbled and kept.values().sum() + bytes > max_backlog_bytes {
       refused.push(spot)
     } else {
       if kind is :doubtful { kept[spot] = bytes }

@@ -94,16 +94,18 @@ pub fn Wafer.clear_spots(self) -> List<ClearSpot> {
 
 pub fn Wafer.is_searching(self) -> Bool { @spots.any((_, spot) => spot.stage is :searching(_)) }
 
+// The backlog is the samples of all the spots that have no answer yet.
 pub fn Wafer.backlog_bytes(self) -> Int {
-  claim result == @backlog()
+  claim result == @backlog_bytes_spec()
 
   var total = 0
   for _, spot in @spots { total += spot.stage.bytes() }
   total
 }
 
+// This is the part of the backlog that no search will free before the close.
 pub fn Wafer.doubtful_bytes(self) -> Int {
-  claim result == @doubtful_backlog()
+  claim result == @doubtful_bytes_spec()
 
   var total = 0
   for _, spot in @spots {
@@ -121,15 +123,17 @@ pub fn Stage.bytes(self) -> Size {
   }
 }
 
+// The rest are for claims, and never run.
+
 pub spec fn Stage.request(self) -> Request? {
   if self is :searching(request) | :doubtful(request) { request } else { none }
 }
 
-pub spec fn Wafer.backlog(self) -> Int {
+pub spec fn Wafer.backlog_bytes_spec(self) -> Int {
   @spots.values()
     .sum(spot => if spot.stage.request() is some(request) { Int(request.bytes) } else { 0 })
 }
 
-pub spec fn Wafer.doubtful_backlog(self) -> Int {
+pub spec fn Wafer.doubtful_bytes_spec(self) -> Int {
   @spots.values().sum(spot => if spot.stage is :doubtful(request) { Int(request.bytes) } else { 0 })
 }
