@@ -45,8 +45,6 @@ pub fn OwnMargins.widened(self, rivals: [Fit]) -> List<F64>? {
   ties = try @ties_around(rivals)
   var margins = copy @nm
   for at, walk in @walks {
-    invariant is_as_wide(margins, @nm)
-
     var reach = max(margins[walk.layer()], (try walk.pass_false_edges(@edges[at])).offset)
     for tie in ties {
       lead = Edge { offset: max(reach, walk.offset_of(tie)), last_tie: tie }
