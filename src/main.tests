@@ -12,6 +12,7 @@ import ./sample { Sample }
 import ./wafer_map { Counts, WaferMap }
 
 const demo: [u8] = embed "../demo/wafer.jsonl"
+const readme: [u8] = embed "../README.md"
 
 pub fn with_server(scenario: fn()) {
   scenarios.run(main, settings: ["--listen", "127.0.0.1:8090"], scenario)
@@ -243,6 +244,14 @@ test "the map's uniformity covers clear and guided spots, and no others" with sc
     ]
     [coating] = map_in(run_wafer(open, spots)).layers else panic("not one layer")
     expect coating.spots == 2 and coating.mean_nm == 250.0 and coating.nonuniformity_percent == 2.0
+  })
+}
+
+test "the example in README.md prints what it shows" with scenarios {
+  with_server(() => {
+    calls = lines_in(readme).filter(line => line.starts_with(`{"call"`))
+    shown = lines_in(readme).filter(line => line.starts_with(`{"reply"`))
+    expect shown.size == 5 and send("a", calls).sorted() == shown.sorted()
   })
 }
 
