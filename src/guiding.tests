@@ -173,7 +173,7 @@ pub fn calls_for(spots: [Drawn]) -> List<Text> {
   spots.map(spot => measure(spot.name, spot.sample, F64(spot.x_mm), F64(spot.y_mm)))
 }
 
-// A plain model of the vote, from NOTES.md and the replies that came before the close.
+// A plain model of the vote, from README.md and the replies that came before the close.
 fn expected_choice(
   doubter: Drawn,
   fits: [ListedFit],

@@ -231,7 +231,7 @@ test "the only fit of a partial search isn't taken for the only one that there i
   expect weigh(exact, model, found, [], Criteria {}).conclusion is :ambiguous(:partial_search)
 }
 
-// A plain model of the rule in NOTES.md for a spot with several fits and no neighbors. It's given
+// A plain model of the rule in README.md for a spot with several fits and no neighbors. It's given
 // the best fit's own uncertainty, which has tests of its own, and it widens that by a scan.
 fn should_be_clear(sample: Sample, verdict: Verdict, own_nm: [F64], max_nm: F64) -> Bool {
   best = verdict.fits[0]

@@ -1,6 +1,6 @@
-// The rules of NOTES.md about fits and neighbors, as the claims state them. None of this runs.
-// It has its own numbers and formulas, and calls nothing of the server's but the optics, so that a
-// slip in the code can't change a claim too.
+// The rules of README.md and NOTES.md about fits and neighbors, as the claims state them. None of
+// this runs. It has its own numbers and formulas, and calls nothing of the server's but the optics,
+// so that a slip in the code can't change a claim too.
 import math
 import ./model { Fit }
 import ./neighbors { ClearSpot }
